@@ -1,0 +1,106 @@
+// Reads the kind of CSV file that holds scores: a few columns of names, and one for each quality.
+import csv
+import unicode
+import ./scale { Points, Scale }
+
+pub data Problem { line: Int, message: Text }
+
+// `names` follows the name columns that were asked for, and `scores` follows the sheet's qualities.
+pub data Row { line: Int, names: List<Text>, scores: List<Points?> }
+
+pub data Sheet { header_line: Int, qualities: List<Text>, rows: List<Row> }
+
+// The positions of the columns, by what they hold.
+data Columns { names: List<Size>, qualities: List<Size>, unnamed: List<Size> }
+
+const missing_marks: List<Text> = ["", "-", "na", "n/a"]
+
+// Every column that isn't one of `name_columns` is a quality. Empty rows and columns are skipped.
+pub fn read(text: Str, name_columns: [Str], scale: Scale) -> Sheet {
+  var reader = csv.reader(text, csv.guess_separator(text))
+  header = next_cells(edit reader) else fail Problem { line: 1, message: "the file is empty" }
+  header_line = reader.line
+  columns = find_columns(header, name_columns, header_line)
+
+  var rows = List<Row>()
+  while next_cells(edit reader) is some(cells) {
+    rows.push(read_row(cells, header, columns, scale, reader.line))
+  }
+
+  if rows.is_empty() {
+    fail Problem { line: header_line, message: "there are no rows below the header" }
+  }
+
+  Sheet { header_line, qualities: columns.qualities.map(column => header[column]), rows }
+}
+
+// Returns the next row that has anything in it, with single spaces between each cell's words.
+fn next_cells(edit reader: csv.Reader) -> List<Text>? {
+  while reader.next() catch e { fail Problem { line: e.line, message: "{e.kind.message()}" } } {
+    cells = reader.row.map(cell => unicode.words(cell).join(" "))
+    if cells.any(cell => not cell.is_empty()) { return cells }
+  }
+
+  none
+}
+
+fn find_columns(header: [Text], name_columns: [Str], line: Int) -> Columns {
+  keys = header.map(heading => unicode.name_key(heading))
+  var columns = Columns { names: [], qualities: [], unnamed: [] }
+  for name in name_columns {
+    column = keys.find_where(key => key == name)
+      else fail Problem { line, message: "there's no column called \"{name}\"" }
+    columns.names.push(column)
+  }
+
+  for column, key in keys {
+    if key.is_empty() {
+      columns.unnamed.push(column)
+    } else if keys[..column].has(key) {
+      fail Problem { line, message: "two columns are called \"{header[column]}\"" }
+    } else if not columns.names.has(column) {
+      columns.qualities.push(column)
+    }
+  }
+
+  if columns.qualities.is_empty() {
+    fail Problem { line, message: "there's no column for a quality, such as salt" }
+  }
+
+  columns
+}
+
+fn read_row(cells: [Text], header: [Text], columns: Columns, scale: Scale, line: Int) -> Row {
+  if cells.size != header.size {
+    found = cells.size.with_noun("cell", "cells")
+    fail Problem { line, message: "this row has {found}, but the header has {header.size}" }
+  }
+
+  if columns.unnamed.first_where(column => not cells[column].is_empty()) is some(column) {
+    fail Problem { line, message: "\"{cells[column]}\" is in a column with no heading" }
+  }
+
+  if columns.names.first_where(column => cells[column].is_empty()) is some(column) {
+    fail Problem { line, message: "the {header[column]} has no name" }
+  }
+
+  scores = columns.qualities.map(column => read_score(cells[column], header[column], scale, line))
+  Row { line, names: columns.names.map(column => cells[column]), scores }
+}
+
+// Returns none for a score that's missing.
+fn read_score(cell: Str, quality: Str, scale: Scale, line: Int) -> Points? {
+  if missing_marks.has(cell.lower_ascii()) { return none }
+
+  // A comma is a decimal mark, except before three digits, where it may mean thousands.
+  has_decimal_comma = cell.cut(',') is (_, some(fraction)) and fraction.size != 3
+  number: Text = if has_decimal_comma { cell.replace(",", ".") } else { cell }
+  value = number.to_float()
+    else fail Problem { line, message: "{quality} is \"{cell}\", which isn't a number" }
+  score = scale.score(value) else fail Problem {
+    line,
+    message: "{quality} is {cell}, which is off the scale of {scale.low} to {scale.high}",
+  }
+
+  score
+}

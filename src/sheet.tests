@@ -1,0 +1,33 @@
+const ten = Scale { low: 0, high: 10 }
+
+fn refusal(text: Str) -> Text {
+  _ = read(text, ["dish"], ten) catch problem { return "{problem.line}: {problem.message}" }
+  "accepted"
+}
+
+test "a zero is a score, and a blank isn't" {
+  blank = each("", " ", "-", "NA", "n/a")
+  sheet = read("dish,salt,heat\nSoup,0,{blank}\n", ["dish"], ten)
+  expect sheet.rows[0].scores == [some(0), none]
+}
+
+test "reads what a spreadsheet saves" {
+  sheet = read("\u{feff}Salt; Dish ;\r\n;;\r\n6,5;\"Pea\n soup\";\r\n", ["dish"], ten)
+  expect sheet.qualities == ["Salt"]
+  expect sheet.rows == [Row { line: 3, names: ["Pea soup"], scores: [some(6.5)] }]
+}
+
+test "each mistake is refused with its line" {
+  expect refusal("") == "1: the file is empty"
+  expect refusal("dish,salt\n") == "1: there are no rows below the header"
+  expect refusal("name,salt\nSoup,1") == `1: there's no column called "dish"`
+  expect refusal("dish\nSoup") == "1: there's no column for a quality, such as salt"
+  expect refusal("dish,salt,Salt\nSoup,1,2") == `1: two columns are called "Salt"`
+  expect refusal("dish,salt\n\nSoup") == "3: this row has 1 cell, but the header has 2"
+  expect refusal("dish,salt,\nSoup,1,2") == `2: "2" is in a column with no heading`
+  expect refusal("dish,salt\n,1") == "2: the dish has no name"
+  expect refusal("dish,salt\nSoup,lots") == `2: salt is "lots", which isn't a number`
+  expect refusal("dish,salt\nSoup,\"1,000\"") == `2: salt is "1,000", which isn't a number`
+  expect refusal("dish,salt\nSoup,11") == "2: salt is 11, which is off the scale of 0 to 10"
+  expect refusal("dish,salt\n\"Soup,1") == "2: a quote isn't closed"
+}
