@@ -1,0 +1,39 @@
+import ./samples { Tastings, panel_from, panel_of }
+
+test "a chain of shared tasters joins dishes, whatever the order of the rows" {
+  panel = panel_of(["Ann,A,1,", "Cy,D,1,", "Di,E,1,", "Bo,B,1,", "Bo,C,1,", "Cy,C,1,", "Ann,B,1,"])
+  expect panel.dishes.map(dish => dish.name) == ["A", "D", "E", "B", "C"]
+  expect find_groups(panel) == [0, 0, 2, 0, 0]
+}
+
+test "a row of blanks links nothing" {
+  expect find_groups(panel_of(["Ann,A,1,1", "Bo,B,1,1", "Ann,B,,", "Ann,C,,", "Ann,D,,"]))
+    == [0, 1, 2, 3]
+}
+
+test "tasters who scored different qualities of a dish don't link their other dishes" {
+  expect find_groups(panel_of(["Ann,A,1,", "Bo,A,,1", "Ann,B,1,1", "Bo,C,1,1"])) == [0, 1, 2]
+}
+
+test "dishes that went to the same specialists are comparable" {
+  expect find_groups(panel_of(["Ann,A,1,", "Bo,A,,1", "Ann,B,1,", "Bo,B,,1"])) == [0, 0]
+}
+
+test "tasters are in one circle exactly when a search leads from one to the other" (
+  tastings: Tastings,
+) {
+  panel = panel_from(tastings)
+  circles = find_circles(panel)
+  cells = panel.dishes.flat_map(dish => dish.cells)
+  for start in 0..panel.tasters.size {
+    var reached = Set<Size>()
+    reached.add(start)
+    for _ in panel.tasters {
+      for cell in cells {
+        if cell.any((taster, _) => reached.has(taster)) { reached.extend(cell.keys()) }
+      }
+    }
+
+    for other, circle in circles { expect reached.has(other) == (circle == circles[start]) }
+  }
+}
