@@ -1,0 +1,113 @@
+// Estimates how harsh or generous each taster is.
+//
+// A score is taken to be the dish's true level of that quality, plus the taster's bias, plus noise.
+// The biases are the least-squares fit, so someone who only tasted the salty dishes doesn't look
+// generous. Scores only reveal differences between biases, so each circle's are set to average 0.
+import math
+import ./panel { Panel }
+
+// A cell that several tasters scored, which is the only kind that says anything about bias.
+data Comparison { tasters: List<Size>, scores: List<F64> }
+
+// The fit stops when its error is this fraction of what it was at first.
+const tolerance = 1e-12
+
+// Returns each taster's bias, which is above 0 for a generous one.
+pub fn estimate(panel: Panel, circles: [Size]) -> List<F64> {
+  comparisons = find_comparisons(panel)
+  var excess = List.filled(circles.size, 0.0)
+  for comparison in comparisons {
+    add_deviations(edit excess, comparison.tasters, comparison.scores)
+  }
+
+  centered(solve(comparisons, circles, excess), circles)
+}
+
+fn find_comparisons(panel: Panel) -> List<Comparison> {
+  var comparisons = List<Comparison>()
+  for dish in panel.dishes {
+    for cell in dish.cells {
+      if cell.size < 2 { continue }
+      scores = cell.map((_, opinion) => opinion.score())
+      comparisons.push(Comparison { tasters: cell.keys(), scores })
+    }
+  }
+
+  comparisons
+}
+
+// Adds to each taster's total how far their value is above the mean of these values.
+fn add_deviations(edit totals: List<F64>, tasters: [Size], values: [F64]) {
+  mean = math.sum(values) / F64(values.size)
+  for at, taster in tasters { totals[taster] += values[at] - mean }
+}
+
+// Returns how far, in all, these biases would put each taster's scores above their cells' means.
+fn excess_from(biases: [F64], comparisons: [Comparison]) -> List<F64> {
+  var excess = List.filled(biases.size, 0.0)
+  for comparison in comparisons {
+    add_deviations(
+      edit excess,
+      comparison.tasters,
+      comparison.tasters.map(taster => biases[taster]),
+    )
+  }
+
+  excess
+}
+
+// Finds the biases that account for `excess`, by preconditioned conjugate gradients. Unlike
+// elimination, that needs no table of every pair of tasters.
+fn solve(comparisons: [Comparison], circles: [Size], excess: [F64]) -> List<F64> {
+  weights = step_weights(comparisons, circles)
+  var biases = List.filled(circles.size, 0.0), direction = List.filled(circles.size, 0.0)
+  var residual = copy excess
+  var error = weighted_square(residual, weights), momentum = 0.0
+  goal = error * tolerance * tolerance
+  while error > goal {
+    for taster, weight in weights {
+      direction[taster] = weight * residual[taster] + momentum * direction[taster]
+    }
+
+    response = excess_from(direction, comparisons)
+    step = error / math.dot(direction, response)
+    for taster in 0..circles.size {
+      biases[taster] += step * direction[taster]
+      residual[taster] -= step * response[taster]
+    }
+
+    previous_error = replace(edit error, weighted_square(residual, weights))
+    momentum = error / previous_error
+  }
+
+  biases
+}
+
+// The taster that a circle is known by gets no weight, and so stays at 0. Without that anchor the
+// equations would have many solutions, and rounding errors could drift among them.
+fn step_weights(comparisons: [Comparison], circles: [Size]) -> List<F64> {
+  var counts = List.filled(circles.size, 0)
+  for comparison in comparisons {
+    for taster in comparison.tasters { counts[taster] += 1 }
+  }
+
+  List.filled_by(circles.size, taster => {
+    if circles[taster] == taster { 0.0 } else { 1.0 / F64(counts[taster]) }
+  })
+}
+
+fn weighted_square(values: [F64], weights: [F64]) -> F64 {
+  math.sum_of_pairs(values, weights, (value, weight) => weight * value * value)
+}
+
+fn centered(biases: [F64], circles: [Size]) -> List<F64> {
+  var totals = List.filled(circles.size, 0.0), sizes = List.filled(circles.size, 0.0)
+  for taster, circle in circles {
+    totals[circle] += biases[taster]
+    sizes[circle] += 1.0
+  }
+
+  List.filled_by(biases.size, taster => {
+    biases[taster] - totals[circles[taster]] / sizes[circles[taster]]
+  })
+}

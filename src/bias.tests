@@ -1,0 +1,64 @@
+import ./links
+import ./samples { Tastings, panel_from, panel_of }
+
+fn biases_of(panel: Panel) -> List<F64> { estimate(panel, links.find_circles(panel)) }
+
+fn rounded_biases(rows: [Str]) -> List<F64> {
+  biases_of(panel_of(rows)).map(bias => bias.round_to(6))
+}
+
+test "bias comes from the shared dishes, and not from a taster's own average" {
+  // Ann's scores are the higher ones, but only because she had the salty dish.
+  expect rounded_biases(["Ann,A,10,", "Ann,B,2,", "Bo,B,4,", "Bo,C,1,"]) == [-1.0, 1.0]
+}
+
+test "bias is passed along a chain" {
+  expect rounded_biases(["Ann,A,3,", "Bo,A,4,", "Bo,B,,1", "Cy,B,,3"])
+    == [-1.333333, -0.333333, 1.666667]
+}
+
+test "each circle is corrected by itself, and a lone taster isn't corrected" {
+  expect rounded_biases(["Ann,A,1,", "Bo,A,2,", "Cy,B,5,", "Di,B,9,", "Ed,C,10,10"])
+    == [-0.5, 0.5, -2.0, 2.0, 0.0]
+}
+
+test "a blank doesn't make a taster look harsh" {
+  expect rounded_biases(["Ann,A,8,8", "Bo,A,8,"]) == [0.0, 0.0]
+}
+
+// A chain is the shape that takes the most steps.
+test "finds the biases along a chain of 300 tasters" {
+  var rows = List<Text>()
+  for dish in 0..299 {
+    for taster in dish..=dish + 1 { rows.push("{taster},{dish},{dish % 7 + taster % 3},") }
+  }
+
+  for taster, bias in biases_of(panel_of(rows.map(row => row[..]))) {
+    expect bias.is_near(F64(taster % 3 - 1), 1e-8)
+  }
+}
+
+// These two conditions have only one solution, which is the least-squares fit.
+test "no corrected taster is above or below the others, and each circle averages 0" (
+  tastings: Tastings,
+) {
+  panel = panel_from(tastings)
+  circles = links.find_circles(panel)
+  biases = estimate(panel, circles)
+  for taster, circle in circles {
+    var above_others = 0.0, circle_total = 0.0
+    for cell in panel.dishes.flat_map(dish => dish.cells) {
+      own = cell.get(taster) else continue
+      for other, opinion in cell {
+        above_others += (own.score() - biases[taster] - (opinion.score() - biases[other]))
+          / F64(cell.size)
+      }
+    }
+
+    for other, bias in biases {
+      if circles[other] == circle { circle_total += bias }
+    }
+
+    expect above_others.abs() < 1e-8 and circle_total.abs() < 1e-8
+  }
+}
