@@ -11,6 +11,9 @@ pub fn Scale.score(self, value: F64) -> Points? {
   if F64(@low) <= value <= F64(@high) { to_points(value) } else { none }
 }
 
+// Returns the closest value on the scale.
+pub fn Scale.nearest(self, value: F64) -> F64 { value.clamp(F64(@low), F64(@high)) }
+
 pub fn to_points(value: F64) -> Points {
   Points.from_float(value, :half_even) else panic("a value that comes from scores is finite")
 }

@@ -1,0 +1,105 @@
+// Sums up the corrected scores for each quality of each dish.
+import math
+import ./panel { Cell, Dish, Panel }
+import ./scale { Points, Scale, to_points }
+
+// `disagreement` is none if there are too few scores to measure it.
+pub data Reading { tasters: Size, average: Points?, disagreement: Points? }
+
+// The squared deviations of some scores from their cells' means, and their degrees of freedom.
+data Scatter { squares: F64 = 0.0, freedom: Int = 0 }
+
+// What a circle's scores show as a whole. `by_quality` covers all of its dishes.
+data Habits { members: Int = 0, freedom: Int = 0, by_quality: List<Scatter> }
+
+// Everything that it takes to turn a cell into a reading.
+pub type Calibration {
+  scale: Scale,
+  circles: List<Size>,
+  biases: List<F64>,
+  habits: Map<Size, Habits>,
+}
+
+pub fn Calibration.new(panel: Panel, circles: [Size], biases: [F64], scale: Scale) -> Calibration {
+  var habits = Map<Size, Habits>()
+  for circle in circles {
+    edit own = habits.get_or_insert(circle, Habits {
+      by_quality: List.filled(panel.qualities.size, Scatter {}),
+    })
+
+    own.members += 1
+  }
+
+  for dish in panel.dishes {
+    for quality, cell in dish.cells {
+      if cell.is_empty() { continue }
+      scatter = Scatter.of(corrected_scores(cell, biases))
+      edit own = habits.get(circle_of(cell, circles)) else panic("every circle has an entry")
+      own.freedom += scatter.freedom
+      own.by_quality[quality].squares += scatter.squares
+      own.by_quality[quality].freedom += scatter.freedom
+    }
+  }
+
+  Calibration { scale, circles, biases, habits }
+}
+
+// Returns a reading for each quality.
+pub fn Calibration.read(self, dish: Dish) -> List<Reading> {
+  claim result.size == dish.cells.size
+  claim every quality in 0..result.size { is_reading_of(result[quality], dish.cells[quality]) }
+
+  List.filled_by(dish.cells.size, quality => @read_cell(dish.cells[quality], quality))
+}
+
+// The count is exact, only an empty cell has no average, and it takes two to disagree.
+pub spec fn is_reading_of(reading: Reading, cell: Cell) -> Bool {
+  reading.tasters == cell.size
+    and (reading.average is none) == (cell.size == 0)
+    and (cell.size >= 2 or reading.disagreement is none)
+}
+
+fn Calibration.read_cell(self, cell: Cell, quality: Size) -> Reading {
+  claim is_reading_of(result, cell)
+
+  if cell.is_empty() {
+    return Reading { tasters: 0, average: none, disagreement: none }
+  }
+
+  scores = corrected_scores(cell, @biases)
+
+  // A correction can overshoot the scale, as when a harsh taster gives full marks.
+  average = to_points(@scale.nearest(mean(scores)))
+  habits = @habits.get(circle_of(cell, @circles)) else panic("every circle has an entry")
+  disagreement = if cell.size < 2 { none } else { habits.disagreement(Scatter.of(scores), quality) }
+  Reading { tasters: cell.size, average, disagreement }
+}
+
+// Returns the standard deviation of a cell's scores, or the usual one for its quality if that's
+// more.
+fn Habits.disagreement(self, scatter: Scatter, quality: Size) -> Points? {
+  // Fitting the biases uses up a degree of freedom for each member but one, and hides that share of
+  // the disagreement. If none are left, the corrected scores agree whatever the tasters said.
+  freedom_left = @freedom - (@members - 1)
+  if freedom_left == 0 { return none }
+
+  variance = max(scatter.variance(), @by_quality[quality].variance())
+  to_points((variance * F64(@freedom) / F64(freedom_left)).sqrt())
+}
+
+fn Scatter.of(scores: [F64]) -> Scatter {
+  center = mean(scores)
+  squares = math.sum_of(scores, score => (score - center) * (score - center))
+  Scatter { squares, freedom: scores.size - 1 }
+}
+
+fn Scatter.variance(self) -> F64 { @squares / F64(@freedom) }
+
+fn corrected_scores(cell: Cell, biases: [F64]) -> List<F64> {
+  cell.map((taster, opinion) => opinion.score() - biases[taster])
+}
+
+// All of a cell's tasters are in one circle.
+fn circle_of(cell: Cell, circles: [Size]) -> Size { circles[cell.keys()[0]] }
+
+fn mean(values: [F64]) -> F64 { math.sum(values) / F64(values.size) }

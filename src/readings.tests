@@ -1,0 +1,103 @@
+import ./bias
+import ./links
+import ./samples { Tasting, Tastings, panel_from, panel_of, ten }
+
+fn readings_of(panel: Panel, scale: Scale = ten) -> List<List<Reading>> {
+  circles = links.find_circles(panel)
+  calibration = Calibration.new(panel, circles, bias.estimate(panel, circles), scale)
+  panel.dishes.map(dish => calibration.read(dish))
+}
+
+fn salt_of(rows: [Str]) -> List<Reading> { readings_of(panel_of(rows)).map(dish => dish[0]) }
+
+test "equal dishes come out equal, though one had the harsh taster and one the generous" {
+  salt = salt_of(["Ann,A,4,", "Bo,A,8,", "Ann,B,3,", "Bo,C,7,"])
+  expect salt.map(reading => reading.average) == [some(6), some(5), some(5)]
+}
+
+test "a blank leaves the average and the count alone, and a zero doesn't" {
+  expect readings_of(panel_of(["Ann,A,8,", "Bo,A,,"]))[0] == [
+    Reading { tasters: 1, average: 8, disagreement: none },
+    Reading { tasters: 0, average: none, disagreement: none },
+  ]
+  expect salt_of(["Ann,A,8,", "Bo,A,0,"])
+    == [Reading { tasters: 2, average: 4, disagreement: none }]
+}
+
+test "an average stays on the scale" {
+  salt = salt_of(["Ann,A,4,", "Bo,A,8,", "Ann,B,10,", "Bo,C,0,"])
+  expect salt.map(reading => reading.average) == [some(6), some(10), some(0)]
+}
+
+test "being harsh isn't disagreeing" {
+  salt = salt_of(["Ann,A,4,", "Bo,A,8,", "Ann,B,1,", "Bo,B,5,"])
+  expect salt.all(reading => reading.disagreement == 0)
+}
+
+test "a split panel shows its own disagreement, and a lucky agreement shows the usual one" {
+  // Neither is biased. A two-way analysis of variance leaves a mean square of 16 / 2, and the first
+  // dish's variance of 8 becomes 12, since the fit used one of three degrees of freedom.
+  salt = salt_of(["Ann,A,3,", "Bo,A,7,", "Ann,B,7,", "Bo,B,3,", "Ann,C,5,", "Bo,C,5,"])
+  expect salt.map(reading => reading.disagreement) == [some(3.46), some(3.46), some(2.83)]
+}
+
+test "unlinked tasters change nothing" (tastings: Tastings) {
+  panel = panel_from(tastings)
+  var larger = copy panel
+  larger.tasters.extend(["Ann", "Bo"])
+  var dish = Dish.new("Other", 2)
+  dish.record(panel.tasters.size, [some(0), some(10)])
+  dish.record(panel.tasters.size + 1, [some(10), some(1)])
+  larger.dishes.push(dish)
+  for at, readings in readings_of(panel) {
+    for quality, reading in readings {
+      other = readings_of(larger)[at][quality]
+      expect is_close(reading.average, other.average)
+        and is_close(reading.disagreement, other.disagreement)
+    }
+  }
+}
+
+// A value that's halfway between two hundredths may be rounded either way.
+fn is_close(a: Points?, b: Points?) -> Bool {
+  if a is some(x) and b is some(y) { (x - y).abs() <= 0.01 } else { a == b }
+}
+
+test "a taster who turns generous lifts all of their circle's averages alike" (tastings: Tastings) {
+  panel = panel_from(tastings)
+  circles = links.find_circles(panel)
+  members = circles.count(circle => circle == circles[0])
+  var kinder = copy panel
+  for edit dish in kinder.dishes {
+    for edit cell in dish.cells {
+      if edit cell.get(0) is some(opinion) { opinion.total += Points(members * opinion.tastings) }
+    }
+  }
+
+  wide = Scale { low: -100, high: 100 }
+  before = readings_of(panel, wide)
+  after = readings_of(kinder, wide)
+  for at, dish in panel.dishes {
+    for quality, cell in dish.cells {
+      lift: Points = if cell.any((taster, _) => circles[taster] == circles[0]) { 1 } else { 0 }
+      expect is_close(
+        after[at][quality].average,
+        before[at][quality].average.map(was => was + lift),
+      )
+      expect is_close(after[at][quality].disagreement, before[at][quality].disagreement)
+    }
+  }
+}
+
+test "each count is the number of different tasters who wrote a score there" (tastings: Tastings) {
+  panel = panel_from(tastings)
+  for at, readings in readings_of(panel) {
+    for quality, reading in readings {
+      scored = tastings.filter(tasting => {
+        "{tasting.dish}" == panel.dishes[at].name and tasting.scores()[quality] is not none
+      })
+
+      expect reading.tasters == Set.of(scored.map(tasting => tasting.taster)).size
+    }
+  }
+}
