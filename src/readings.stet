@@ -4,7 +4,9 @@ import ./panel { Cell, Dish, Panel }
 import ./scale { Points, Scale, to_points }
 
 // `disagreement` is none if there are too few scores to measure it.
-pub data Reading { tasters: Size, average: Points?, disagreement: Points? }
+pub data Reading { tasters: Size, average: Points?, disagreement: Spread? }
+
+pub type Spread = Points where it >= 0
 
 // The squared deviations of some scores from their cells' means, and their degrees of freedom.
 data Scatter { squares: F64 = 0.0, freedom: Int = 0 }
@@ -77,7 +79,7 @@ fn Calibration.read_cell(self, cell: Cell, quality: Size) -> Reading {
 
 // Returns the standard deviation of a cell's scores, or the usual one for its quality if that's
 // more.
-fn Habits.disagreement(self, scatter: Scatter, quality: Size) -> Points? {
+fn Habits.disagreement(self, scatter: Scatter, quality: Size) -> Spread? {
   // Fitting the biases uses up a degree of freedom for each member but one, and hides that share of
   // the disagreement. If none are left, the corrected scores agree whatever the tasters said.
   freedom_left = @freedom - (@members - 1)

@@ -1,0 +1,46 @@
+// Reads the profiles that the dishes are aiming for.
+import unicode
+import ./panel { Panel }
+import ./scale { Points, Scale }
+import ./sheet { Problem }
+
+// A level for each of the panel's qualities, or none where the chef doesn't mind.
+pub type Target = List<Points?>
+
+// The name of the row for the dishes that have no row of their own.
+const other_dishes = "*"
+
+// Returns each dish's target. A name that the scores don't have is refused, as it's probably a typo
+// that would leave a dish with the wrong target.
+pub fn read(text: Str, panel: Panel, scale: Scale) -> List<Target> {
+  targets = sheet.read(text, ["dish"], scale)
+  quality_keys = panel.qualities.map(name => unicode.name_key(name))
+  positions = targets.qualities.map(name => {
+    quality_keys.find(unicode.name_key(name)) else fail Problem {
+      line: targets.header_line,
+      message: "the scores have no quality called \"{name}\"",
+    }
+  })
+
+  dish_keys = panel.dishes.map(dish => unicode.name_key(dish.name))
+  known_dishes = Set.of(dish_keys)
+  no_target = List<Points?>.filled(panel.qualities.size, none)
+  var by_dish = Map<Text, Target>()
+  for row in targets.rows {
+    name = row.names[0]
+    key = unicode.name_key(name)
+    if key != other_dishes and not known_dishes.has(key) {
+      fail Problem { line: row.line, message: "the scores have no dish called \"{name}\"" }
+    }
+
+    if by_dish.has(key) {
+      fail Problem { line: row.line, message: "\"{name}\" already has a target" }
+    }
+
+    var target = no_target
+    for column, level in row.scores { target[positions[column]] = level }
+    by_dish[key] = target
+  }
+
+  dish_keys.map(key => by_dish.get(key) else by_dish.get(other_dishes) else no_target)
+}
