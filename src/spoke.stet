@@ -12,6 +12,9 @@ pub table Mark | symbol: Str | word: Str {
 // Returns how far the average is above the target.
 pub fn Spoke.difference(self) -> Points? { try @reading.average - try @target }
 
+// Whether there's a target here, but nothing to compare with it.
+pub fn Spoke.lacks_score(self) -> Bool { @target is not none and @reading.average is none }
+
 pub fn Spoke.mark(self) -> Mark? {
   claim if @reading.average is some(average)
       and @target is some(target)
