@@ -1,0 +1,98 @@
+// Puts the steps together, from a panel's scores to all that's printed and drawn.
+import ./bias
+import ./links { keeps_apart, was_scored_by_any }
+import ./panel { Dish, Panel }
+import ./ranking { Entry, Rank }
+import ./readings { Calibration, Reading, is_reading_of }
+import ./ring { Ring }
+import ./scale { Points, Scale, to_points }
+import ./spoke { Spoke }
+import ./spoke_order
+import ./targets { Target }
+
+// One dish's results. `spokes` is in the order of the chart.
+pub data Profile { spokes: List<Spoke>, entry: Entry, rank: Rank? }
+
+// `order` has each spoke's quality. `biases` follows the panel's tasters, with none for one who
+// shared nothing, and `profiles` follows its dishes.
+pub data Analysis { scale: Scale, order: Ring, biases: List<Points?>, profiles: List<Profile> }
+
+pub fn analyze(panel: Panel, targets: [Target], scale: Scale) -> Analysis {
+  claim result.profiles.size == panel.dishes.size
+
+  // Every dish has the same spokes in the same order, each with its own count and target.
+  claim every dish, profile in result.profiles {
+    profile.spokes.size == result.order.size and every at, quality in result.order {
+      is_reading_of(profile.spokes[at].reading, panel.dishes[dish].cells[quality])
+        and profile.spokes[at].target == targets[dish][quality]
+    }
+  }
+
+  // A dish is ranked within its group, and a group never spans a break in the chain of tasters.
+  claim every profile in result.profiles {
+    profile.entry.gap == ranking.mean_gap(profile.spokes)
+      and profile.rank == ranking.rank(profile.entry, result.profiles.map(other => other.entry))
+  }
+
+  claim every team: Set<Size> {
+    if keeps_apart(panel.dishes, team) {
+      every a, first in result.profiles {
+        every b, second in result.profiles {
+          if first.entry.group == second.entry.group {
+            was_scored_by_any(panel.dishes[a], team) == was_scored_by_any(panel.dishes[b], team)
+          }
+        }
+      }
+    }
+  }
+
+  circles = links.find_circles(panel)
+  groups = links.find_groups(panel)
+  biases = bias.estimate(panel, circles)
+  calibration = Calibration.new(panel, circles, biases, scale)
+  readings = panel.dishes.map(dish => calibration.read(dish))
+  order = choose_order(readings, groups, panel.qualities.size)
+  spokes = List.filled_by(readings.size, dish => {
+    order.map(quality => Spoke { reading: readings[dish][quality], target: targets[dish][quality] })
+  })
+
+  Analysis { scale, order, biases: known_biases(biases, circles), profiles: ranked(spokes, groups) }
+}
+
+fn choose_order(readings: [List<Reading>], groups: [Size], quality_count: Size) -> Ring {
+  var by_group = Map<Size, spoke_order.GroupReadings>()
+  for dish, group in groups { by_group.get_or_insert(group, []).push(readings[dish]) }
+  spoke_order.choose(by_group.values(), quality_count)
+}
+
+fn ranked(spokes: [List<Spoke>], groups: [Size]) -> List<Profile> {
+  entries = List.filled_by(spokes.size, dish => {
+    Entry { group: groups[dish], gap: ranking.mean_gap(spokes[dish]) }
+  })
+
+  List.filled_by(spokes.size, dish => {
+    Profile {
+      spokes: spokes[dish],
+      entry: entries[dish],
+      rank: ranking.rank(entries[dish], entries),
+    }
+  })
+}
+
+fn known_biases(biases: [F64], circles: [Size]) -> List<Points?> {
+  var sizes = List.filled(circles.size, 0)
+  for circle in circles { sizes[circle] += 1 }
+  List.filled_by(biases.size, taster => {
+    if sizes[circles[taster]] > 1 { some(to_points(biases[taster])) } else { none }
+  })
+}
+
+// Returns each group's dishes, closest to target first, and then those that aren't ranked. The
+// groups are in the order of the file, which says nothing about how good they are.
+pub fn Analysis.groups(self) -> List<List<Size>> {
+  var by_group = Map<Size, List<Size>>()
+  for dish, profile in @profiles { by_group.get_or_insert(profile.entry.group, []).push(dish) }
+  by_group.map((_, dishes) => {
+    dishes.sorted_by(dish => @profiles[dish].rank?.place else @profiles.size + 1)
+  })
+}

@@ -1,0 +1,54 @@
+import ./samples { Tastings, panel_from, panel_of, ten }
+
+// Every dish aims for a salt level of 5.
+fn analysis_of(panel: Panel) -> Analysis {
+  analyze(panel, targets.read("dish,salt\n*,5", panel, ten), ten)
+}
+
+test "the correction can change the winner" {
+  // C has the raw score that's on target, but only because Bo is generous.
+  analysis = analysis_of(panel_of(["Ann,A,7,", "Bo,A,9,", "Bo,C,5,", "Ann,B,4,"]))
+  expect analysis.biases == [some(-1), some(1)]
+  expect analysis.groups() == [[2, 1, 0]]
+}
+
+test "a perfect dish from other tasters is listed apart, and isn't ranked" {
+  analysis = analysis_of(panel_of(["Ann,A,,1", "Bo,B,5,", "Ann,C,9,", "Ann,D,8,"]))
+  expect analysis.groups() == [[3, 2, 0], [1]]
+  expect analysis.profiles.map(profile => profile.rank?.place) == [none, none, some(2), some(1)]
+  expect analysis.biases == [none, none]
+}
+
+test "a chain of shared tasters joins any two dishes that are listed together" (
+  tastings: Tastings,
+) {
+  panel = panel_from(tastings)
+  groups = analysis_of(panel).groups()
+  expect groups.flat_map(group => group).sorted()
+    == List<Size>.filled_by(panel.dishes.size, dish => dish)
+
+  scored = tastings.filter(tasting => tasting.salt is not none or tasting.heat is not none)
+  for group in groups {
+    var reached = Set.of([panel.dishes[group[0]].name])
+    for _ in panel.dishes {
+      tasters = scored.filter(row => reached.has("{row.dish}")).map(row => row.taster)
+      reached.extend(scored.filter(row => tasters.has(row.taster)).map(row => "{row.dish}"))
+    }
+
+    expect group.all(dish => reached.has(panel.dishes[dish].name))
+  }
+}
+
+test "with whole tastings, dishes that share a taster are listed together" (tastings: Tastings) {
+  whole =
+    tastings.map(row => samples.Tasting { ..row, salt: row.salt else 0, heat: row.heat else 0 })
+  panel = panel_from(whole)
+  profiles = analysis_of(panel).profiles
+  for a, first in panel.dishes {
+    for b, second in panel.dishes {
+      if first.cells[0].any((taster, _) => second.cells[0].has(taster)) {
+        expect profiles[a].entry.group == profiles[b].entry.group
+      }
+    }
+  }
+}
