@@ -1,0 +1,93 @@
+// These tests run the real main on a simulated machine.
+import server/scenarios { CommandResult, run_command, write_file }
+
+const scores = """
+  taster,dish,salt,heat
+  Ann,Soup,4,2
+  Bo,Soup,6,4
+  Ann,Stew,7,
+  Bo,Stew,9,
+  Ann,Curry,4,6
+  Cy,Tart,1,0
+  Cy,Tart,2,
+  """
+
+fn with_tool(scene: fn()) {
+  files = [("scores", scores), ("targets", "dish,salt,heat\n*,5,5\nCurry,5,6\n")]
+  scenarios.run(main, autostart: false, files: files.map(x => (x.0, x.1.bytes)), scene)
+}
+
+test "prints the whole report" with scenarios {
+  expected = """
+    Scale: 0 to 10
+    Spokes: salt, heat
+    Shared tasters don't link these groups well enough to compare them.
+
+    == Group A ==
+
+    Taster  Dishes  Shared   Bias
+    Ann          3       2  -1.00
+    Bo           2       2  +1.00
+
+    Curry
+    No. 1 of 2 in its group · mean gap 0.50
+    Quality  Tasters   Raw  Adjusted  Target    Gap  Disagreement
+    salt           1  4.00      5.00    5.00   0.00             -
+    heat           1  6.00      7.00    6.00  +1.00             -
+
+    Soup
+    No. 2 of 2 in its group · mean gap 1.00
+    Quality  Tasters   Raw  Adjusted  Target    Gap  Disagreement
+    salt           2  5.00      5.00    5.00   0.00          0.00
+    heat           2  3.00      3.00    5.00  -2.00          0.00  ▼ too low
+
+    Stew
+    Not ranked: no score for 1 target quality
+    Quality  Tasters   Raw  Adjusted  Target    Gap  Disagreement
+    salt           2  8.00      8.00    5.00  +3.00          0.00  ▲ too high
+    heat           0     -         -    5.00      -             -
+
+    == Group B ==
+
+    Taster  Dishes  Shared     Bias
+    Cy           1       0  unknown
+
+    Tart
+    Not ranked: no comparable dish · mean gap 4.25
+    Quality  Tasters   Raw  Adjusted  Target    Gap  Disagreement
+    salt           1  1.50      1.50    5.00  -3.50             -
+    heat           1  0.00      0.00    5.00  -5.00             -
+    Repeated scores were averaged for: Cy
+
+    """
+  with_tool(() => {
+    expect run_command("scores targets") == CommandResult { stdout: expected }
+  })
+}
+
+test "a mistake is reported with its file, and nothing is printed" with scenarios {
+  with_tool(() => {
+    expect run_command("scores targets --max 5") == CommandResult {
+      exit_code: 1,
+      stderr: "radar: scores:3: salt is 6, which is off the scale of 0 to 5\n",
+    }
+
+    expect run_command("scores scores") == CommandResult {
+      exit_code: 1,
+      stderr: "radar: scores:2: taster is \"Ann\", which isn't a number\n",
+    }
+
+    expect run_command("scores x")
+      == CommandResult { exit_code: 2, stderr: "radar: \"x\": no such file or folder\n" }
+    expect run_command("scores targets --min 10").exit_code == 2
+  })
+}
+
+test "a name can't send control characters to the terminal" with scenarios {
+  with_tool(() => {
+    write_file("scores", "taster,dish,s\u{1b}[2J\nA\u{1b}[2J,B\u{1b}[2J,1\nA\u{1b}[2J,B\u{1b}[2J,1")
+    write_file("targets", "dish,s\u{1b}[2J\n*,1")
+    result = run_command("scores targets")
+    expect result.exit_code == 0 and not result.stdout.contains("\u{1b}")
+  })
+}

@@ -1,0 +1,94 @@
+// Writes the analysis as plain text.
+import math
+import printf
+import unicode
+import ./analysis { Analysis, Profile }
+import ./panel { Cell, Dish, Panel }
+import ./scale { Points, to_points }
+import ./spoke { Spoke }
+import ./wording
+
+pub fn text(panel: Panel, analysis: Analysis) -> Text {
+  spoke_names = analysis.order.map(quality => panel.qualities[quality]).join(", ")
+  var out = "Scale: {analysis.scale.low} to {analysis.scale.high}\n"
+  out.add(line("Spokes: {spoke_names}"))
+  groups = analysis.groups()
+  if groups.size > 1 { out.add(line(wording.groups_warning)) }
+
+  for position, dishes in groups {
+    out.add("\n== {wording.group_name(position)} ==\n")
+    out.add(taster_table(panel, analysis, dishes))
+    for dish in dishes {
+      out.add(dish_section(panel, analysis.order, panel.dishes[dish], analysis.profiles[dish]))
+    }
+  }
+
+  out
+}
+
+// Lists whoever scored these dishes. It's empty if nobody did.
+fn taster_table(panel: Panel, analysis: Analysis, dishes: [Size]) -> Text {
+  var tasted = Map<Size, Int>(), shared = Map<Size, Int>()
+  for dish in dishes {
+    cells = panel.dishes[dish].cells
+    for taster in tasters_in(cells) { tasted.increment(taster) }
+    for taster in tasters_in(cells.filter(cell => cell.size > 1)) { shared.increment(taster) }
+  }
+
+  if tasted.is_empty() { return "" }
+  var rows: List<List<Text>> = [["Taster", "Dishes", "Shared", "Bias"]]
+  for taster in tasted.keys().sorted() {
+    bias = analysis.biases[taster].map(points => wording.signed(points)) else "unknown"
+    rows.push([panel.tasters[taster], "{tasted[taster]}", "{shared.get(taster) else 0}", bias])
+  }
+
+  "\n{unicode.format_table(rows, [:left, :right, :right, :right])}"
+}
+
+fn tasters_in(cells: [Cell]) -> Set<Size> { Set.of(cells.flat_map(cell => cell.keys())) }
+
+fn dish_section(panel: Panel, order: [Size], dish: Dish, profile: Profile) -> Text {
+  var rows: List<List<Text>> = [
+    ["Quality", "Tasters", "Raw", "Adjusted", "Target", "Gap", "Disagreement"],
+  ]
+  for at, quality in order {
+    rows.push(spoke_row(panel.qualities[quality], dish.cells[quality], profile.spokes[at]))
+  }
+
+  var out = "\n{line(dish.name)}{line(wording.standing(profile))}"
+  out.add(unicode.format_table(rows, [:left, :right, :right, :right, :right, :right, :right]))
+
+  // A repeat may be a row with the wrong name on it, so it's pointed out.
+  repeaters =
+    Set.of(dish.cells.flat_map(cell => cell.keys().filter(taster => cell[taster].tastings > 1)))
+  if not repeaters.is_empty() {
+    names = repeaters.map(taster => panel.tasters[taster]).join(", ")
+    out.add(line("Repeated scores were averaged for: {names}"))
+  }
+
+  out
+}
+
+fn spoke_row(quality: Str, cell: Cell, spoke: Spoke) -> List<Text> {
+  var row: List<Text> = [
+    quality,
+    "{spoke.reading.tasters}",
+    or_dash(raw_average(cell)),
+    or_dash(spoke.reading.average),
+    or_dash(spoke.target),
+    spoke.difference().map(points => wording.signed(points)) else "-",
+    or_dash(spoke.reading.disagreement),
+  ]
+  if spoke.mark() is some(mark) { row.push("{mark.symbol} {mark.word}") }
+  row
+}
+
+fn raw_average(cell: Cell) -> Points? {
+  if cell.is_empty() { return none }
+  to_points(math.sum_of(cell.values(), opinion => opinion.score()) / F64(cell.size))
+}
+
+fn or_dash(value: Points?) -> Text { value.map(points => "{points}") else "-" }
+
+// Names come from a file, so they may hold a terminal's control characters.
+fn line(words: Str) -> Text { "{printf.replace_control_chars(words)}\n" }
