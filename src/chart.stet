@@ -1,0 +1,125 @@
+// Draws one dish's radar chart, around the origin.
+import markup
+import ./axes { Axes, Extent, Point }
+import ./lettering { Line, px }
+import ./scale { Points }
+import ./spoke { Mark, Spoke }
+import ./wording
+
+const max_name_width = 120.0
+
+// `qualities` has the spokes' names.
+pub fn draw(axes: Axes, qualities: [Text], spokes: [Spoke]) -> Html {
+  var parts = rings(axes)
+  parts.append(outline(axes, spokes.map(spoke => spoke.reading.average), "dish"))
+  parts.append(outline(axes, spokes.map(spoke => spoke.target), "aim"))
+  for at, spoke in spokes {
+    lines = label(qualities[at], spoke)
+    center = axes.labels[at].center
+    top = Point { x: center.x, y: center.y - lettering.extent(lines).height / 2.0 }
+    parts.push("<g class='spoke'>{draw_spoke(axes, at, spoke)}{lettering.draw(lines, top)}</g>\n")
+  }
+
+  "<g class='chart'>{parts}{ring_numbers(axes)}</g>"
+}
+
+pub fn label(quality: Str, spoke: Spoke) -> List<Line> {
+  var lines = lettering.wrap(quality, :quality, max_name_width)
+  lines.push(value_line(spoke))
+  if spoke.mark() is some(mark) and spoke.difference() is some(difference) {
+    style: lettering.Style = match mark {
+      :too_high => :too_high
+      :too_low => :too_low
+    }
+
+    lines.push(Line { text: "{mark.symbol} {wording.signed(difference)}", style })
+  }
+
+  lines
+}
+
+fn value_line(spoke: Spoke) -> Line {
+  count = spoke.reading.tasters
+  average = spoke.reading.average else return Line { text: "no score · n={count}", style: :missing }
+  Line { text: "{average} · n={count}", style: :value }
+}
+
+fn rings(axes: Axes) -> List<Html> {
+  axes.rings().map(value => "<circle class='ring' r='{px(axes.distance(value))}'/>")
+}
+
+fn ring_numbers(axes: Axes) -> List<Html> {
+  axes.rings().map(value => {
+    at = axes.number_point(value)
+    number = value.text().without_trailing_zeros()
+    "<text class='number' x='{px(at.x)}' y='{px(at.y + 3.0)}'>{number}</text>"
+  })
+}
+
+// Joins the values on neighboring spokes. A missing value leaves a gap, and then the shape isn't
+// filled, since any edge across that spoke would suggest a score.
+fn outline(axes: Axes, values: [Points?], kind: Str) -> List<Html> {
+  var parts = List<Html>()
+  if values.size < 3 { return parts }
+
+  points = List.filled_by(values.size, at => values[at].map(value => axes.point(at, value)))
+  if points.all(point => point is not none) {
+    corners =
+      points.filter_map(point => point).map(point => "{px(point.x)},{px(point.y)}").join(" ")
+    parts.push("<polygon class='{kind}' points='{corners}'/>")
+    return parts
+  }
+
+  for at, point in points {
+    if point is some(from) and points[(at + 1) % points.size] is some(to) {
+      parts.push(
+        "<line class='{kind}' x1='{px(from.x)}' y1='{px(from.y)}' x2='{px(to.x)}' y2='{px(to.y)}'/>"
+      )
+    }
+  }
+
+  parts
+}
+
+// Draws the spoke pointing up, and then turns it into place.
+fn draw_spoke(axes: Axes, at: Size, spoke: Spoke) -> Html {
+  var parts = List<Html>()
+  kind = if spoke.reading.average is none { "axis unscored" } else { "axis" }
+  parts.push(stretch(axes, Points(Int(axes.scale.low)), Points(Int(axes.scale.high)), kind))
+  if spoke.reading.average is some(average) {
+    if spoke.reading.disagreement is some(spread) {
+      parts.push(stretch(axes, average - spread, average + spread, "spread"))
+    }
+
+    if spoke.mark() is some(mark) and spoke.target is some(target) {
+      parts.push(stretch(axes, target, average, "gap {mark.name}"))
+    }
+  }
+
+  if spoke.target is some(target) { parts.push(target_tick(-axes.distance(target))) }
+  if spoke.reading.average is some(average) {
+    parts.push(
+      dot(-axes.distance(average), is_solid: spoke.reading.disagreement is not none, spoke.mark())
+    )
+  }
+
+  "<g transform='rotate({axes.degrees(at).round_to(3)})'>{parts}</g>"
+}
+
+fn stretch(axes: Axes, from: Points, to: Points, kind: Str) -> Html {
+  "<line class='{kind}' y1='{px(-axes.distance(from))}' y2='{px(-axes.distance(to))}'/>"
+}
+
+pub fn target_tick(y: F64) -> Html {
+  "<line class='target' x1='-7' x2='7' y1='{px(y)}' y2='{px(y)}'/>"
+}
+
+// A dot is hollow if its disagreement is unknown, so that the lack of a mark isn't read as a pass.
+pub fn dot(y: F64, is_solid: Bool, mark: Mark?) -> Html {
+  if mark is some(reason) {
+    return "<circle class='dot {reason.name}' cy='{px(y)}' r='5.5'/>"
+  }
+
+  kind = if is_solid { "dot" } else { "dot hollow" }
+  "<circle class='{kind}' cy='{px(y)}' r='4'/>"
+}
