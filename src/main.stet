@@ -1,9 +1,10 @@
-// The command: it reads the two files and prints the report.
+// The command: it reads the two files, saves the charts and prints the report.
 import cli
 import io
 import system
 import ./analysis
 import ./panel
+import ./poster
 import ./report
 import ./scale { Scale }
 import ./sheet
@@ -13,13 +14,14 @@ import ./targets
 data Options {
   scores: cli.File,   // a CSV file with the columns taster and dish, and one for each quality
   targets: cli.File,  // a CSV file with the column dish and some qualities; dish * means the rest
+  out: cli.File?,     // save the radar charts in this SVG file
   min: i32 = 0,       // the lowest score on the scale
   max: i32 = 10,      // the highest score on the scale
 } where min < max, "--min has to be less than --max"
 
-Options is cli.Cli { scores as "SCORES", targets as "TARGETS" }
+Options is cli.Cli { scores as "SCORES", targets as "TARGETS", out as "-o --out" }
 
-type Failure = bad_data(Text) | read_failed(Text) | write_failed(Text)
+type Failure = bad_data(Text) | bad_usage(Text) | read_failed(Text) | write_failed(Text)
 
 // Reads a file and parses it, and adds the file's name to any problem.
 fn load<T: Owned>(file: cli.File, parse: fn(Str) -> T fails sheet.Problem) -> T {
@@ -29,11 +31,26 @@ fn load<T: Owned>(file: cli.File, parse: fn(Str) -> T fails sheet.Problem) -> T 
   }
 }
 
+fn save_charts(out: cli.File, svg: Str, options: Options) {
+  if io.is_same_file(out.path(), options.scores.path())
+      or io.is_same_file(out.path(), options.targets.path()) {
+    fail Failure.bad_usage("--out would overwrite an input")
+  }
+
+  io.save_or_print(out.path(), add => add(svg))
+}
+
 fn run(options: Options) {
   range = Scale { low: options.min, high: options.max }
   scores = load(options.scores, text => panel.read(text, range))
   aims = load(options.targets, text => targets.read(text, scores, range))
   results = analysis.analyze(scores, aims, range)
+  if options.out is some(out) {
+    save_charts(out, poster.svg(scores, results), options) catch io.Error(e) {
+      fail Failure.write_failed("the charts weren't saved: {e}")
+    }
+  }
+
   io.with_stdout(add => add(report.text(scores, results))) catch e {
     fail Failure.write_failed("the report is incomplete: {e}")
   }
@@ -48,7 +65,7 @@ fn main() -> u8 {
   run(options) catch failure {
     return match failure {
       :bad_data(message) => complain(1, message)
-      :read_failed(message) => complain(2, message)
+      :bad_usage(message) | :read_failed(message) => complain(2, message)
       :write_failed(message) => complain(3, message)
     }
   }

@@ -1,5 +1,5 @@
 // These tests run the real main on a simulated machine.
-import server/scenarios { CommandResult, run_command, write_file }
+import server/scenarios { CommandResult, check_all_or_nothing, read_file, run_command, write_file }
 
 const scores = """
   taster,dish,salt,heat
@@ -89,5 +89,37 @@ test "a name can't send control characters to the terminal" with scenarios {
     write_file("targets", "dish,s\u{1b}[2J\n*,1")
     result = run_command("scores targets")
     expect result.exit_code == 0 and not result.stdout.contains("\u{1b}")
+  })
+}
+
+test "saves a chart for each dish, and still prints the report" with scenarios {
+  with_tool(() => {
+    expect run_command("scores targets -o out.svg") == run_command("scores targets")
+    svg = read_file("out.svg") else panic("the charts were saved")
+    expect svg.count("class='chart'") == 4 and svg.contains(">Group B<")
+  })
+}
+
+test "the charts never replace an input" with scenarios {
+  with_tool(() => {
+    input = each("scores", "./targets")
+    before = read_file(input)
+    expect run_command("scores targets -o {input}")
+      == CommandResult { exit_code: 2, stderr: "radar: --out would overwrite an input\n" }
+    expect read_file(input) == before
+  })
+}
+
+test "charts that can't be saved are reported" with scenarios {
+  with_tool(() => {
+    result = run_command("scores targets -o nowhere/out.svg")
+    expect result.exit_code == 3 and result.stderr.starts_with("radar: the charts weren't saved")
+  })
+}
+
+test "whatever fails, the file has the old charts or the new ones" with scenarios {
+  with_tool(() => {
+    write_file("out.svg", "the old charts")
+    check_all_or_nothing("scores targets -o out.svg")
   })
 }

@@ -1,0 +1,161 @@
+// Lays out the SVG file: a key, and then each group's dishes on cards of one size.
+import markup
+import ./analysis { Analysis }
+import ./axes { Axes, Extent, Point }
+import ./chart
+import ./lettering { Line, px }
+import ./panel { Panel }
+import ./wording
+
+const style: Html = embed "style.svg"
+
+const margin = 28.0
+const spacing = 16.0
+const max_columns = 3
+const key_entry = Extent { width: 350.0, height: 22.0 }
+
+// The parts drawn so far, which reach down to `bottom`.
+type Page { width: F64, bottom: F64 = margin, parts: List<Html> = [] }
+
+pub fn svg(panel: Panel, analysis: Analysis) -> Text {
+  qualities = analysis.order.map(quality => panel.qualities[quality])
+  axes = shared_axes(analysis, qualities)
+  captions = List.filled_by(panel.dishes.size, dish => {
+    lettering.wrap(panel.dishes[dish].name, :heading, axes.extent().width)
+      + lettering.wrap(wording.standing(analysis.profiles[dish]), :note, axes.extent().width)
+  })
+
+  caption = enclosing(captions.map(lines => lettering.extent(lines)))
+  card = Extent {
+    width: max(axes.extent().width, caption.width) + 2.0 * spacing,
+    height: caption.height + axes.extent().height + 2.5 * spacing,
+  }
+
+  groups = analysis.groups()
+  columns = min(max_columns, groups.map(dishes => dishes.size).max() else panic("there's a dish"))
+  var page = Page { width: F64(columns) * (card.width + spacing) - spacing }
+  page.add_header(analysis, groups.size)
+  for position, dishes in groups {
+    if groups.size > 1 { page.add_text(wording.group_name(position), :title) }
+    for row in dishes.chunks(columns) {
+      page.add_row(card, row.map(dish => {
+        draw_card(
+          card,
+          captions[dish],
+          axes,
+          chart.draw(axes, qualities, analysis.profiles[dish].spokes),
+        )
+      }))
+    }
+  }
+
+  page.finish()
+}
+
+// Leaves each spoke room for the largest label that any dish has there.
+fn shared_axes(analysis: Analysis, qualities: [Text]) -> Axes {
+  Axes.new(analysis.scale, List.filled_by(qualities.size, at => {
+    enclosing(
+      analysis.profiles.map(
+        profile => lettering.extent(chart.label(qualities[at], profile.spokes[at]))
+      )
+    )
+  }))
+}
+
+fn enclosing(extents: [Extent]) -> Extent {
+  var all = Extent { width: 0.0, height: 0.0 }
+  for extent in extents {
+    all = Extent { width: max(all.width, extent.width), height: max(all.height, extent.height) }
+  }
+
+  all
+}
+
+fn draw_card(card: Extent, caption: [Line], axes: Axes, radar: Html) -> Html {
+  center = Point { x: card.width / 2.0, y: card.height - spacing - axes.extent().height / 2.0 }
+  frame: Html = "<rect class='card' width='{px(card.width)}' height='{px(card.height)}' rx='10'/>"
+  "{frame}{lettering.draw(caption, Point { x: spacing, y: spacing * 0.75 })}\n{moved(radar, center)}"
+}
+
+fn moved(part: Html, to: Point) -> Html {
+  "<g transform='translate({px(to.x)} {px(to.y)})'>{part}</g>\n"
+}
+
+fn Page.add_header(edit self, analysis: Analysis, group_count: Size) {
+  @add_text("Tasting panel", :title)
+  var note = "Scores from {analysis.scale.low} to {analysis.scale.high}, "
+  note.add("corrected for harsh and generous tasters. n is the number of tasters. ")
+  note.add("The mean gap is a dish's average distance from its target.")
+  if group_count > 1 { note.add("\n{wording.groups_warning}") }
+  @add_text(note, :note)
+
+  columns = (@width / key_entry.width).to_int_clamped(1, max_columns)
+  for row in key().chunks(columns) {
+    for column, (sample, meaning) in row {
+      words = lettering.draw([Line { text: meaning, style: :note }], Point { x: 26.0, y: -8.0 })
+      at = Point {
+        x: margin + 18.0 + F64(column) * key_entry.width,
+        y: @bottom + key_entry.height / 2.0,
+      }
+
+      @parts.push(moved("{sample}{words}", at))
+    }
+
+    @bottom += key_entry.height
+  }
+
+  @bottom += spacing
+}
+
+// Returns a sample of each thing on a chart, and what it means.
+fn key() -> List<(Html, Text)> {
+  dot = chart.dot(0.0, true, none)
+  [
+    ("<line class='dish' x1='-18' x2='18'/>{dot}", "The dish's adjusted average"),
+    (
+      "<line class='aim' x1='-18' x2='18'/><g transform='rotate(90)'>{chart.target_tick(0.0)}</g>",
+      "Its target",
+    ),
+    ("<line class='spread' x1='-18' x2='18'/>{dot}", "The panel's disagreement, on each side"),
+    (
+      "<line class='gap too_high' x1='-18'/>{chart.dot(0.0, true, :too_high)}",
+      "▲ Above target by more than the disagreement",
+    ),
+    (
+      "<line class='gap too_low' x2='18'/>{chart.dot(0.0, true, :too_low)}",
+      "▼ Below target by more than the disagreement",
+    ),
+    (chart.dot(0.0, false, none), "Too few scores to measure disagreement"),
+  ]
+}
+
+fn Page.add_text(edit self, text: Str, text_style: lettering.Style) {
+  lines = lettering.wrap(text, text_style, @width)
+  @parts.append(lettering.draw(lines, Point { x: margin, y: @bottom }))
+  @bottom += lettering.extent(lines).height + spacing / 2.0
+}
+
+fn Page.add_row(edit self, card: Extent, cards: [Html]) {
+  for column, drawing in cards {
+    @parts.push(moved(drawing, Point {
+      x: margin + F64(column) * (card.width + spacing),
+      y: @bottom,
+    }))
+  }
+
+  @bottom += card.height + spacing
+}
+
+fn Page.finish(self) -> Text {
+  width = px((@width + 2.0 * margin).ceil())
+  height = px((@bottom - spacing + margin).ceil())
+  document: Html = """
+    <svg xmlns='http://www.w3.org/2000/svg' width='{width}' height='{height}' viewBox='0 0 {width} {height}'>
+    <title>Tasting panel</title>
+    {style}<rect class='paper' width='{width}' height='{height}'/>
+    {@parts}</svg>
+
+    """
+  document.xml()
+}

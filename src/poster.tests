@@ -1,0 +1,40 @@
+import ./report
+import ./samples { Tastings, panel_from, panel_of, ten }
+import ./sheet
+import ./targets
+
+fn analysis_of(panel: Panel) -> Analysis {
+  analysis.analyze(panel, targets.read("dish,salt\n*,5", panel, ten), ten)
+}
+
+// Returns what lies between each `open` and the next `close`.
+fn pieces(svg: Str, open: Str, close: Str) -> List<Text> {
+  svg.split_text(open).list()[1..].map(rest => Text(rest.cut_text(close).0))
+}
+
+test "every chart has the same spokes and the same rings" (tastings: Tastings) {
+  panel = panel_from(tastings)
+  charts = pieces(svg(panel, analysis_of(panel)), "<g class='chart'>", "<rect")
+  expect charts.size == panel.dishes.size
+  for drawing in charts {
+    expect pieces(drawing, "<text class='quality'", "<").map(tag => Text(tag.cut('>').1 else ""))
+      == ["salt", "heat"]
+    expect pieces(drawing, "<circle class='ring'", ">")
+      == pieces(charts[0], "<circle class='ring'", ">")
+  }
+}
+
+test "a name can't add markup" {
+  panel = panel_of(["Ann,<script>&,1,1"])
+  expect svg(panel, analysis_of(panel)).contains(">&lt;script&gt;&amp;<")
+}
+
+test "a damaged file is either refused or drawn" (position: u8, replacement: u8?) {
+  var bytes = copy "taster,dish,salt,heat\nAnn,A,1.5,\nBo,\"A\",2,-\nBo,B,10,0\n".bytes
+  at = Int(position) % bytes.size
+  if replacement is some(byte) { bytes[at] = byte } else { bytes.truncate(at) }
+  scores = panel.read(bytes.utf8_lossy(), ten) catch sheet.Problem(_) { return }
+  results = analysis_of(scores) catch sheet.Problem(_) { return }
+  expect not svg(scores, results).contains("NaN")
+    and not report.text(scores, results).contains("NaN")
+}
