@@ -1,0 +1,26 @@
+#!/bin/sh
+# Runs the built program on a panel far larger than a kitchen's: 2,000 tasters in one long chain,
+# 2,000 dishes and 16 qualities, which is the most that get the exact search for their order.
+set -e
+
+awk 'BEGIN {
+  printf "taster,dish"
+  for (q = 0; q < 16; q++) printf ",q%d", q
+  print ""
+  for (dish = 0; dish < 2000; dish++) {
+    for (taster = dish; taster < dish + 3 && taster < 2000; taster++) {
+      printf "t%d,d%d", taster, dish
+      for (q = 0; q < 16; q++) printf ",%d", 1 + (dish * (q + 1)) % 7 + 2 * (taster % 2)
+      print ""
+    }
+  }
+}' > scores.csv
+printf 'dish,q0\n*,5\n' > targets.csv
+
+"$PROGRAM" scores.csv targets.csv -o charts.svg > report
+
+# Every other taster gives two points more than the rest.
+test "$(grep -c '^t[0-9]*[02468] .* -1\.00$' report)" = 1000
+test "$(grep -c '^t[0-9]*[13579] .* +1\.00$' report)" = 1000
+test "$(grep -c ' of 2000 in its group' report)" = 2000
+test "$(grep -c "class='chart'" charts.svg)" = 2000
