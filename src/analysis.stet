@@ -18,7 +18,7 @@ pub data Profile { spokes: List<Spoke>, entry: Entry, rank: Rank? }
 pub data Analysis { scale: Scale, order: Ring, biases: List<Points?>, profiles: List<Profile> }
 
 pub fn analyze(panel: Panel, targets: [Target], scale: Scale) -> Analysis {
-  claim result.profiles.size == panel.dishes.size
+  claim result.profiles.size == panel.dishes.size and result.order.size == panel.qualities.size
 
   // Every dish has the same spokes in the same order, each with its own count and target.
   claim every dish, profile in result.profiles {

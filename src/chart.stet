@@ -24,6 +24,9 @@ pub fn draw(axes: Axes, qualities: [Text], spokes: [Spoke]) -> Html {
 }
 
 pub fn label(quality: Str, spoke: Spoke) -> List<Line> {
+  // Every label ends a line with its count of tasters.
+  claim result.any(line => line.text.ends_with(" · n={spoke.reading.tasters}"))
+
   var lines = lettering.wrap(quality, :quality, max_name_width)
   lines.push(value_line(spoke))
   if spoke.mark() is some(mark) and spoke.difference() is some(difference) {

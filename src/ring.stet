@@ -9,6 +9,8 @@ const max_exact_size = 16
 // Returns the shortest ring of up to 16 items, and a short one of more. It begins with item 0, and
 // keeps the given order if nothing beats it. `distances` is a symmetric table.
 pub fn shortest(distances: [List<Int>]) -> Ring {
+  claim result.size == distances.size
+
   given = List<Size>.filled_by(distances.size, item => item)
   if given.size <= 3 { return given }
 
@@ -46,7 +48,7 @@ fn exact_ring(distances: [List<Int>]) -> List<Size> {
   }
 
   var ring: List<Size> = [0], visited = 1
-  while visited != everything {
+  for _ in 1..size {
     next = best_step(visited, distances[ring[ring.size - 1]], to_finish).item
     ring.push(next)
     visited |= 1 << next
