@@ -15,7 +15,7 @@ pub type Axes {
 
 // The lowest score lies on this ring and not at the center, so it can't be taken for a missing one.
 const hub_radius = 16.0
-const least_radius = 130.0
+const least_radius = 160.0
 const label_margin = 10.0
 
 // Makes the charts just large enough that labels of these sizes don't overlap.

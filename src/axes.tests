@@ -4,8 +4,8 @@ fn rings_of(low: i32, high: i32) -> List<Points> { Axes.new(Scale { low, high },
 
 test "the scale runs evenly from the hub to the rim, starting upward and going clockwise" {
   axes = Axes.new(Scale { low: 1, high: 9 }, [small, small, small, small])
-  expect [axes.distance(1), axes.distance(5), axes.distance(9)] == [16.0, 73.0, 130.0]
-  expect axes.point(0, 9).y == -130.0 and axes.point(1, 9).x == 130.0 and axes.degrees(1) == 90.0
+  expect [axes.distance(1), axes.distance(5), axes.distance(9)] == [16.0, 88.0, 160.0]
+  expect axes.point(0, 9).y == -160.0 and axes.point(1, 9).x == 160.0 and axes.degrees(1) == 90.0
 }
 
 test "rings fall on round numbers" {

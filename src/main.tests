@@ -53,7 +53,7 @@ test "prints the whole report" with scenarios {
     Cy           1       0  unknown
 
     Tart
-    Not ranked: no comparable dish · mean gap 4.25
+    Not ranked: no rival in its group · mean gap 4.25
     Quality  Tasters   Raw  Adjusted  Target    Gap  Disagreement
     salt           1  1.50      1.50    5.00  -3.50             -
     heat           1  0.00      0.00    5.00  -5.00             -

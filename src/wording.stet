@@ -22,7 +22,7 @@ pub fn standing(profile: Profile) -> Text {
     return "Not ranked: no score for {unscored.with_noun("target quality", "target qualities")}"
   }
 
-  rank = profile.rank else return "Not ranked: no comparable dish · mean gap {gap}"
+  rank = profile.rank else return "Not ranked: no rival in its group · mean gap {gap}"
   "No. {rank.place} of {rank.out_of} in its group · mean gap {gap}"
 }
 
