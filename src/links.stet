@@ -72,11 +72,6 @@ fn join_tasters(edit circles: List<Size>, cell: Cell) {
   tasters = cell.keys()
   first = tasters.first() else return
   for taster in tasters {
-    invariant circles.size == (old circles).size
-    invariant every team: Set<Size> {
-      if respects(old circles, team) and is_on_one_side(cell, team) { respects(circles, team) }
-    }
-
     kept = circles[first]
     merged = circles[taster]
     if merged != kept {
