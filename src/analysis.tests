@@ -52,3 +52,22 @@ test "with whole tastings, dishes that share a taster are listed together" (tast
     }
   }
 }
+
+test "a tart with no heat isn't too hot, though its tasters are harsh" {
+  scores = """
+    taster,dish,salt,acid,heat
+    Ana,Laksa,3,3,2
+    Ben,Laksa,3,4,2
+    Cy,Laksa,7,7,6
+    Dev,Laksa,7,8,6
+    Ana,Tart,3,3,0
+    Ben,Tart,3,4,0
+    """
+  tasted = panel.read(scores, ten)
+  aims = targets.read("dish,salt,acid,heat\nLaksa,5,5,4\nTart,5,5,0", tasted, ten)
+  profiles = analyze(tasted, aims, ten).profiles
+  heat = profiles[1].spokes[2]
+  expect heat.reading == Reading { tasters: 2, average: 0, disagreement: 0 }
+  expect heat.mark() is none
+  expect profiles.map(profile => profile.rank?.place) == [some(1), some(1)]
+}
