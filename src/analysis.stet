@@ -1,7 +1,7 @@
 // Puts the steps together, from a panel's scores to all that's printed and drawn.
 import ./bias
 import ./links { keeps_apart, was_scored_by_any }
-import ./panel { Dish, Panel }
+import ./panel { Dish, Panel, is_absent }
 import ./ranking { Entry, Rank }
 import ./readings { Calibration, Reading, is_reading_of }
 import ./ring { Ring }
@@ -23,8 +23,19 @@ pub fn analyze(panel: Panel, targets: [Target], scale: Scale) -> Analysis {
   // Every dish has the same spokes in the same order, each with its own count and target.
   claim every dish, profile in result.profiles {
     profile.spokes.size == result.order.size and every at, quality in result.order {
-      is_reading_of(profile.spokes[at].reading, panel.dishes[dish].cells[quality])
+      is_reading_of(profile.spokes[at].reading, panel.dishes[dish].cells[quality], scale)
         and profile.spokes[at].target == targets[dish][quality]
+    }
+  }
+
+  // A chef is never told to cut down on what isn't there, given a target that's on the scale.
+  claim every dish, profile in result.profiles {
+    every at, quality in result.order {
+      if is_absent(panel.dishes[dish].cells[quality], scale)
+          and targets[dish][quality] is some(target)
+          and target >= scale.lowest() {
+        profile.spokes[at].mark() != :too_high
+      }
     }
   }
 

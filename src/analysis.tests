@@ -1,4 +1,6 @@
-import ./samples { Tastings, panel_from, panel_of, ten }
+import ./samples {
+  Few, Tastings, has_only_zeros, panel_from, panel_of, ten, ten_from, with_no_heat,
+}
 
 // Every dish aims for a salt level of 5.
 fn analysis_of(panel: Panel) -> Analysis {
@@ -70,4 +72,25 @@ test "a tart with no heat isn't too hot, though its tasters are harsh" {
   expect heat.reading == Reading { tasters: 2, average: 0, disagreement: 0 }
   expect heat.mark() is none
   expect profiles.map(profile => profile.rank?.place) == [some(1), some(1)]
+}
+
+test "a quality is absent when all of its scores are the lowest, and then it stays there" (
+  tastings: Tastings,
+  mild: List<Few>,
+  low: i8,
+) {
+  rows = with_no_heat(tastings, mild)
+  panel = panel_from(rows, low)
+  scale = ten_from(low)
+  aims = targets.read("dish,salt,heat\n*,{low},{low}", panel, scale)
+  analysis = analyze(panel, aims, scale)
+  for at, dish in panel.dishes {
+    for position, quality in analysis.order {
+      expect is_absent(dish.cells[quality], scale) == has_only_zeros(rows, dish.name, quality)
+      if not has_only_zeros(rows, dish.name, quality) { continue }
+      spoke = analysis.profiles[at].spokes[position]
+      expect spoke.reading.average == Points(Int(low)) and spoke.mark() is none
+      expect spoke.reading.disagreement == if spoke.reading.tasters > 1 { some(0) } else { none }
+    }
+  }
 }

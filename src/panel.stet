@@ -16,6 +16,16 @@ pub data Panel { qualities: List<Text>, tasters: List<Text>, dishes: List<Dish> 
 
 pub fn Opinion.score(self) -> F64 { F64(@total) / F64(@tastings) }
 
+// Whether the cell has scores, and every one is the scale's lowest. No score is below that, so a
+// taster's total shows whether any of their tastings was above it.
+pub fn is_absent(cell: Cell, scale: Scale) -> Bool {
+  // Missing scores don't make a quality absent.
+  claim if cell.is_empty() { not result }
+
+  not cell.is_empty()
+    and cell.all((_, opinion) => opinion.total == scale.lowest() * opinion.tastings)
+}
+
 pub fn Dish.new(name: Str, quality_count: Size) -> Dish {
   Dish { name, cells: List.filled(quality_count, Map<Size, Opinion>()) }
 }

@@ -1,6 +1,6 @@
 // Sums up the corrected scores for each quality of each dish.
 import math
-import ./panel { Cell, Dish, Panel }
+import ./panel { Cell, Dish, Panel, is_absent }
 import ./scale { Points, Scale, to_points }
 
 // `disagreement` is none if there are too few scores to measure it.
@@ -49,20 +49,26 @@ pub fn Calibration.new(panel: Panel, circles: [Size], biases: [F64], scale: Scal
 // Returns a reading for each quality.
 pub fn Calibration.read(self, dish: Dish) -> List<Reading> {
   claim result.size == dish.cells.size
-  claim every quality in 0..result.size { is_reading_of(result[quality], dish.cells[quality]) }
+  claim every quality in 0..result.size {
+    is_reading_of(result[quality], dish.cells[quality], @scale)
+  }
 
   List.filled_by(dish.cells.size, quality => @read_cell(dish.cells[quality], quality))
 }
 
-// The count is exact, only an empty cell has no average, and it takes two to disagree.
-pub spec fn is_reading_of(reading: Reading, cell: Cell) -> Bool {
+// The count is exact, only an empty cell has no average, and it takes two to disagree. A quality
+// that's absent is at the bottom of the scale, and its tasters agree.
+pub spec fn is_reading_of(reading: Reading, cell: Cell, scale: Scale) -> Bool {
   reading.tasters == cell.size
     and (reading.average is none) == (cell.size == 0)
     and (cell.size >= 2 or reading.disagreement is none)
+    and if is_absent(cell, scale) {
+      reading.average == scale.lowest() and (cell.size < 2 or reading.disagreement == 0)
+    }
 }
 
 fn Calibration.read_cell(self, cell: Cell, quality: Size) -> Reading {
-  claim is_reading_of(result, cell)
+  claim is_reading_of(result, cell, @scale)
 
   if cell.is_empty() {
     return Reading { tasters: 0, average: none, disagreement: none }

@@ -5,24 +5,39 @@ import ./scale { Scale }
 pub const ten = Scale { low: 0, high: 10 }
 
 // Each row is a taster, a dish, and scores for salt and heat.
-pub fn panel_of(rows: [Str]) -> Panel {
-  panel.read("taster,dish,salt,heat\n{rows.join("\n")}", ten)
+pub fn panel_of(rows: [Str], scale: Scale = ten) -> Panel {
+  panel.read("taster,dish,salt,heat\n{rows.join("\n")}", scale)
 }
 
 // Generated tastings have few tasters and dishes, so that they often overlap.
-type Few = Int where 0 <= it <= 4
+pub type Few = Int where 0 <= it <= 4
 type Score = Int where 0 <= it <= 10
 pub data Tasting { taster: Few, dish: Few, salt: Score?, heat: Score? }
 pub type Tastings = List<Tasting> where it.size > 0
 
 pub fn Tasting.scores(self) -> List<Int?> { [@salt.map(n => Int(n)), @heat.map(n => Int(n))] }
 
-// Tasters and dishes are named by their numbers.
-pub fn panel_from(tastings: [Tasting]) -> Panel {
+// Whether the rows have a score for this quality of the dish, and none but 0.
+pub fn has_only_zeros(tastings: [Tasting], dish: Str, quality: Size) -> Bool {
+  rows = tastings.filter(row => "{row.dish}" == dish)
+  rows.filter_map(row => row.scores()[quality]).max() == 0
+}
+
+// Gives some of the dishes 0 wherever they have a score for heat, which chance seldom does.
+pub fn with_no_heat(tastings: [Tasting], dishes: [Few]) -> List<Tasting> {
+  tastings.map(row => {
+    if dishes.has(row.dish) and row.heat is not none { Tasting { ..row, heat: 0 } } else { row }
+  })
+}
+
+pub fn ten_from(low: i8) -> Scale { Scale { low, high: i32(low) + 10 } }
+
+// Tasters and dishes are named by their numbers, and scores are counted up from `low`.
+pub fn panel_from(tastings: [Tasting], low: i8 = 0) -> Panel {
   rows = tastings.map(tasting => {
-    cells = tasting.scores().map(score => score.map(n => "{n}") else "")
+    cells = tasting.scores().map(score => score.map(n => "{n + low}") else "")
     "{tasting.taster},{tasting.dish},{cells.join(",")}"
   })
 
-  panel_of(rows.map(row => row[..]))
+  panel_of(rows.map(row => row[..]), ten_from(low))
 }

@@ -6,6 +6,8 @@ pub type Points = Decimal(2)
 
 pub data Scale { low: i32, high: i32 } where low < high
 
+pub fn Scale.lowest(self) -> Points { Points(Int(@low)) }
+
 // Returns none unless the value is on the scale.
 pub fn Scale.score(self, value: F64) -> Points? {
   if F64(@low) <= value <= F64(@high) { to_points(value) } else { none }
