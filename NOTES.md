@@ -3,16 +3,16 @@
 ## Open questions
 - **Is a taster's bias one number, or one for each quality?** The spec speaks of a "habitual bias" in harsh and generous tasters, so it's one number. Someone who only underrates heat shows up as disagreement about heat.
 - **What is "the panel's disagreement"?** It's taken to be one standard deviation of the corrected scores on a spoke, and never less than is usual for that quality, since two tasters can agree by luck. It isn't a significance test.
-- **Should a score at the end of the scale be corrected?** It is, like any other. So a dish that only harsh tasters gave 0 for heat comes out a little above 0. The report shows the raw average beside it.
 - **What are dishes ranked by?** The spec only says when they mustn't be. They're ranked by how close they come to their targets.
 
 ## Rules that must always hold
-1. A missing score never counts as zero, in an average, in a ranking or in a picture.
+1. A missing score never counts as zero, in an average, in a ranking or in a picture, and never makes a quality absent.
 2. Each spoke shows exactly how many tasters scored it.
 3. Dishes with no chain of shared tasters between them are never ranked against each other.
 4. A dish doesn't gain or lose by having been served to the generous or the harsh tasters.
 5. A difference from the target is marked when it exceeds the panel's disagreement, and only then.
 6. Every chart has the same spokes, in the same order and on the same scale.
+7. A quality that all of its tasters found absent is never shown above the lowest score, or marked too high.
 
 ## Other rules
 - Names of tasters, dishes and qualities match whatever their case and spacing, and are shown as they were first typed.
@@ -23,7 +23,7 @@
 - Tasters are only linked by scoring the same quality of the same dish. Dishes are in one group only if the same sets of linked tasters scored them, which can split a chain that runs through different qualities.
 - Groups are in the order of the file. A dish with no scores at all is a group by itself.
 - A dish isn't ranked if it has no target, if nobody scored one of its target's qualities, or if no other dish in its group can be ranked.
-- A spoke is never marked if it has one taster, or if estimating the biases used up all of the shared scores.
+- A spoke is never marked if it has one taster. Nor is it if estimating the biases used up all of the shared scores, unless its quality is absent.
 - Qualities are related if their adjusted averages rise and fall together among a group's dishes. The first column points up, and the columns keep their order if there are too few dishes to tell. The order is the best one for up to 16 qualities, and a good one for more.
 - With one or two qualities, a chart has dots but no outline.
 - A target for a dish or a quality that the scores don't have is refused, and so is a second target for a dish.

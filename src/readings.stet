@@ -74,6 +74,15 @@ fn Calibration.read_cell(self, cell: Cell, quality: Size) -> Reading {
     return Reading { tasters: 0, average: none, disagreement: none }
   }
 
+  // Even a harsh taster's lowest score isn't corrected, if nobody found any more than that.
+  if is_absent(cell, @scale) {
+    return Reading {
+      tasters: cell.size,
+      average: @scale.lowest(),
+      disagreement: if cell.size < 2 { none } else { some(0) },
+    }
+  }
+
   scores = corrected_scores(cell, @biases)
 
   // A correction can overshoot the scale, as when a harsh taster gives full marks.

@@ -25,8 +25,14 @@ test "a blank leaves the average and the count alone, and a zero doesn't" {
 }
 
 test "an average stays on the scale" {
-  salt = salt_of(["Ann,A,4,", "Bo,A,8,", "Ann,B,10,", "Bo,C,0,"])
-  expect salt.map(reading => reading.average) == [some(6), some(10), some(0)]
+  salt = salt_of(["Ann,A,4,", "Bo,A,8,", "Ann,B,10,", "Bo,C,0,", "Bo,D,1,"])
+  expect salt.map(reading => reading.average) == [some(6), some(10), some(0), some(0)]
+}
+
+test "one score above the lowest, even a repeat, means that the quality is corrected" {
+  shared: List<Str> = ["Ann,A,4,", "Bo,A,8,"]
+  expect salt_of(shared + ["Ann,B,0,", "Ann,B,0,"])[1].average == 0
+  expect salt_of(shared + ["Ann,B,0,", "Ann,B,0.01,", "Ann,B,0,"])[1].average == 2
 }
 
 test "being harsh isn't disagreeing" {

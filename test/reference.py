@@ -49,6 +49,14 @@ def fit_biases(scores):
     return {taster: rows[i][size] for i, taster in enumerate(tasters)}
 
 
+def absent_spokes(scores):
+    """Returns the spokes that have scores, and none but 0, in the form of expected_spokes."""
+    cells = {}
+    for key, score in scores.items():
+        cells.setdefault(key[1:], []).append(score)
+    return {key: (len(xs), 0, 0 if len(xs) > 1 else None) for key, xs in cells.items() if not any(xs)}
+
+
 def expected_spokes(scores):
     """Returns (tasters, average, disagreement) by (dish, quality)."""
     biases = fit_biases(scores)
@@ -69,7 +77,7 @@ def expected_spokes(scores):
             usual = variance([ys for key, ys in cells.items() if key[1] == quality])
             disagreement = math.sqrt(max(variance([xs]), usual) * freedom / left)
         spokes[dish, quality] = len(xs), min(10, max(0, sum(xs) / len(xs))), disagreement
-    return spokes
+    return spokes | absent_spokes(scores)
 
 
 def draw(scores, targets):
