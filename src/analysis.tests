@@ -94,3 +94,17 @@ test "a quality is absent when all of its scores are the lowest, and then it sta
     }
   }
 }
+
+test "a column of zeros doesn't shrink the biases" {
+  scores = """
+    taster,dish,salt,acid,heat
+    Ana,Flan,3,3,0
+    Ben,Flan,3,4,0
+    Cy,Flan,7,7,0
+    Dev,Flan,7,8,0
+    Ana,Tart,3,3,0
+    Ben,Tart,4,3,0
+    """
+  expect analysis_of(panel.read(scores, ten)).biases
+    == [some(-2.25), some(-1.75), some(1.75), some(2.25)]
+}
