@@ -1,10 +1,10 @@
 import ./samples {
-  Few, Tastings, has_only_zeros, panel_from, panel_of, ten, ten_from, with_no_heat,
+  Few, Tastings, has_only_zeros, panel_from, panel_of, ten, ten_from, with_no_heat, without_absent,
 }
 
-// Every dish aims for a salt level of 5.
-fn analysis_of(panel: Panel) -> Analysis {
-  analyze(panel, targets.read("dish,salt\n*,5", panel, ten), ten)
+// Every dish aims for a salt level that's 5 above the lowest.
+fn analysis_of(panel: Panel, scale: Scale = ten) -> Analysis {
+  analyze(panel, targets.read("dish,salt\n*,{scale.low + 5}", panel, scale), scale)
 }
 
 test "the correction can change the winner" {
@@ -107,4 +107,22 @@ test "a column of zeros doesn't shrink the biases" {
     """
   expect analysis_of(panel.read(scores, ten)).biases
     == [some(-2.25), some(-1.75), some(1.75), some(2.25)]
+}
+
+test "the biases and the other spokes are what they'd be if absent scores were blank" (
+  tastings: Tastings,
+  mild: List<Few>,
+  low: i8,
+) {
+  rows = with_no_heat(tastings, mild)
+  panel = panel_from(rows, low)
+  scored = analysis_of(panel, ten_from(low))
+  blank = analysis_of(panel_from(without_absent(rows), low), ten_from(low))
+  expect scored.biases == blank.biases
+  for at, dish in panel.dishes {
+    for position, quality in scored.order {
+      if has_only_zeros(rows, dish.name, quality) { continue }
+      expect scored.profiles[at].spokes[position] == blank.profiles[at].spokes[position]
+    }
+  }
 }

@@ -23,6 +23,15 @@ pub fn has_only_zeros(tastings: [Tasting], dish: Str, quality: Size) -> Bool {
   rows.filter_map(row => row.scores()[quality]).max() == 0
 }
 
+// Blanks the scores of each quality that's absent from its dish.
+pub fn without_absent(tastings: [Tasting]) -> List<Tasting> {
+  tastings.map(row => Tasting {
+    ..row,
+    salt: if has_only_zeros(tastings, "{row.dish}", 0) { none } else { row.salt },
+    heat: if has_only_zeros(tastings, "{row.dish}", 1) { none } else { row.heat },
+  })
+}
+
 // Gives some of the dishes 0 wherever they have a score for heat, which chance seldom does.
 pub fn with_no_heat(tastings: [Tasting], dishes: [Few]) -> List<Tasting> {
   tastings.map(row => {

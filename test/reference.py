@@ -13,7 +13,7 @@ ROUNDING = 0.0051  # Numbers are shown to the hundredth.
 
 
 def random_scores(rng):
-    """Returns scores by (taster, dish, quality). All score dish 0's salt, so all are linked."""
+    """Returns scores by (taster, dish, quality). All score dish 0's salt."""
     scores = {}
     for taster in range(rng.randint(2, 6)):
         bias = rng.uniform(-2, 2)
@@ -24,6 +24,13 @@ def random_scores(rng):
                     score = round(level + bias + rng.gauss(0, 1))
                     scores[taster, dish, quality] = min(10, max(0, score))
     return scores
+
+
+def with_more_absent(scores, rng):
+    """Turns all the scores of some spokes into 0."""
+    share = rng.random()
+    absent = {spoke for spoke in sorted({key[1:] for key in scores}) if rng.random() < share}
+    return {key: 0 if key[1:] in absent else score for key, score in scores.items()}
 
 
 def fit_biases(scores):
@@ -49,16 +56,28 @@ def fit_biases(scores):
     return {taster: rows[i][size] for i, taster in enumerate(tasters)}
 
 
-def absent_spokes(scores):
-    """Returns the spokes that have scores, and none but 0, in the form of expected_spokes."""
-    cells = {}
-    for key, score in scores.items():
-        cells.setdefault(key[1:], []).append(score)
-    return {key: (len(xs), 0, 0 if len(xs) > 1 else None) for key, xs in cells.items() if not any(xs)}
-
-
 def expected_spokes(scores):
     """Returns (tasters, average, disagreement) by (dish, quality)."""
+    cells = {}
+    for (taster, *spoke), score in scores.items():
+        cells.setdefault(tuple(spoke), {})[taster] = score
+
+    spokes, circles = {}, []
+    for spoke, cell in cells.items():
+        if any(cell.values()):
+            joined = set(cell).union(*(circle for circle in circles if circle & set(cell)))
+            circles = [circle for circle in circles if not circle & joined] + [joined]
+        else:
+            spokes[spoke] = len(cell), 0, 0 if len(cell) > 1 else None
+
+    present = {key: score for key, score in scores.items() if key[1:] not in spokes}
+    for circle in circles:
+        spokes |= corrected_spokes({key: x for key, x in present.items() if key[0] in circle})
+    return spokes
+
+
+def corrected_spokes(scores):
+    """Does the same for the scores of tasters who are all linked, with nothing absent."""
     biases = fit_biases(scores)
     cells = {}
     for (taster, dish, quality), score in scores.items():
@@ -77,7 +96,7 @@ def expected_spokes(scores):
             usual = variance([ys for key, ys in cells.items() if key[1] == quality])
             disagreement = math.sqrt(max(variance([xs]), usual) * freedom / left)
         spokes[dish, quality] = len(xs), min(10, max(0, sum(xs) / len(xs))), disagreement
-    return spokes | absent_spokes(scores)
+    return spokes
 
 
 def draw(scores, targets):
@@ -117,10 +136,12 @@ def check_spoke(spoke, expected, target, rings):
         assert ("▼" in label) == (excess > 0 and shown < target), label
 
 
-for seed in range(60):
+for seed in range(120):
     print("seed", seed)
     rng = random.Random(seed)
     scores = random_scores(rng)
+    if seed >= 60:
+        scores = with_more_absent(scores, rng)
     targets = {quality: rng.randint(0, 10) for quality in rng.sample(QUALITIES, len(QUALITIES))}
     expected = expected_spokes(scores)
     cards = [card for card in draw(scores, targets) if with_class(card, "chart")]
