@@ -1,26 +1,27 @@
 # Notes
 
 ## Open questions
-- **Is a taster's bias one number, or one for each quality?** The spec speaks of a "habitual bias" in harsh and generous tasters, so it's one number. Someone who only underrates heat shows up as disagreement about heat.
-- **What is "the panel's disagreement"?** It's taken to be one standard deviation of the corrected scores on a spoke, and never less than is usual for that quality, since two tasters can agree by luck. It isn't a significance test.
-- **What are dishes ranked by?** The spec only says when they mustn't be. They're ranked by how close they come to their targets.
+None.
 
 ## Rules that must always hold
 1. A missing score never counts as zero, in an average, in a ranking or in a picture, and never makes a quality absent.
 2. Each spoke shows exactly how many tasters scored it.
 3. Dishes with no chain of shared tasters between them are never ranked against each other.
-4. A dish doesn't gain or lose by having been served to the generous or the harsh tasters.
+4. A dish doesn't gain or lose by having been served to the generous or the harsh tasters. If they all found a quality absent, it's taken to be absent, whoever they are.
 5. A difference from the target is marked when it exceeds the panel's disagreement, and only then.
 6. Every chart has the same spokes, in the same order and on the same scale.
 7. A quality that all of its tasters found absent is never shown above the lowest score, or marked too high.
+8. Adding a quality that's absent from every dish, scored by those who already scored each dish, changes no bias and no other spoke's numbers.
 
 ## Other rules
 - Names of tasters, dishes and qualities match whatever their case and spacing, and are shown as they were first typed.
 - Scores and targets are rounded to the hundredth. Marks and ranks are decided on the hundredths that are shown, and equal gaps share a place.
 - A taster who scores the same thing twice counts once, with the mean of their scores, and the report points it out.
+- A taster has one bias, for all qualities. Someone who only underrates heat shows up as disagreement about heat.
+- A spoke's disagreement is one standard deviation of its corrected scores, and never less than is usual for that quality, unless it's absent. It isn't a significance test.
 - Biases average 0 among tasters who are linked. A taster who shared nothing isn't corrected.
 - An adjusted average that would leave the scale is held at its end.
-- Tasters are only linked by scoring the same quality of the same dish. Dishes are in one group only if the same sets of linked tasters scored them, which can split a chain that runs through different qualities.
+- Tasters are only linked by scoring the same quality of the same dish, where it isn't absent. Dishes are in one group only if the same sets of linked tasters scored them, which can split a chain that runs through different qualities or absent ones.
 - Groups are in the order of the file. A dish with no scores at all is a group by itself.
 - A dish isn't ranked if it has no target, if nobody scored one of its target's qualities, or if no other dish in its group can be ranked.
 - A spoke is never marked if it has one taster. Nor is it if estimating the biases used up all of the shared scores, unless its quality is absent.

@@ -57,9 +57,9 @@ pub fn analyze(panel: Panel, targets: [Target], scale: Scale) -> Analysis {
     }
   }
 
-  circles = links.find_circles(panel)
-  groups = links.find_groups(panel)
-  biases = bias.estimate(panel, circles)
+  circles = links.find_circles(panel, scale)
+  groups = links.find_groups(panel, scale)
+  biases = bias.estimate(panel, circles, scale)
   calibration = Calibration.new(panel, circles, biases, scale)
   readings = panel.dishes.map(dish => calibration.read(dish))
   order = choose_order(readings, groups, panel.qualities.size)

@@ -46,8 +46,12 @@ test "with whole tastings, dishes that share a taster are listed together" (tast
     tastings.map(row => samples.Tasting { ..row, salt: row.salt else 0, heat: row.heat else 0 })
   panel = panel_from(whole)
   profiles = analysis_of(panel).profiles
+
+  // A dish from which everything is absent doesn't link its tasters.
+  is_plain = panel.dishes.map(dish => [0, 1].all(at => has_only_zeros(whole, dish.name, at)))
   for a, first in panel.dishes {
     for b, second in panel.dishes {
+      if is_plain[a] or is_plain[b] { continue }
       if first.cells[0].any((taster, _) => second.cells[0].has(taster)) {
         expect profiles[a].entry.group == profiles[b].entry.group
       }

@@ -4,17 +4,18 @@
 // The biases are the least-squares fit, so someone who only tasted the salty dishes doesn't look
 // generous. Scores only reveal differences between biases, so each circle's are set to average 0.
 import math
-import ./panel { Panel }
+import ./panel { Panel, compares_tasters }
+import ./scale { Scale }
 
-// A cell that several tasters scored, which is the only kind that says anything about bias.
+// The scores of a cell that compares tasters.
 data Comparison { tasters: List<Size>, scores: List<F64> }
 
 // The fit stops when its error is this fraction of what it was at first.
 const tolerance = 1e-12
 
 // Returns each taster's bias, which is above 0 for a generous one.
-pub fn estimate(panel: Panel, circles: [Size]) -> List<F64> {
-  comparisons = find_comparisons(panel)
+pub fn estimate(panel: Panel, circles: [Size], scale: Scale) -> List<F64> {
+  comparisons = find_comparisons(panel, scale)
   var excess = List.filled(circles.size, 0.0)
   for comparison in comparisons {
     add_deviations(edit excess, comparison.tasters, comparison.scores)
@@ -23,11 +24,11 @@ pub fn estimate(panel: Panel, circles: [Size]) -> List<F64> {
   centered(solve(comparisons, circles, excess), circles)
 }
 
-fn find_comparisons(panel: Panel) -> List<Comparison> {
+fn find_comparisons(panel: Panel, scale: Scale) -> List<Comparison> {
   var comparisons = List<Comparison>()
   for dish in panel.dishes {
     for cell in dish.cells {
-      if cell.size < 2 { continue }
+      if not compares_tasters(cell, scale) { continue }
       scores = cell.map((_, opinion) => opinion.score())
       comparisons.push(Comparison { tasters: cell.keys(), scores })
     }

@@ -1,7 +1,7 @@
 import ./links
-import ./samples { Tastings, panel_from, panel_of }
+import ./samples { Tastings, panel_from, panel_of, ten, without_absent }
 
-fn biases_of(panel: Panel) -> List<F64> { estimate(panel, links.find_circles(panel)) }
+fn biases_of(panel: Panel) -> List<F64> { estimate(panel, links.find_circles(panel, ten), ten) }
 
 fn rounded_biases(rows: [Str]) -> List<F64> {
   biases_of(panel_of(rows)).map(bias => bias.round_to(6))
@@ -43,11 +43,12 @@ test "no corrected taster is above or below the others, and each circle averages
   tastings: Tastings,
 ) {
   panel = panel_from(tastings)
-  circles = links.find_circles(panel)
-  biases = estimate(panel, circles)
+  circles = links.find_circles(panel, ten)
+  biases = estimate(panel, circles, ten)
+  cells = panel_from(without_absent(tastings)).dishes.flat_map(dish => dish.cells)
   for taster, circle in circles {
     var above_others = 0.0, circle_total = 0.0
-    for cell in panel.dishes.flat_map(dish => dish.cells) {
+    for cell in cells {
       own = cell.get(taster) else continue
       for other, opinion in cell {
         above_others += (own.score() - biases[taster] - (opinion.score() - biases[other]))

@@ -1,9 +1,11 @@
 // Works out who and what can be compared.
 //
-// Two tasters can be compared if they scored the same quality of the same dish, or if a chain of
-// such pairs joins them. Tasters who are joined form a circle. Nothing says whether one circle is
-// harsher than another, so dishes are only comparable if they were scored by the same circles.
-import ./panel { Cell, Dish, Panel }
+// Two tasters can be compared if they scored the same quality of the same dish and it isn't absent,
+// or if a chain of such pairs joins them. Tasters who are joined form a circle. Nothing says
+// whether one circle is harsher than another, so dishes are only comparable if they were scored by
+// the same circles.
+import ./panel { Cell, Dish, Panel, compares_tasters }
+import ./scale { Scale }
 
 // Whether no dish was scored both by one of `team` and by someone outside it. No chain of shared
 // tasters leads out of such a team, and the tasters that any dish's chains reach are such a team.
@@ -26,7 +28,7 @@ pub spec fn was_scored_by_any(dish: Dish, team: Set<Size>) -> Bool {
 }
 
 // Returns each taster's circle, which is known by one of its members.
-pub fn find_circles(panel: Panel) -> List<Size> {
+pub fn find_circles(panel: Panel, scale: Scale) -> List<Size> {
   claim result.size == panel.tasters.size
   claim every team: Set<Size> {
     if keeps_apart(panel.dishes, team) { respects(result, team) }
@@ -45,7 +47,7 @@ pub fn find_circles(panel: Panel) -> List<Size> {
         if keeps_apart(panel.dishes, team) { respects(circles, team) }
       }
 
-      join_tasters(edit circles, cell)
+      if compares_tasters(cell, scale) { join_tasters(edit circles, cell) }
     }
   }
 
@@ -80,7 +82,7 @@ fn join_tasters(edit circles: List<Size>, cell: Cell) {
   }
 }
 
-// Returns the circles whose tasters scored the dish.
+// Returns the circles whose tasters scored the dish, even if only for a quality that's absent.
 fn circles_of(dish: Dish, circles: [Size]) -> Set<Size> {
   claim every team: Set<Size> {
     if respects(circles, team) {
@@ -93,7 +95,7 @@ fn circles_of(dish: Dish, circles: [Size]) -> Set<Size> {
 
 // Returns each dish's group, which is known by its first dish. A dish that has no scores at all is
 // in a group of its own.
-pub fn find_groups(panel: Panel) -> List<Size> {
+pub fn find_groups(panel: Panel, scale: Scale) -> List<Size> {
   claim result.size == panel.dishes.size
   claim every dish in 0..result.size { result[dish] <= dish }
   claim every team: Set<Size> {
@@ -105,7 +107,7 @@ pub fn find_groups(panel: Panel) -> List<Size> {
     }
   }
 
-  circles = find_circles(panel)
+  circles = find_circles(panel, scale)
   judges = panel.dishes.map(dish => circles_of(dish, circles))
   List.filled_by(judges.size, dish => {
     judges[..dish].find_where(earlier => not earlier.is_empty() and earlier == judges[dish])

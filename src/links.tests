@@ -1,30 +1,30 @@
-import ./samples { Tastings, panel_from, panel_of }
+import ./samples { Few, Tastings, panel_from, panel_of, ten, with_no_heat, without_absent }
 
 test "a chain of shared tasters joins dishes, whatever the order of the rows" {
   panel = panel_of(["Ann,A,1,", "Cy,D,1,", "Di,E,1,", "Bo,B,1,", "Bo,C,1,", "Cy,C,1,", "Ann,B,1,"])
   expect panel.dishes.map(dish => dish.name) == ["A", "D", "E", "B", "C"]
-  expect find_groups(panel) == [0, 0, 2, 0, 0]
+  expect find_groups(panel, ten) == [0, 0, 2, 0, 0]
 }
 
 test "a row of blanks links nothing" {
-  expect find_groups(panel_of(["Ann,A,1,1", "Bo,B,1,1", "Ann,B,,", "Ann,C,,", "Ann,D,,"]))
+  expect find_groups(panel_of(["Ann,A,1,1", "Bo,B,1,1", "Ann,B,,", "Ann,C,,", "Ann,D,,"]), ten)
     == [0, 1, 2, 3]
 }
 
 test "tasters who scored different qualities of a dish don't link their other dishes" {
-  expect find_groups(panel_of(["Ann,A,1,", "Bo,A,,1", "Ann,B,1,1", "Bo,C,1,1"])) == [0, 1, 2]
+  expect find_groups(panel_of(["Ann,A,1,", "Bo,A,,1", "Ann,B,1,1", "Bo,C,1,1"]), ten) == [0, 1, 2]
 }
 
 test "dishes that went to the same specialists are comparable" {
-  expect find_groups(panel_of(["Ann,A,1,", "Bo,A,,1", "Ann,B,1,", "Bo,B,,1"])) == [0, 0]
+  expect find_groups(panel_of(["Ann,A,1,", "Bo,A,,1", "Ann,B,1,", "Bo,B,,1"]), ten) == [0, 0]
 }
 
 test "tasters are in one circle exactly when a search leads from one to the other" (
   tastings: Tastings,
 ) {
   panel = panel_from(tastings)
-  circles = find_circles(panel)
-  cells = panel.dishes.flat_map(dish => dish.cells)
+  circles = find_circles(panel, ten)
+  cells = panel_from(without_absent(tastings)).dishes.flat_map(dish => dish.cells)
   for start in 0..panel.tasters.size {
     var reached = Set<Size>()
     reached.add(start)
@@ -35,5 +35,25 @@ test "tasters are in one circle exactly when a search leads from one to the othe
     }
 
     for other, circle in circles { expect reached.has(other) == (circle == circles[start]) }
+  }
+}
+
+test "dishes are in one group exactly when the same circles scored them, absent scores included" (
+  tastings: Tastings,
+  mild: List<Few>,
+) {
+  rows = with_no_heat(tastings, mild)
+  panel = panel_from(rows)
+  circles = find_circles(panel_from(without_absent(rows)), ten)
+  judges = panel.dishes.map(dish => {
+    scored = rows.filter(row => "{row.dish}" == dish.name and (row.salt else row.heat) is not none)
+    Set.of(scored.map(row => circles[panel.tasters.find("{row.taster}") else panic("it was read")]))
+  })
+
+  groups = find_groups(panel, ten)
+  for a, group in groups {
+    for b in 0..a {
+      expect (groups[b] == group) == (judges[a] == judges[b] and not judges[a].is_empty())
+    }
   }
 }

@@ -26,6 +26,12 @@ pub fn is_absent(cell: Cell, scale: Scale) -> Bool {
     and cell.all((_, opinion) => opinion.total == scale.lowest() * opinion.tastings)
 }
 
+// Whether the cell says anything about who is harsh. It takes two tasters, and a quality that's
+// there, since the harsh and the generous alike give the lowest score to one that isn't.
+pub fn compares_tasters(cell: Cell, scale: Scale) -> Bool {
+  cell.size >= 2 and not is_absent(cell, scale)
+}
+
 pub fn Dish.new(name: Str, quality_count: Size) -> Dish {
   Dish { name, cells: List.filled(quality_count, Map<Size, Opinion>()) }
 }

@@ -1,6 +1,6 @@
 // Sums up the corrected scores for each quality of each dish.
 import math
-import ./panel { Cell, Dish, Panel, is_absent }
+import ./panel { Cell, Dish, Panel, compares_tasters, is_absent }
 import ./scale { Points, Scale, to_points }
 
 // `disagreement` is none if there are too few scores to measure it.
@@ -34,7 +34,7 @@ pub fn Calibration.new(panel: Panel, circles: [Size], biases: [F64], scale: Scal
 
   for dish in panel.dishes {
     for quality, cell in dish.cells {
-      if cell.is_empty() { continue }
+      if not compares_tasters(cell, scale) { continue }
       scatter = Scatter.of(corrected_scores(cell, biases))
       edit own = habits.get(circle_of(cell, circles)) else panic("every circle has an entry")
       own.freedom += scatter.freedom
@@ -116,7 +116,7 @@ fn corrected_scores(cell: Cell, biases: [F64]) -> List<F64> {
   cell.map((taster, opinion) => opinion.score() - biases[taster])
 }
 
-// All of a cell's tasters are in one circle.
+// All of a cell's tasters are in one circle, unless its quality is absent.
 fn circle_of(cell: Cell, circles: [Size]) -> Size { circles[cell.keys()[0]] }
 
 fn mean(values: [F64]) -> F64 { math.sum(values) / F64(values.size) }

@@ -3,8 +3,8 @@ import ./links
 import ./samples { Tasting, Tastings, panel_from, panel_of, ten }
 
 fn readings_of(panel: Panel, scale: Scale = ten) -> List<List<Reading>> {
-  circles = links.find_circles(panel)
-  calibration = Calibration.new(panel, circles, bias.estimate(panel, circles), scale)
+  circles = links.find_circles(panel, scale)
+  calibration = Calibration.new(panel, circles, bias.estimate(panel, circles, scale), scale)
   panel.dishes.map(dish => calibration.read(dish))
 }
 
@@ -71,7 +71,8 @@ fn is_close(a: Points?, b: Points?) -> Bool {
 
 test "a taster who turns generous lifts all of their circle's averages alike" (tastings: Tastings) {
   panel = panel_from(tastings)
-  circles = links.find_circles(panel)
+  wide = Scale { low: -100, high: 100 }
+  circles = links.find_circles(panel, wide)
   members = circles.count(circle => circle == circles[0])
   var kinder = copy panel
   for edit dish in kinder.dishes {
@@ -80,7 +81,6 @@ test "a taster who turns generous lifts all of their circle's averages alike" (t
     }
   }
 
-  wide = Scale { low: -100, high: 100 }
   before = readings_of(panel, wide)
   after = readings_of(kinder, wide)
   for at, dish in panel.dishes {

@@ -3,7 +3,7 @@ import math
 import printf
 import unicode
 import ./analysis { Analysis, Profile }
-import ./panel { Cell, Dish, Panel }
+import ./panel { Cell, Dish, Panel, compares_tasters }
 import ./scale { Points, to_points }
 import ./spoke { Spoke }
 import ./wording
@@ -32,7 +32,8 @@ fn taster_table(panel: Panel, analysis: Analysis, dishes: [Size]) -> Text {
   for dish in dishes {
     cells = panel.dishes[dish].cells
     for taster in tasters_in(cells) { tasted.increment(taster) }
-    for taster in tasters_in(cells.filter(cell => cell.size > 1)) { shared.increment(taster) }
+    compared = cells.filter(cell => compares_tasters(cell, analysis.scale))
+    for taster in tasters_in(compared) { shared.increment(taster) }
   }
 
   if tasted.is_empty() { return "" }
