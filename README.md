@@ -38,8 +38,9 @@ The exit code is 1 for a mistake in a file, which is reported with its line, 2 f
 These are proved, for the results from which the report and the charts are made:
 - Recording a missing score changes nothing, and recording a real one adds just its taster. A spoke's count is the number of tasters recorded for it, and its label has that count.
 - A quality that nobody scored has no average and no mark, and if it has a target, the dish isn't ranked.
+- A quality that's found to be absent has the lowest score as its average, and a disagreement of 0.00 with two or more tasters. It's never marked too high against a target on the scale. One that nobody scored is never absent.
 - A dish's place depends only on its own group, and a group never has two scored dishes with no chain of shared tasters between them.
 - A spoke is marked exactly when its average differs from its target by more than its disagreement.
 - Every dish has the same spokes in the same order, as many as there are qualities. That none is repeated is checked on every run.
 
-The rest is only tested: reading the files, the values of the biases, averages, disagreements and gaps, that linked dishes do share a group, the choice of order, the shared scale, and the printing and drawing. test/reference.py compares the finished SVG with a separate fit in exact fractions, and test/large.sh runs 2,000 tasters and 2,000 dishes.
+The rest is only tested: reading the files, finding which qualities are absent, that those change no bias and no other spoke, the values of the biases, the gaps and the other averages and disagreements, that linked dishes do share a group, the choice of order, the shared scale, and the printing and drawing. test/reference.py compares the finished SVG with a separate fit in exact fractions, and test/large.sh runs 2,000 tasters and 2,000 dishes.
