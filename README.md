@@ -32,7 +32,7 @@ The exit code is 1 for a mistake in a file, which is reported with its line, 2 f
 - The pale bar is the panel's disagreement, on each side of the average. A target beyond it is marked ▲ if the dish has too much, or ▼ if it has too little. A hollow dot has too few scores to tell.
 - Dishes are ranked by their mean gap from target, but only within a group that shared tasters link.
 
-[NOTES.md](NOTES.md) has the finer rules, and the open questions.
+[NOTES.md](NOTES.md) has the finer rules.
 
 ## What's proved, and what's tested
 These are proved, for the results from which the report and the charts are made:
