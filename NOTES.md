@@ -1,7 +1,7 @@
 # Notes
 
 ## Open questions
-None.
+- Should dishes be ranked together if tasters who aren't linked swapped qualities? Say Ana scores one dish's salt and Ben another's, and they share no score but an absent one, or score each other's heat. Such dishes used to be one group, where the more generous taster decided the winner, against rule 4. They're now listed apart.
 
 ## Rules that must always hold
 1. A missing score never counts as zero, in an average, in a ranking or in a picture, and never makes a quality absent.
@@ -22,6 +22,7 @@ None.
 - Biases average 0 among tasters who are linked. A taster who shared nothing isn't corrected.
 - An adjusted average that would leave the scale is held at its end.
 - Tasters are only linked by scoring the same quality of the same dish, where it isn't absent. Dishes are in one group only if the same sets of linked tasters scored them, which can split a chain that runs through different qualities or absent ones.
+- Within a group, each quality was scored by one set of linked tasters, wherever it isn't absent. A dish that fits several groups joins the first.
 - Groups are in the order of the file. A dish with no scores at all is a group by itself.
 - A dish isn't ranked if it has no target, if nobody scored one of its target's qualities, or if no other dish in its group can be ranked.
 - A spoke is never marked if it has one taster. Nor is it if estimating the biases used up all of the shared scores, unless its quality is absent.

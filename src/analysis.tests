@@ -130,3 +130,44 @@ test "the biases and the other spokes are what they'd be if absent scores were b
     }
   }
 }
+
+test "dishes aren't ranked together if tasters who can't be compared swapped qualities" {
+  // The dishes may be equal, with Ann two points more generous than Bo.
+  analysis = analysis_of(panel_of(["Ann,A,7,", "Bo,A,,5", "Bo,B,5,", "Ann,B,,7"]))
+  expect analysis.groups() == [[0], [1]]
+  expect analysis.profiles.all(profile => profile.rank is none)
+}
+
+// A taster tries a dish, and scores its salt or its heat.
+data Serving { taster: Few, dish: Few, is_salt: Bool }
+type Servings = List<Serving> where it.size > 0
+
+// Every score is a true level plus its taster's leaning, so the right differences are known.
+test "dishes that are listed together differ by their true levels, whoever was served them" (
+  servings: Servings,
+  levels: [[Few; 2]; 5],
+  leanings: [Few; 5],
+) {
+  panel = panel_from(servings.map(serving => {
+    score = 1 + levels[serving.dish][if serving.is_salt { 0 } else { 1 }] + leanings[serving.taster]
+    samples.Tasting {
+      taster: serving.taster,
+      dish: serving.dish,
+      salt: if serving.is_salt { some(score) } else { none },
+      heat: if serving.is_salt { none } else { some(score) },
+    }
+  }))
+
+  analysis = analysis_of(panel)
+  for group in analysis.groups() {
+    for at, quality in analysis.order {
+      errors = group.filter_map(dish => {
+        level = levels[panel.dishes[dish].name.to_int() else panic("it's a number")][quality]
+        try analysis.profiles[dish].spokes[at].reading.average - Points(level)
+      })
+
+      // A value that's halfway between two hundredths may be rounded either way.
+      expect errors.all(error => (error - errors[0]).abs() <= 0.01)
+    }
+  }
+}

@@ -3,8 +3,8 @@
 // Two tasters can be compared if they scored the same quality of the same dish and it isn't absent,
 // or if a chain of such pairs joins them. Tasters who are joined form a circle. Nothing says
 // whether one circle is harsher than another, so dishes are only comparable if they were scored by
-// the same circles.
-import ./panel { Cell, Dish, Panel, compares_tasters }
+// the same circles, and no quality went to one circle for one dish and to another for the other.
+import ./panel { Cell, Dish, Panel, compares_tasters, is_absent }
 import ./scale { Scale }
 
 // Whether no dish was scored both by one of `team` and by someone outside it. No chain of shared
@@ -93,8 +93,55 @@ fn circles_of(dish: Dish, circles: [Size]) -> Set<Size> {
   Set.of(dish.cells.flat_map(cell => cell.keys()).map(taster => circles[taster]))
 }
 
-// Returns each dish's group, which is known by its first dish. A dish that has no scores at all is
-// in a group of its own.
+// Returns the circle whose biases correct the cell, or none if it's empty or its quality is absent.
+fn correcting_circle(cell: Cell, circles: [Size], scale: Scale) -> Size? {
+  if cell.is_empty() or is_absent(cell, scale) { none } else { circles[cell.keys()[0]] }
+}
+
+// Who scored a dish, or all the dishes of a group. `by_quality` has each quality's correcting
+// circle.
+data Judges { circles: Set<Size>, by_quality: List<Size?> }
+
+spec fn Judges.reach(self, team: Set<Size>) -> Bool {
+  any circle in @circles { team.has(circle) }
+}
+
+fn Judges.of(dish: Dish, circles: [Size], scale: Scale) -> Judges {
+  claim every team: Set<Size> {
+    if respects(circles, team) { result.reach(team) == was_scored_by_any(dish, team) }
+  }
+
+  Judges {
+    circles: circles_of(dish, circles),
+    by_quality: dish.cells.map(cell => correcting_circle(cell, circles, scale)),
+  }
+}
+
+fn Judges.is_comparable_to(self, other: Judges) -> Bool {
+  claim if result {
+    every team: Set<Size> { @reach(team) == other.reach(team) }
+  }
+
+  if @circles.is_empty() or @circles != other.circles { return false }
+  for quality, circle in @by_quality {
+    if circle is some(own) and other.by_quality[quality] is some(theirs) and own != theirs {
+      return false
+    }
+  }
+
+  true
+}
+
+fn Judges.include(edit self, other: Judges) {
+  @by_quality = List.filled_by(@by_quality.size, quality => {
+    @by_quality[quality] else other.by_quality[quality]
+  })
+}
+
+data Group { first_dish: Size, judges: Judges }
+
+// Returns each dish's group, which is known by its first dish. A dish joins the first group with
+// all of whose dishes it can be compared. One that has no scores at all is in a group of its own.
 pub fn find_groups(panel: Panel, scale: Scale) -> List<Size> {
   claim result.size == panel.dishes.size
   claim every dish in 0..result.size { result[dish] <= dish }
@@ -108,9 +155,37 @@ pub fn find_groups(panel: Panel, scale: Scale) -> List<Size> {
   }
 
   circles = find_circles(panel, scale)
-  judges = panel.dishes.map(dish => circles_of(dish, circles))
-  List.filled_by(judges.size, dish => {
-    judges[..dish].find_where(earlier => not earlier.is_empty() and earlier == judges[dish])
-      else dish
-  })
+  var groups = List<Group>(), firsts = List<Size>()
+  for at, dish in panel.dishes {
+    invariant firsts.size == at
+    invariant every group in groups { group.first_dish < at }
+    invariant every done, first in firsts { first <= done }
+    invariant every team: Set<Size> {
+      if keeps_apart(panel.dishes, team) {
+        every group in groups {
+          was_scored_by_any(panel.dishes[group.first_dish], team) == group.judges.reach(team)
+        }
+      }
+    }
+
+    invariant every team: Set<Size> {
+      if keeps_apart(panel.dishes, team) {
+        every done, first in firsts {
+          was_scored_by_any(panel.dishes[done], team)
+            == was_scored_by_any(panel.dishes[first], team)
+        }
+      }
+    }
+
+    judges = Judges.of(dish, circles, scale)
+    if groups.find_where(group => group.judges.is_comparable_to(judges)) is some(found) {
+      groups[found].judges.include(judges)
+      firsts.push(groups[found].first_dish)
+    } else {
+      groups.push(Group { first_dish: at, judges })
+      firsts.push(at)
+    }
+  }
+
+  firsts
 }

@@ -19,6 +19,17 @@ test "dishes that went to the same specialists are comparable" {
   expect find_groups(panel_of(["Ann,A,1,", "Bo,A,,1", "Ann,B,1,", "Bo,B,,1"]), ten) == [0, 0]
 }
 
+test "specialists who swap qualities don't make their dishes comparable" {
+  expect find_groups(panel_of(["Ann,A,1,", "Bo,A,,1", "Bo,B,1,", "Ann,B,,1"]), ten) == [0, 1]
+}
+
+test "a dish has to be comparable to all of its group, and not just to the first" {
+  // Ann and Bo are both judges of every dish, but only of heat that isn't there.
+  no_heat = ["A", "B", "C", "D"].flat_map(dish => ["Ann,{dish},,0", "Bo,{dish},,0"])
+  rows = no_heat + ["Ann,B,1,", "Bo,C,1,", "Bo,D,2,"]
+  expect find_groups(panel_of(rows.map(row => row[..])), ten) == [0, 0, 2, 2]
+}
+
 test "tasters are in one circle exactly when a search leads from one to the other" (
   tastings: Tastings,
 ) {
@@ -38,7 +49,7 @@ test "tasters are in one circle exactly when a search leads from one to the othe
   }
 }
 
-test "dishes are in one group exactly when the same circles scored them, absent scores included" (
+test "a dish joins the first group that had the same circles, and the same one for each quality" (
   tastings: Tastings,
   mild: List<Few>,
 ) {
@@ -50,10 +61,19 @@ test "dishes are in one group exactly when the same circles scored them, absent 
     Set.of(scored.map(row => circles[panel.tasters.find("{row.taster}") else panic("it was read")]))
   })
 
+  // Absent scores count toward the circles of a dish, but not toward those of a quality.
+  present = panel_from(without_absent(rows)).dishes
   groups = find_groups(panel, ten)
-  for a, group in groups {
-    for b in 0..a {
-      expect (groups[b] == group) == (judges[a] == judges[b] and not judges[a].is_empty())
-    }
+  for dish, group in groups {
+    earlier = List<Size>.filled_by(dish, at => at)
+    strangers = earlier.filter(other => {
+      judges[dish].is_empty() or judges[dish] != judges[other] or [0, 1].any(quality => {
+        tasters = present[dish].cells[quality].keys() + present[other].cells[quality].keys()
+        Set.of(tasters.map(taster => circles[taster])).size > 1
+      })
+    })
+
+    open_groups = groups[..dish].filter(id => strangers.all(other => groups[other] != id))
+    expect group == (open_groups.min() else dish)
   }
 }
