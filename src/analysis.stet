@@ -1,6 +1,6 @@
 // Puts the steps together, from a panel's scores to all that's printed and drawn.
 import ./bias
-import ./links { keeps_apart, was_scored_by_any }
+import ./links { are_judged_alike, is_unlinked, keeps_apart, was_scored_by_any }
 import ./panel { Dish, Panel, is_absent }
 import ./ranking { Entry, Rank }
 import ./readings { Calibration, Reading, is_reading_of }
@@ -51,6 +51,19 @@ pub fn analyze(panel: Panel, targets: [Target], scale: Scale) -> Analysis {
         every b, second in result.profiles {
           if first.entry.group == second.entry.group {
             was_scored_by_any(panel.dishes[a], team) == was_scored_by_any(panel.dishes[b], team)
+          }
+        }
+      }
+    }
+  }
+
+  // Within a group, a quality is never compared across tasters whose biases can't be compared.
+  claim every team: Set<Size> {
+    if is_unlinked(panel.dishes, team, scale) {
+      every a, first in result.profiles {
+        every b, second in result.profiles {
+          if first.entry.group == second.entry.group {
+            are_judged_alike(panel.dishes[a], panel.dishes[b], team, scale)
           }
         }
       }

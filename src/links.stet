@@ -27,24 +27,52 @@ pub spec fn was_scored_by_any(dish: Dish, team: Set<Size>) -> Bool {
   }
 }
 
+// Whether nobody in `team` shares a score with anyone outside it, except for an absent quality.
+// Then nothing shows whether the team is harsher than the rest.
+pub spec fn is_unlinked(dishes: [Dish], team: Set<Size>, scale: Scale) -> Bool {
+  every dish in dishes {
+    every cell in dish.cells { is_absent(cell, scale) or is_on_one_side(cell, team) }
+  }
+}
+
+// Whether no quality was scored inside the team for one dish and outside it for the other, leaving
+// aside those that are absent.
+pub spec fn are_judged_alike(a: Dish, b: Dish, team: Set<Size>, scale: Scale) -> Bool {
+  every quality in 0..min(a.cells.size, b.cells.size) {
+    if not is_absent(a.cells[quality], scale) and not is_absent(b.cells[quality], scale) {
+      every first, _ in a.cells[quality] {
+        every second, _ in b.cells[quality] { team.has(first) == team.has(second) }
+      }
+    }
+  }
+}
+
 // Returns each taster's circle, which is known by one of its members.
 pub fn find_circles(panel: Panel, scale: Scale) -> List<Size> {
   claim result.size == panel.tasters.size
   claim every team: Set<Size> {
+    if is_unlinked(panel.dishes, team, scale) { respects(result, team) }
+  }
+
+  claim every team: Set<Size> {
     if keeps_apart(panel.dishes, team) { respects(result, team) }
+  }
+
+  prove every team: Set<Size> {
+    if keeps_apart(panel.dishes, team) { is_unlinked(panel.dishes, team, scale) }
   }
 
   var circles: List<Size> = List.filled_by(panel.tasters.size, taster => taster)
   for dish in panel.dishes {
     invariant circles.size == panel.tasters.size
     invariant every team: Set<Size> {
-      if keeps_apart(panel.dishes, team) { respects(circles, team) }
+      if is_unlinked(panel.dishes, team, scale) { respects(circles, team) }
     }
 
     for cell in dish.cells {
       invariant circles.size == panel.tasters.size
       invariant every team: Set<Size> {
-        if keeps_apart(panel.dishes, team) { respects(circles, team) }
+        if is_unlinked(panel.dishes, team, scale) { respects(circles, team) }
       }
 
       if compares_tasters(cell, scale) { join_tasters(edit circles, cell) }
@@ -59,7 +87,7 @@ spec fn respects(circles: [Size], team: Set<Size>) -> Bool {
   every taster in 0..circles.size { team.has(circles[taster]) == team.has(taster) }
 }
 
-spec fn is_on_one_side(cell: Cell, team: Set<Size>) -> Bool {
+pub spec fn is_on_one_side(cell: Cell, team: Set<Size>) -> Bool {
   every a, _ in cell {
     every b, _ in cell { team.has(a) == team.has(b) }
   }
@@ -106,7 +134,23 @@ spec fn Judges.reach(self, team: Set<Size>) -> Bool {
   any circle in @circles { team.has(circle) }
 }
 
+// Whether each quality that was corrected in the dish was corrected by the circle given here.
+spec fn Judges.covers(self, dish: Dish, circles: [Size], scale: Scale) -> Bool {
+  every quality, cell in dish.cells {
+    if not cell.is_empty() and not is_absent(cell, scale) {
+      @by_quality.get(quality) is some(some(circle)) and circles.get(cell.keys()[0]) == circle
+    }
+  }
+}
+
+spec fn Judges.agrees_with(self, other: Judges) -> Bool {
+  other.by_quality.size == @by_quality.size and every quality, circle in @by_quality {
+    circle is none or other.by_quality[quality] is none or circle == other.by_quality[quality]
+  }
+}
+
 fn Judges.of(dish: Dish, circles: [Size], scale: Scale) -> Judges {
+  claim result.covers(dish, circles, scale)
   claim every team: Set<Size> {
     if respects(circles, team) { result.reach(team) == was_scored_by_any(dish, team) }
   }
@@ -118,6 +162,8 @@ fn Judges.of(dish: Dish, circles: [Size], scale: Scale) -> Judges {
 }
 
 fn Judges.is_comparable_to(self, other: Judges) -> Bool {
+  require other.by_quality.size == @by_quality.size
+  claim if result { @agrees_with(other) }
   claim if result {
     every team: Set<Size> { @reach(team) == other.reach(team) }
   }
@@ -133,6 +179,11 @@ fn Judges.is_comparable_to(self, other: Judges) -> Bool {
 }
 
 fn Judges.include(edit self, other: Judges) {
+  claim identical(@circles, old @circles)
+  claim every quality, circle in old @by_quality {
+    @by_quality.get(quality) == some(circle else other.by_quality[quality])
+  }
+
   @by_quality = List.filled_by(@by_quality.size, quality => {
     @by_quality[quality] else other.by_quality[quality]
   })
@@ -150,6 +201,18 @@ pub fn find_groups(panel: Panel, scale: Scale) -> List<Size> {
       every dish in 0..result.size {
         was_scored_by_any(panel.dishes[dish], team)
           == was_scored_by_any(panel.dishes[result[dish]], team)
+      }
+    }
+  }
+
+  claim every team: Set<Size> {
+    if is_unlinked(panel.dishes, team, scale) {
+      every a, first in result {
+        every b, second in result {
+          if first == second {
+            are_judged_alike(panel.dishes[a], panel.dishes[b], team, scale)
+          }
+        }
       }
     }
   }
@@ -177,6 +240,20 @@ pub fn find_groups(panel: Panel, scale: Scale) -> List<Size> {
       }
     }
 
+    invariant every a, first in groups {
+      every b, second in groups { a == b or first.first_dish != second.first_dish }
+    }
+
+    invariant every first in firsts {
+      any group in groups { group.first_dish == first }
+    }
+
+    invariant every group in groups {
+      every done, first in firsts {
+        if first == group.first_dish { group.judges.covers(panel.dishes[done], circles, scale) }
+      }
+    }
+
     judges = Judges.of(dish, circles, scale)
     if groups.find_where(group => group.judges.is_comparable_to(judges)) is some(found) {
       groups[found].judges.include(judges)
@@ -184,6 +261,17 @@ pub fn find_groups(panel: Panel, scale: Scale) -> List<Size> {
     } else {
       groups.push(Group { first_dish: at, judges })
       firsts.push(at)
+    }
+  }
+
+  prove every a, first in firsts {
+    every b, second in firsts {
+      if first == second {
+        any group in groups {
+          group.judges.covers(panel.dishes[a], circles, scale)
+            and group.judges.covers(panel.dishes[b], circles, scale)
+        }
+      }
     }
   }
 
