@@ -3,7 +3,7 @@ import ./bias
 import ./links { are_judged_alike, is_unlinked, keeps_apart, was_scored_by_any }
 import ./panel { Dish, Panel, is_absent }
 import ./ranking { Entry, Rank }
-import ./readings { Calibration, Reading, is_reading_of }
+import ./readings { Calibration, Reading, is_corrected, is_reading_of }
 import ./ring { Ring }
 import ./scale { Points, Scale, to_points }
 import ./spoke { Spoke }
@@ -19,6 +19,7 @@ pub data Analysis { scale: Scale, order: Ring, biases: List<Points?>, profiles: 
 
 pub fn analyze(panel: Panel, targets: [Target], scale: Scale) -> Analysis {
   claim result.profiles.size == panel.dishes.size and result.order.size == panel.qualities.size
+  claim result.scale == scale
 
   // Every dish has the same spokes in the same order, each with its own count and target.
   claim every dish, profile in result.profiles {
@@ -27,6 +28,17 @@ pub fn analyze(panel: Panel, targets: [Target], scale: Scale) -> Analysis {
         and profile.spokes[at].target == targets[dish][quality]
     }
   }
+
+  // Every average is corrected by the one estimate of the biases.
+  spec fitted = bias.estimate(panel, links.find_circles(panel, scale), scale)
+  claim every dish, profile in result.profiles {
+    every at, quality in result.order {
+      is_corrected(profile.spokes[at].reading, panel.dishes[dish].cells[quality], fitted, scale)
+    }
+  }
+
+  // The biases that are shown are those, to the hundredth.
+  claim every taster, shown in result.biases { shown is none or shown == to_points(fitted[taster]) }
 
   // A chef is never told to cut down on what isn't there, given a target that's on the scale.
   claim every dish, profile in result.profiles {

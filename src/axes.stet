@@ -62,7 +62,8 @@ pub fn Axes.degrees(self, spoke: Size) -> F64 { angle(F64(spoke), @labels.size).
 // Returns a value's distance from the center. A bar that runs off the scale stops at its end.
 pub fn Axes.distance(self, value: Points) -> F64 {
   low = F64(@scale.low)
-  share = (@scale.nearest(F64(value)) - low) / (F64(@scale.high) - low)
+  high = F64(@scale.high)
+  share = (F64(value).clamp(low, high) - low) / (high - low)
   hub_radius + share * (@radius - hub_radius)
 }
 

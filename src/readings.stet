@@ -51,24 +51,39 @@ pub fn Calibration.read(self, dish: Dish) -> List<Reading> {
   claim result.size == dish.cells.size
   claim every quality in 0..result.size {
     is_reading_of(result[quality], dish.cells[quality], @scale)
+      and is_corrected(result[quality], dish.cells[quality], @biases, @scale)
   }
 
   List.filled_by(dish.cells.size, quality => @read_cell(dish.cells[quality], quality))
 }
 
-// The count is exact, only an empty cell has no average, and it takes two to disagree. A quality
-// that's absent is at the bottom of the scale, and its tasters agree.
+// The count is exact, only an empty cell has no average, an average is on the scale, and it takes
+// two to disagree. A quality that's absent is at the bottom of the scale, and its tasters agree.
 pub spec fn is_reading_of(reading: Reading, cell: Cell, scale: Scale) -> Bool {
   reading.tasters == cell.size
     and (reading.average is none) == (cell.size == 0)
+    and scale.admits(reading.average)
     and (cell.size >= 2 or reading.disagreement is none)
     and if is_absent(cell, scale) {
       reading.average == scale.lowest() and (cell.size < 2 or reading.disagreement == 0)
     }
 }
 
+// Unless its quality is absent, an average is the mean of each taster's score less their own bias.
+// Each taster counts once, and nobody else counts at all.
+pub spec fn is_corrected(reading: Reading, cell: Cell, biases: [F64], scale: Scale) -> Bool {
+  if not cell.is_empty() and not is_absent(cell, scale) {
+    scores = cell.map(
+      (taster, opinion) => F64(opinion.total) / F64(opinion.tastings)
+        - (biases.get(taster) else 0.0)
+    )
+    reading.average == scale.held(math.sum(scores) / F64(cell.size))
+  }
+}
+
 fn Calibration.read_cell(self, cell: Cell, quality: Size) -> Reading {
   claim is_reading_of(result, cell, @scale)
+  claim is_corrected(result, cell, @biases, @scale)
 
   if cell.is_empty() {
     return Reading { tasters: 0, average: none, disagreement: none }
@@ -86,7 +101,7 @@ fn Calibration.read_cell(self, cell: Cell, quality: Size) -> Reading {
   scores = corrected_scores(cell, @biases)
 
   // A correction can overshoot the scale, as when a harsh taster gives full marks.
-  average = to_points(@scale.nearest(mean(scores)))
+  average = @scale.held(mean(scores))
   habits = @habits.get(circle_of(cell, @circles)) else panic("every circle has an entry")
   disagreement = if cell.size < 2 { none } else { habits.disagreement(Scatter.of(scores), quality) }
   Reading { tasters: cell.size, average, disagreement }
