@@ -1,7 +1,7 @@
 // The scores that a panel gave. Tasters, dishes and qualities are known by their positions.
 import unicode
 import ./scale { Points, Scale }
-import ./sheet
+import ./sheet { Row }
 
 // One taster's scores for one quality of one dish. There are several if they tasted it again.
 pub data Opinion { total: Points, tastings: Int }
@@ -19,6 +19,10 @@ pub fn Opinion.score(self) -> F64 { F64(@total) / F64(@tastings) }
 // Whether the cell has scores, and every one is the scale's lowest. No score is below that, so a
 // taster's total shows whether any of their tastings was above it.
 pub fn is_absent(cell: Cell, scale: Scale) -> Bool {
+  claim result
+    == (cell.size > 0
+      and every _, opinion in cell { opinion.total.units == 100 * scale.low * opinion.tastings })
+
   // Missing scores don't make a quality absent.
   claim if cell.is_empty() { not result }
 
@@ -39,7 +43,7 @@ pub fn Dish.new(name: Str, quality_count: Size) -> Dish {
 // Records one tasting, with a score or none for each quality.
 pub fn Dish.record(edit self, taster: Size, scores: [Points?]) {
   require scores.size == @cells.size
-  claim @cells.size == scores.size
+  claim @cells.size == scores.size and @name == old @name
 
   // A missing score changes nothing.
   claim every quality in 0..scores.size {
@@ -54,6 +58,19 @@ pub fn Dish.record(edit self, taster: Size, scores: [Points?]) {
     }
   }
 
+  // It adds its own value to that taster's total, and changes nobody else's.
+  claim every quality in 0..scores.size {
+    every person, opinion in @cells[quality] {
+      was = (old @cells)[quality].get(person) else Opinion { total: 0, tastings: 0 }
+      if person == taster and scores[quality] is some(points) {
+        opinion.total.units == was.total.units + points.units
+          and opinion.tastings == was.tastings + 1
+      } else {
+        opinion == was
+      }
+    }
+  }
+
   for quality, score in scores {
     if score is some(points) {
       edit opinion = @cells[quality].get_or_insert(taster, Opinion { total: 0, tastings: 0 })
@@ -63,24 +80,87 @@ pub fn Dish.record(edit self, taster: Size, scores: [Points?]) {
   }
 }
 
+// A row of scores, with its taster and its dish known by their positions.
+data Tasting { taster: Size, dish: Size, scores: List<Points?> }
+
+// The score that this tasting gave to that quality of that dish, if any.
+spec fn Tasting.score_for(self, dish: Size, quality: Size) -> Points? {
+  if @dish == dish { @scores.get(quality) else none } else { none }
+}
+
+// Whether the cell has just those who gave it a score, each with the number and the sum of theirs.
+spec fn is_tally(cell: Cell, tastings: [Tasting], dish: Size, quality: Size) -> Bool {
+  every taster: Size {
+    count = tastings.count(row => row.taster == taster and row.score_for(dish, quality) is not none)
+    total = tastings.sum(
+      row => if row.taster == taster and row.score_for(dish, quality) is some(points) {
+        points.units
+      } else {
+        0
+      }
+    )
+    if cell.get(taster) is some(opinion) {
+      count > 0 and opinion.tastings == count and opinion.total.units == total
+    } else {
+      count == 0 and total == 0
+    }
+  }
+}
+
+fn tally(names: [Text], quality_count: Size, tastings: [Tasting]) -> List<Dish> {
+  claim result.size == names.size
+  claim every at, dish in result {
+    dish.name == names[at]
+      and dish.cells.size == quality_count
+      and every quality, cell in dish.cells { is_tally(cell, tastings, at, quality) }
+  }
+
+  var dishes = names.map(name => Dish.new(name, quality_count))
+  for done, tasting in tastings {
+    invariant dishes.size == names.size
+    invariant every at, dish in dishes {
+      dish.name == names[at]
+        and dish.cells.size == quality_count
+        and every quality, cell in dish.cells { is_tally(cell, tastings[..done], at, quality) }
+    }
+
+    dishes[tasting.dish].record(tasting.taster, tasting.scores)
+  }
+
+  dishes
+}
+
+// The different names in a column, as they were first typed, and each row's position among them.
+data Roster { names: List<Text>, positions: List<Size> }
+
+fn Roster.of(rows: [Row], column: Size) -> Roster {
+  var roster = Roster { names: [], positions: [] }, by_key = Map<Text, Size>()
+  for row in rows {
+    name = row.names[column]
+    position = by_key.get_or_insert(unicode.name_key(name), roster.names.size)
+    if position == roster.names.size { roster.names.push(name) }
+    roster.positions.push(position)
+  }
+
+  roster
+}
+
 // Reads a sheet with a row for each tasting. Names that differ only in case are the same name.
 pub fn read(text: Str, scale: Scale) -> Panel {
   scores = sheet.read(text, ["taster", "dish"], scale)
-  var panel = Panel { qualities: scores.qualities, tasters: [], dishes: [] }
-  var taster_ids = Map<Text, Size>(), dish_ids = Map<Text, Size>()
-  for row in scores.rows {
-    taster_name = row.names[0]
-    taster = taster_ids.get_or_insert(unicode.name_key(taster_name), panel.tasters.size)
-    if taster == panel.tasters.size { panel.tasters.push(taster_name) }
+  tasters = Roster.of(scores.rows, 0)
+  dishes = Roster.of(scores.rows, 1)
+  tastings = List.filled_by(scores.rows.size, at => Tasting {
+    taster: tasters.positions[at],
+    dish: dishes.positions[at],
+    scores: scores.rows[at].scores,
+  })
 
-    dish_name = row.names[1]
-    dish = dish_ids.get_or_insert(unicode.name_key(dish_name), panel.dishes.size)
-    if dish == panel.dishes.size { panel.dishes.push(Dish.new(dish_name, panel.qualities.size)) }
-
-    panel.dishes[dish].record(taster, row.scores)
+  Panel {
+    qualities: scores.qualities,
+    tasters: tasters.names,
+    dishes: tally(dishes.names, scores.qualities.size, tastings),
   }
-
-  panel
 }
 
 test "a second tasting is averaged with the first, and the taster counts once" {
