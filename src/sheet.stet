@@ -15,15 +15,70 @@ data Columns { names: List<Size>, qualities: List<Size>, unnamed: List<Size> }
 
 const missing_marks: List<Text> = ["", "-", "na", "n/a"]
 
+// Whether `score` is what the cell says. Only a blank or a mark for one is missing, and a number is
+// kept to the hundredth.
+pub spec fn is_score_in(cell: Str, score: Points?, scale: Scale) -> Bool {
+  mark = cell.lower_ascii()
+  (score is none) == (cell == "" or mark == "-" or mark == "na" or mark == "n/a")
+    and if score is some(points) {
+      (cell.to_float() is some(value) and scale.score(value) == points)
+        or (cell.replace(",", ".").to_float() is some(value) and scale.score(value) == points)
+    }
+}
+
+// Whether each quality's score is the one that's under its heading.
+pub spec fn is_read_from(
+  row: Row,
+  qualities: [Text],
+  header: [Text],
+  cells: [Text],
+  scale: Scale,
+) -> Bool {
+  cells.size == header.size
+    and row.scores.size == qualities.size
+    and every quality, name in qualities {
+      any column, heading in header {
+        heading == name and is_score_in(cells[column], row.scores[quality], scale)
+      }
+    }
+}
+
 // Every column that isn't one of `name_columns` is a quality. Empty rows and columns are skipped.
 pub fn read(text: Str, name_columns: [Str], scale: Scale) -> Sheet {
+  claim if succeeds {
+    every row in result.rows {
+      row.names.size == name_columns.size
+        and row.scores.size == result.qualities.size
+        and every score in row.scores { scale.admits(score) }
+    }
+  }
+
+  // The first line is the header, and each later one becomes a row, until there are no more.
+  claim if succeeds {
+    next_cells.calls.size == result.rows.size + 2
+      and last next_cells returned none
+      and next_cells.calls[0].result is some(some(headings))
+      and every at, row in result.rows {
+        next_cells.calls[at + 1].result is some(some(line))
+          and is_read_from(row, result.qualities, headings, line, scale)
+      }
+  }
+
   var reader = csv.reader(text, csv.guess_separator(text))
   header = next_cells(edit reader) else fail Problem { line: 1, message: "the file is empty" }
   header_line = reader.line
   columns = find_columns(header, name_columns, header_line)
+  qualities = columns.qualities.map(column => header[column])
 
   var rows = List<Row>()
   while next_cells(edit reader) is some(cells) {
+    invariant next_cells.calls.size == rows.size + 1
+    invariant next_cells.calls[0].result is some(some(headings)) and headings == header
+    invariant every at, row in rows {
+      next_cells.calls[at + 1].result is some(some(line))
+        and is_read_from(row, qualities, header, line, scale)
+    }
+
     rows.push(read_row(cells, header, columns, scale, reader.line))
   }
 
@@ -31,7 +86,7 @@ pub fn read(text: Str, name_columns: [Str], scale: Scale) -> Sheet {
     fail Problem { line: header_line, message: "there are no rows below the header" }
   }
 
-  Sheet { header_line, qualities: columns.qualities.map(column => header[column]), rows }
+  Sheet { header_line, qualities, rows }
 }
 
 // Returns the next row that has anything in it, with single spaces between each cell's words.
@@ -45,6 +100,8 @@ fn next_cells(edit reader: csv.Reader) -> List<Text>? {
 }
 
 fn find_columns(header: [Text], name_columns: [Str], line: Int) -> Columns {
+  claim if succeeds { result.names.size == name_columns.size }
+
   keys = header.map(heading => unicode.name_key(heading))
   var columns = Columns { names: [], qualities: [], unnamed: [] }
   for name in name_columns {
@@ -71,6 +128,16 @@ fn find_columns(header: [Text], name_columns: [Str], line: Int) -> Columns {
 }
 
 fn read_row(cells: [Text], header: [Text], columns: Columns, scale: Scale, line: Int) -> Row {
+  claim if succeeds {
+    cells.size == header.size
+      and result.names == columns.names.map(column => cells[column])
+      and result.scores.size == columns.qualities.size
+      and every quality, column in columns.qualities {
+        is_score_in(cells[column], result.scores[quality], scale)
+          and scale.admits(result.scores[quality])
+      }
+  }
+
   if cells.size != header.size {
     found = cells.size.with_noun("cell", "cells")
     fail Problem { line, message: "this row has {found}, but the header has {header.size}" }
@@ -90,6 +157,14 @@ fn read_row(cells: [Text], header: [Text], columns: Columns, scale: Scale, line:
 
 // Returns none for a score that's missing.
 fn read_score(cell: Str, quality: Str, scale: Scale, line: Int) -> Points? {
+  claim if succeeds { is_score_in(cell, result, scale) and scale.admits(result) }
+
+  // Neither a blank nor a number on the scale is refused.
+  claim if cell == ""
+      or (not cell.has(',') and cell.to_float() is some(value) and scale.score(value) is not none) {
+    succeeds
+  }
+
   if missing_marks.has(cell.lower_ascii()) { return none }
 
   // A comma is a decimal mark, except before three digits, where it may mean thousands.
