@@ -1,4 +1,6 @@
 // The scores that a panel gave. Tasters, dishes and qualities are known by their positions.
+part lemmas/panel
+
 import unicode
 import ./scale { Points, Scale }
 import ./sheet { Row }
@@ -19,15 +21,19 @@ pub fn Opinion.score(self) -> F64 { F64(@total) / F64(@tastings) }
 // Whether the cell has scores, and every one is the scale's lowest. No score is below that, so a
 // taster's total shows whether any of their tastings was above it.
 pub fn is_absent(cell: Cell, scale: Scale) -> Bool {
-  claim result
-    == (cell.size > 0
-      and every _, opinion in cell { opinion.total.units == 100 * scale.low * opinion.tastings })
+  claim result == has_least_totals(cell, scale)
 
   // Missing scores don't make a quality absent.
   claim if cell.is_empty() { not result }
 
   not cell.is_empty()
     and cell.all((_, opinion) => opinion.total == scale.lowest() * opinion.tastings)
+}
+
+// Whether the cell has tasters, and each one's total is the least that their tastings allow.
+pub spec fn has_least_totals(cell: Cell, scale: Scale) -> Bool {
+  cell.size > 0
+    and every _, opinion in cell { opinion.total.units == 100 * scale.low * opinion.tastings }
 }
 
 // Whether the cell says anything about who is harsh. It takes two tasters, and a quality that's
@@ -88,22 +94,38 @@ spec fn Tasting.score_for(self, dish: Size, quality: Size) -> Points? {
   if @dish == dish { @scores.get(quality) else none } else { none }
 }
 
+spec fn count_by(taster: Size, tastings: [Tasting], dish: Size, quality: Size) -> Int {
+  tastings.count(row => row.taster == taster and row.score_for(dish, quality) is not none)
+}
+
+// In hundredths.
+spec fn total_by(taster: Size, tastings: [Tasting], dish: Size, quality: Size) -> Int {
+  tastings.sum(row => {
+    if row.taster == taster and row.score_for(dish, quality) is some(points) {
+      points.units
+    } else {
+      0
+    }
+  })
+}
+
 // Whether the cell has just those who gave it a score, each with the number and the sum of theirs.
 spec fn is_tally(cell: Cell, tastings: [Tasting], dish: Size, quality: Size) -> Bool {
   every taster: Size {
-    count = tastings.count(row => row.taster == taster and row.score_for(dish, quality) is not none)
-    total = tastings.sum(
-      row => if row.taster == taster and row.score_for(dish, quality) is some(points) {
-        points.units
-      } else {
-        0
-      }
-    )
+    count = count_by(taster, tastings, dish, quality)
+    total = total_by(taster, tastings, dish, quality)
     if cell.get(taster) is some(opinion) {
       count > 0 and opinion.tastings == count and opinion.total.units == total
     } else {
       count == 0 and total == 0
     }
+  }
+}
+
+// Whether this quality of the dish has a score, and every one, repeats included, is the lowest.
+spec fn has_only_lowest(tastings: [Tasting], dish: Size, quality: Size, scale: Scale) -> Bool {
+  tastings.any(row => row.score_for(dish, quality) is not none) and every row in tastings {
+    if row.score_for(dish, quality) is some(points) { points.units == 100 * scale.low }
   }
 }
 
@@ -133,9 +155,33 @@ fn tally(names: [Text], quality_count: Size, tastings: [Tasting]) -> List<Dish> 
 // The different names in a column, as they were first typed, and each row's position among them.
 data Roster { names: List<Text>, positions: List<Size> }
 
+spec fn is_same_name(a: Str, b: Str) -> Bool { unicode.name_key(a) == unicode.name_key(b) }
+
+// Whether `name` is the one at this position, and no other.
+spec fn is_listed_at(name: Str, position: Size, names: [Text]) -> Bool {
+  position < names.size
+    and every at, listed in names { is_same_name(name, listed) == (at == position) }
+}
+
 fn Roster.of(rows: [Row], column: Size) -> Roster {
+  claim result.positions.size == rows.size
+  claim every at, row in rows {
+    is_listed_at(row.names[column], result.positions[at], result.names)
+  }
+
   var roster = Roster { names: [], positions: [] }, by_key = Map<Text, Size>()
-  for row in rows {
+  for done, row in rows {
+    invariant roster.positions.size == done
+    invariant every at, listed in roster.names { by_key.get(unicode.name_key(listed)) == at }
+    invariant every key, at in by_key {
+      at < roster.names.size and unicode.name_key(roster.names[at]) == key
+    }
+
+    invariant every at, position in roster.positions {
+      column < rows[at].names.size
+        and by_key.get(unicode.name_key(rows[at].names[column])) == position
+    }
+
     name = row.names[column]
     position = by_key.get_or_insert(unicode.name_key(name), roster.names.size)
     if position == roster.names.size { roster.names.push(name) }
@@ -145,9 +191,39 @@ fn Roster.of(rows: [Row], column: Size) -> Roster {
   roster
 }
 
+// Whether these are the rows, one for one, with each name turned into its position in the panel.
+spec fn are_rows(tastings: [Tasting], rows: [Row], panel: Panel) -> Bool {
+  tastings.size == rows.size and every at, row in rows {
+    row.names.size == 2
+      and tastings[at].scores == row.scores
+      and is_listed_at(row.names[0], tastings[at].taster, panel.tasters)
+      and is_listed_at(row.names[1], tastings[at].dish, panel.dishes.map(dish => dish.name))
+  }
+}
+
+// Whether each cell adds up these tastings, and is absent just when all of its scores are the
+// lowest.
+spec fn is_made_of(panel: Panel, tastings: [Tasting], scale: Scale) -> Bool {
+  every at, dish in panel.dishes {
+    dish.cells.size == panel.qualities.size and every quality, cell in dish.cells {
+      is_tally(cell, tastings, at, quality)
+        and has_least_totals(cell, scale) == has_only_lowest(tastings, at, quality, scale)
+    }
+  }
+}
+
 // Reads a sheet with a row for each tasting. Names that differ only in case are the same name.
 pub fn read(text: Str, scale: Scale) -> Panel {
+  claim if sheet.read(text, ["taster", "dish"], scale) returns given {
+    succeeds and result.qualities == given.qualities and any rows: List<Tasting> {
+      are_rows(rows, given.rows, result) and is_made_of(result, rows, scale)
+    }
+  } else {
+    fails
+  }
+
   scores = sheet.read(text, ["taster", "dish"], scale)
+  spec sheet_rows = scores.rows
   tasters = Roster.of(scores.rows, 0)
   dishes = Roster.of(scores.rows, 1)
   tastings = List.filled_by(scores.rows.size, at => Tasting {
@@ -156,11 +232,24 @@ pub fn read(text: Str, scale: Scale) -> Panel {
     scores: scores.rows[at].scores,
   })
 
-  Panel {
+  panel = Panel {
     qualities: scores.qualities,
     tasters: tasters.names,
     dishes: tally(dishes.names, scores.qualities.size, tastings),
   }
+
+  prove panel.dishes.map(dish => dish.name) == dishes.names
+  prove are_rows(tastings, sheet_rows, panel)
+  prove every at, dish in panel.dishes {
+    every quality, cell in dish.cells {
+      has_least_totals(cell, scale) == has_only_lowest(tastings, at, quality, scale)
+    }
+  } by {
+    totals_show_absence(cell, tastings, at, quality, scale)
+  }
+
+  prove is_made_of(panel, tastings, scale)
+  panel
 }
 
 test "a second tasting is averaged with the first, and the taster counts once" {
