@@ -41,6 +41,28 @@ fn save_charts(out: cli.File, svg: Str, options: Options) {
 }
 
 fn run(options: Options) {
+  // The two files are read on the scale that was asked for, and analyzed on it as they were read.
+  claim before analysis.analyze(given, levels, range) {
+    range.low == options.min
+      and range.high == options.max
+      and (any panel.read(_, read_on) returned read { read_on == range and identical(read, given) })
+      and (any targets.read(_, _, _) returned read { read == levels })
+      and every target in levels { targets.fits(target, given, range) }
+  }
+
+  // The charts and the report show that analysis.
+  claim before poster.svg(given, shown) {
+    any analysis.analyze(analyzed, _, _) returned found {
+      identical(analyzed, given) and identical(found, shown)
+    }
+  }
+
+  claim before report.text(given, shown) {
+    any analysis.analyze(analyzed, _, _) returned found {
+      identical(analyzed, given) and identical(found, shown)
+    }
+  }
+
   range = Scale { low: options.min, high: options.max }
   scores = load(options.scores, text => panel.read(text, range))
   aims = load(options.targets, text => targets.read(text, scores, range))

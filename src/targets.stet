@@ -10,9 +10,18 @@ pub type Target = List<Points?>
 // The name of the row for the dishes that have no row of their own.
 const other_dishes = "*"
 
+// Whether the target has a place for each quality, and no level that's off the scale.
+pub spec fn fits(target: Target, panel: Panel, scale: Scale) -> Bool {
+  target.size == panel.qualities.size and every level in target { scale.admits(level) }
+}
+
 // Returns each dish's target. A name that the scores don't have is refused, as it's probably a typo
 // that would leave a dish with the wrong target.
 pub fn read(text: Str, panel: Panel, scale: Scale) -> List<Target> {
+  claim if succeeds {
+    result.size == panel.dishes.size and every target in result { fits(target, panel, scale) }
+  }
+
   targets = sheet.read(text, ["dish"], scale)
   quality_keys = panel.qualities.map(name => unicode.name_key(name))
   positions = targets.qualities.map(name => {
@@ -27,6 +36,8 @@ pub fn read(text: Str, panel: Panel, scale: Scale) -> List<Target> {
   no_target = List<Points?>.filled(panel.qualities.size, none)
   var by_dish = Map<Text, Target>()
   for row in targets.rows {
+    invariant every _, known in by_dish { fits(known, panel, scale) }
+
     name = row.names[0]
     key = unicode.name_key(name)
     if key != other_dishes and not known_dishes.has(key) {
@@ -38,7 +49,12 @@ pub fn read(text: Str, panel: Panel, scale: Scale) -> List<Target> {
     }
 
     var target = no_target
-    for column, level in row.scores { target[positions[column]] = level }
+    for column, level in row.scores {
+      invariant fits(target, panel, scale)
+
+      target[positions[column]] = level
+    }
+
     by_dish[key] = target
   }
 
