@@ -123,12 +123,98 @@ fn known_biases(biases: [F64], circles: [Size]) -> List<Points?> {
   })
 }
 
+// Whether these are all the dishes of one group, and no others.
+pub spec fn Analysis.is_whole_group(self, dishes: [Size]) -> Bool {
+  dishes.size > 0 and every dish in dishes {
+    dish < @profiles.size and every other, profile in @profiles {
+      dishes.has(other) == (profile.entry.group == @profiles[dish].entry.group)
+    }
+  }
+}
+
+// Whether dish `a` is listed before dish `b`, if they're in one group.
+pub spec fn Analysis.lists_before(self, a: Size, b: Size) -> Bool {
+  match (@profiles[a].rank, @profiles[b].rank) {
+    (some(first), some(second)) => (first.place, a) < (second.place, b)
+    (some(_), none) => true
+    (none, some(_)) => false
+    (none, none) => a < b
+  }
+}
+
 // Returns each group's dishes, closest to target first, and then those that aren't ranked. The
 // groups are in the order of the file, which says nothing about how good they are.
 pub fn Analysis.groups(self) -> List<List<Size>> {
+  claim every dish in 0..@profiles.size {
+    any listed in result { listed.has(dish) }
+  }
+
+  claim every listed in result { @is_whole_group(listed) }
+
+  // The order within a group and the order of the groups are strict, so no dish is listed twice.
+  claim every listed in result {
+    every a in 0..listed.size {
+      every b in a + 1..listed.size { @lists_before(listed[a], listed[b]) }
+    }
+  }
+
+  claim every a in 0..result.size {
+    every b in a + 1..result.size {
+      any first in result[a] {
+        every later in result[b] { first < later }
+      }
+    }
+  }
+
+  @groups_in_file_order().map(dishes => @by_place(dishes))
+}
+
+fn Analysis.groups_in_file_order(self) -> List<List<Size>> {
+  claim every dish in 0..@profiles.size {
+    any listed in result { listed.has(dish) }
+  }
+
+  claim every listed in result { @is_whole_group(listed) and is_rising(listed) }
+  claim every a in 0..result.size {
+    every b in a + 1..result.size { result[a][0] < result[b][0] }
+  }
+
   var by_group = Map<Size, List<Size>>()
-  for dish, profile in @profiles { by_group.get_or_insert(profile.entry.group, []).push(dish) }
-  by_group.map((_, dishes) => {
-    dishes.sorted_by(dish => @profiles[dish].rank?.place else @profiles.size + 1)
-  })
+  for dish, profile in @profiles {
+    invariant every done in 0..dish {
+      by_group.get(@profiles[done].entry.group) is some(listed) and listed.has(done)
+    }
+
+    invariant every group, listed in by_group {
+      listed.size > 0
+        and is_rising(listed)
+        and every done in listed { done < dish and @profiles[done].entry.group == group }
+    }
+
+    invariant every a in 0..by_group.size {
+      every b in a + 1..by_group.size {
+        by_group.entry_list()[a].value[0] < by_group.entry_list()[b].value[0]
+      }
+    }
+
+    by_group.get_or_insert(profile.entry.group, []).push(dish)
+  }
+
+  by_group.values()
+}
+
+spec fn is_rising(dishes: [Size]) -> Bool {
+  every a in 0..dishes.size {
+    every b in a + 1..dishes.size { dishes[a] < dishes[b] }
+  }
+}
+
+fn Analysis.by_place(self, dishes: [Size]) -> List<Size> {
+  proved require is_rising(dishes) and every dish in dishes { dish < @profiles.size }
+  claim is_permutation(result, dishes)
+  claim every a in 0..result.size {
+    every b in a + 1..result.size { @lists_before(result[a], result[b]) }
+  }
+
+  dishes.sorted_by(dish => (@profiles[dish].rank is none, @profiles[dish].rank?.place else 0))
 }
