@@ -29,8 +29,9 @@ pub fn analyze(panel: Panel, targets: [Target], scale: Scale) -> Analysis {
     }
   }
 
-  // Every average is corrected by the one estimate of the biases.
+  // Every average is corrected by one set of biases, which leaves no taster generous or harsh.
   spec fitted = bias.estimate(panel, links.find_circles(panel, scale), scale)
+  claim bias.is_fair(fitted, panel, links.find_circles(panel, scale), scale)
   claim every dish, profile in result.profiles {
     every at, quality in result.order {
       is_corrected(profile.spokes[at].reading, panel.dishes[dish].cells[quality], fitted, scale)

@@ -15,14 +15,53 @@ const tolerance = 1e-12
 
 // Returns each taster's bias, which is above 0 for a generous one.
 pub fn estimate(panel: Panel, circles: [Size], scale: Scale) -> List<F64> {
+  claim is_fair(result, panel, circles, scale)
+
   comparisons = find_comparisons(panel, scale)
   var excess = List.filled(circles.size, 0.0)
   for comparison in comparisons {
     add_deviations(edit excess, comparison.tasters, comparison.scores)
   }
 
-  centered(solve(comparisons, circles, excess), circles)
+  biases = centered(solve(comparisons, circles, excess), circles)
+  if not is_fair(biases, panel, circles, scale) { panic("the biases fit the scores") }
+  biases
 }
+
+// Whether, once these biases are taken off, no taster scores above or below the others who scored
+// the same things, and each circle's biases average 0. Only the least-squares fit does both. This
+// checks the solver, so it shares none of its arithmetic.
+pub fn is_fair(biases: [F64], panel: Panel, circles: [Size], scale: Scale) -> Bool {
+  if biases.size != panel.tasters.size { return false }
+
+  var leanings = List.filled(biases.size, Drift {}), by_circle = List.filled(biases.size, Drift {})
+  for dish in panel.dishes {
+    for cell in dish.cells {
+      if not compares_tasters(cell, scale) { continue }
+      var total = 0.0
+      for taster, opinion in cell { total += opinion.score() - biases[taster] }
+      for taster, opinion in cell {
+        leanings[taster].add(opinion.score() - biases[taster] - total / F64(cell.size))
+      }
+    }
+  }
+
+  for taster, bias in biases { by_circle[circles[taster]].add(bias) }
+
+  // Rounding errors grow with the scores. On a scale of 0 to 10, this allows 0.001.
+  limit = 1e-4 * max(F64(scale.low).abs(), F64(scale.high).abs())
+  leanings.all(drift => drift.is_within(limit)) and by_circle.all(drift => drift.is_within(limit))
+}
+
+// Some numbers that should average 0.
+data Drift { total: F64 = 0.0, count: Int = 0 }
+
+fn Drift.add(edit self, value: F64) {
+  @total += value
+  @count += 1
+}
+
+fn Drift.is_within(self, limit: F64) -> Bool { @total.abs() <= limit * F64(@count) }
 
 fn find_comparisons(panel: Panel, scale: Scale) -> List<Comparison> {
   var comparisons = List<Comparison>()

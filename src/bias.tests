@@ -63,3 +63,38 @@ test "no corrected taster is above or below the others, and each circle averages
     expect above_others.abs() < 1e-8 and circle_total.abs() < 1e-8
   }
 }
+
+test "the check takes the fit, and nothing else" {
+  panel = panel_of(["Ann,A,3,0", "Bo,A,5,0", "Cy,B,9,"])
+  circles = links.find_circles(panel, ten)
+  expect is_fair([-1.0, 1.0, 0.0], panel, circles, ten)
+
+  wrong: List<List<F64>> = [
+    [0.0, 0.0, 0.0],       // Nobody is corrected.
+    [-0.998, 0.998, 0.0],  // The solver stopped early.
+    [-0.5, 0.5, 0.0],      // The absent heat was counted.
+    [0.0, 2.0, 0.0],       // The circle doesn't average 0.
+    [-1.0, 1.0, 0.01],     // A lone taster is corrected.
+    [-1.0, 1.0, F64.nan()],
+    [-1.0, 1.0],
+  ]
+  for biases in wrong { expect not is_fair(biases, panel, circles, ten) }
+}
+
+// A failed check would end the program, so it has to allow for rounding on any scale.
+test "the fit passes its check, however wide or far from 0 the scale is" (tastings: Tastings) {
+  (low, high) =
+    each((0, 1), (-1, 0), (-2_147_483_648, 2_147_483_647), (2_147_483_646, 2_147_483_647))
+  scale = Scale { low: i32(low), high: i32(high) }
+  rows = tastings.map(row => {
+    cells = row.scores().map(score => {
+      score.map(n => (F64(low) + F64(high - low) * F64(n * n) / 100.0).to_fixed(2)) else ""
+    })
+
+    "{row.taster},{row.dish},{cells.join(",")}"
+  })
+
+  panel = panel_of(rows.map(row => row[..]), scale)
+  circles = links.find_circles(panel, scale)
+  expect is_fair(estimate(panel, circles, scale), panel, circles, scale)
+}
