@@ -20,6 +20,8 @@ const label_margin = 10.0
 
 // Makes the charts just large enough that labels of these sizes don't overlap.
 pub fn Axes.new(scale: Scale, label_extents: [Extent]) -> Axes {
+  claim result.scale == scale and result.labels.size == label_extents.size
+
   var radius = least_radius
   loop {
     labels = List.filled_by(label_extents.size, spoke => {

@@ -10,6 +10,12 @@ const max_name_width = 120.0
 
 // `qualities` has the spokes' names.
 pub fn draw(axes: Axes, qualities: [Text], spokes: [Spoke]) -> Html {
+  // No other axes are used, and the outlines have no corner but an average or a target.
+  claim before Axes.distance(used, _) { identical(used, axes) }
+  claim before Axes.point(_, at, value) {
+    at < spokes.size and (spokes[at].reading.average == value or spokes[at].target == value)
+  }
+
   var parts = rings(axes)
   parts.append(outline(axes, spokes.map(spoke => spoke.reading.average), "dish"))
   parts.append(outline(axes, spokes.map(spoke => spoke.target), "aim"))
@@ -26,6 +32,10 @@ pub fn draw(axes: Axes, qualities: [Text], spokes: [Spoke]) -> Html {
 pub fn label(quality: Str, spoke: Spoke) -> List<Line> {
   // Every label ends a line with its count of tasters.
   claim result.any(line => line.text.ends_with(" · n={spoke.reading.tasters}"))
+
+  // It has a line for a mark just when the spoke has that mark.
+  claim result.any(line => line.style == :too_high) == (spoke.mark() == :too_high)
+  claim result.any(line => line.style == :too_low) == (spoke.mark() == :too_low)
 
   var lines = lettering.wrap(quality, :quality, max_name_width)
   lines.push(value_line(spoke))
@@ -86,6 +96,14 @@ fn outline(axes: Axes, values: [Points?], kind: Str) -> List<Html> {
 
 // Draws the spoke pointing up, and then turns it into place.
 fn draw_spoke(axes: Axes, at: Size, spoke: Spoke) -> Html {
+  // A spoke has a dot just when it has a score. The dot is at the average, and shows its mark.
+  claim dot.calls.size == if spoke.reading.average is none { 0 } else { 1 }
+  claim before dot(y, _, shown) {
+    spoke.reading.average is some(average)
+      and identical(y, -axes.distance(average))
+      and shown == spoke.mark()
+  }
+
   var parts = List<Html>()
   kind = if spoke.reading.average is none { "axis unscored" } else { "axis" }
   parts.push(stretch(axes, Points(Int(axes.scale.low)), Points(Int(axes.scale.high)), kind))

@@ -18,6 +18,18 @@ const key_entry = Extent { width: 350.0, height: 22.0 }
 type Page { width: F64, bottom: F64 = margin, parts: List<Html> = [] }
 
 pub fn svg(panel: Panel, analysis: Analysis) -> Text {
+  // There's one set of axes, on the analysis's scale, and every chart is drawn on it.
+  claim Axes.new.calls.size <= 1
+  claim before chart.draw(used, _, _) {
+    used.scale == analysis.scale and any Axes.new returned made { identical(used, made) }
+  }
+
+  // Every chart names its spokes in the analysis's order, and has the spokes of one of its dishes.
+  claim before chart.draw(_, names, spokes) {
+    names == analysis.order.map(quality => panel.qualities[quality])
+      and any profile in analysis.profiles { profile.spokes == spokes }
+  }
+
   qualities = analysis.order.map(quality => panel.qualities[quality])
   axes = shared_axes(analysis, qualities)
   captions = List.filled_by(panel.dishes.size, dish => {

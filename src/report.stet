@@ -71,6 +71,14 @@ fn dish_section(panel: Panel, order: [Size], dish: Dish, profile: Profile) -> Te
 }
 
 fn spoke_row(quality: Str, cell: Cell, spoke: Spoke) -> List<Text> {
+  claim result[1] == "{spoke.reading.tasters}"
+  claim result[3] == if spoke.reading.average is some(average) { "{average}" } else { "-" }
+  claim if spoke.mark() is some(mark) {
+    result.get(7) == "{mark.symbol} {mark.word}"
+  } else {
+    result.size == 7
+  }
+
   var row: List<Text> = [
     quality,
     "{spoke.reading.tasters}",
