@@ -11,6 +11,10 @@ from xml.etree import ElementTree
 QUALITIES = ["salt", "acid", "heat", "crunch", "umami"]
 ROUNDING = 0.0051  # Numbers are shown to the hundredth.
 
+# Beside the usual one: 0 is off the scale, in its middle or at its top, and the span is small, odd
+# or large.
+OTHER_SCALES = [(1, 9), (1, 5), (-3, 3), (-10, 0), (-20, -7), (0, 1), (0, 100), (1000, 1011)]
+
 
 def random_scores(rng):
     """Returns scores by (taster, dish, quality). All score dish 0's salt."""
@@ -31,6 +35,12 @@ def with_more_absent(scores, rng):
     share = rng.random()
     absent = {spoke for spoke in sorted({key[1:] for key in scores}) if rng.random() < share}
     return {key: 0 if key[1:] in absent else score for key, score in scores.items()}
+
+
+def on_scale(score, scale):
+    """Stretches a score from 0 to 10 over the scale."""
+    low, high = scale
+    return low + Fraction(score * (high - low), 10)
 
 
 def fit_biases(scores):
@@ -56,7 +66,7 @@ def fit_biases(scores):
     return {taster: rows[i][size] for i, taster in enumerate(tasters)}
 
 
-def expected_spokes(scores):
+def expected_spokes(scores, scale):
     """Returns (tasters, average, disagreement) by (dish, quality)."""
     cells = {}
     for (taster, *spoke), score in scores.items():
@@ -64,19 +74,20 @@ def expected_spokes(scores):
 
     spokes, circles = {}, []
     for spoke, cell in cells.items():
-        if any(cell.values()):
+        if max(cell.values()) > scale[0]:
             joined = set(cell).union(*(circle for circle in circles if circle & set(cell)))
             circles = [circle for circle in circles if not circle & joined] + [joined]
         else:
-            spokes[spoke] = len(cell), 0, 0 if len(cell) > 1 else None
+            spokes[spoke] = len(cell), scale[0], 0 if len(cell) > 1 else None
 
     present = {key: score for key, score in scores.items() if key[1:] not in spokes}
     for circle in circles:
-        spokes |= corrected_spokes({key: x for key, x in present.items() if key[0] in circle})
+        linked = {key: score for key, score in present.items() if key[0] in circle}
+        spokes |= corrected_spokes(linked, scale)
     return spokes
 
 
-def corrected_spokes(scores):
+def corrected_spokes(scores, scale):
     """Does the same for the scores of tasters who are all linked, with nothing absent."""
     biases = fit_biases(scores)
     cells = {}
@@ -95,19 +106,26 @@ def corrected_spokes(scores):
         if len(xs) > 1 and left > 0:
             usual = variance([ys for key, ys in cells.items() if key[1] == quality])
             disagreement = math.sqrt(max(variance([xs]), usual) * freedom / left)
-        spokes[dish, quality] = len(xs), min(10, max(0, sum(xs) / len(xs))), disagreement
+        average = min(scale[1], max(scale[0], sum(xs) / len(xs)))
+        spokes[dish, quality] = len(xs), average, disagreement
     return spokes
 
 
-def draw(scores, targets):
+def as_cell(score):
+    return "" if score is None else float(score)
+
+
+def draw(scores, targets, scale):
     with open("scores.csv", "w") as file:
         print("taster", "dish", *QUALITIES, sep=",", file=file)
         for pair in sorted({key[:2] for key in scores}):
-            print(*pair, *(scores.get((*pair, q), "") for q in QUALITIES), sep=",", file=file)
+            print(*pair, *(as_cell(scores.get((*pair, q))) for q in QUALITIES), sep=",", file=file)
     with open("targets.csv", "w") as file:
         print("dish", *targets, sep=",", file=file)
-        print("*", *targets.values(), sep=",", file=file)
+        print("*", *map(as_cell, targets.values()), sep=",", file=file)
     command = [os.environ["PROGRAM"], "scores.csv", "targets.csv", "-o", "charts.svg"]
+    if scale != (0, 10):
+        command += [f"--min={scale[0]}", f"--max={scale[1]}"]
     subprocess.run(command, check=True, stdout=subprocess.DEVNULL)
     return ElementTree.parse("charts.svg").getroot()
 
@@ -116,19 +134,32 @@ def with_class(element, name):
     return [part for part in element.iter() if name in part.get("class", "").split()]
 
 
-def check_spoke(spoke, expected, target, rings):
+def is_drawn_at(coordinate, value, rings, scale):
+    """Whether a length along a spoke stands for the value, as the rings would be read."""
+    share = (value - scale[0]) / (scale[1] - scale[0])
+    return abs(float(coordinate) - (rings[0] + (rings[-1] - rings[0]) * share)) < 0.051
+
+
+def check_rings(card, rings, scale):
+    numbers = [float(number.text) for number in with_class(card, "number")]
+    assert (numbers[0], numbers[-1]) == scale and len(numbers) == len(rings), numbers
+    assert all(is_drawn_at(radius, n, rings, scale) for radius, n in zip(rings, numbers)), rings
+
+
+def check_spoke(spoke, expected, target, rings, scale):
     count, average, disagreement = expected
     label = " ".join(spoke.itertext())
     assert re.search(r"n=(\d+)", label)[1] == str(count), label
+    [tick] = with_class(spoke, "target")
+    assert is_drawn_at(-float(tick.get("y1")), target, rings, scale), label
     dots = with_class(spoke, "dot")
     if average is None:
         assert "no score" in label and not dots, label
         return
 
-    shown = float(re.search(r"([\d.]+) ·", label)[1])
+    shown = float(re.search(r"(-?[\d.]+) ·", label)[1])
     assert abs(shown - average) < ROUNDING, (label, float(average))
-    distance = rings[0] + (rings[-1] - rings[0]) * shown / 10
-    assert abs(float(dots[0].get("cy")) + distance) < 0.051, label
+    assert is_drawn_at(-float(dots[0].get("cy")), shown, rings, scale), label
 
     excess = -1 if disagreement is None else abs(shown - target) - disagreement
     if abs(excess) > ROUNDING:
@@ -136,15 +167,17 @@ def check_spoke(spoke, expected, target, rings):
         assert ("▼" in label) == (excess > 0 and shown < target), label
 
 
-for seed in range(120):
-    print("seed", seed)
+def check_panel(seed, scale, has_more_absent):
+    print("seed", seed, "scale", scale)
     rng = random.Random(seed)
     scores = random_scores(rng)
-    if seed >= 60:
+    if has_more_absent:
         scores = with_more_absent(scores, rng)
-    targets = {quality: rng.randint(0, 10) for quality in rng.sample(QUALITIES, len(QUALITIES))}
-    expected = expected_spokes(scores)
-    cards = [card for card in draw(scores, targets) if with_class(card, "chart")]
+    scores = {key: on_scale(score, scale) for key, score in scores.items()}
+    shuffled = rng.sample(QUALITIES, len(QUALITIES))
+    targets = {quality: on_scale(rng.randint(0, 10), scale) for quality in shuffled}
+    expected = expected_spokes(scores, scale)
+    cards = [card for card in draw(scores, targets, scale) if with_class(card, "chart")]
     assert len(cards) == len({key[1] for key in scores})
     layouts = set()
     for card in cards:
@@ -153,6 +186,14 @@ for seed in range(120):
         names = tuple(name.text for name in with_class(card, "quality"))
         assert sorted(names) == sorted(QUALITIES)
         layouts.add((names, rings))
+        check_rings(card, rings, scale)
         for name, spoke in zip(names, with_class(card, "spoke")):
-            check_spoke(spoke, expected.get((dish, name), (0, None, None)), targets[name], rings)
+            reading = expected.get((dish, name), (0, None, None))
+            check_spoke(spoke, reading, targets[name], rings, scale)
     assert len(layouts) == 1
+
+
+for seed in range(120):
+    check_panel(seed, (0, 10), has_more_absent=seed >= 60)
+for seed in range(120, 240):
+    check_panel(seed, OTHER_SCALES[seed % len(OTHER_SCALES)], has_more_absent=seed >= 180)
