@@ -1,5 +1,5 @@
 #!/usr/bin/env python3
-"""Checks the built program's SVG against a textbook fit in exact fractions, on random panels."""
+"""Checks the built program's output against a textbook fit in exact fractions, on random panels."""
 import math
 import os
 import random
@@ -9,6 +9,8 @@ from fractions import Fraction
 from xml.etree import ElementTree
 
 QUALITIES = ["salt", "acid", "heat", "crunch", "umami"]
+DISH_COUNT = 4
+UNSCORED = 0, None, None
 ROUNDING = 0.0051  # Numbers are shown to the hundredth.
 
 # Beside the usual one: 0 is off the scale, in its middle or at its top, and the span is small, odd
@@ -21,7 +23,7 @@ def random_scores(rng):
     scores = {}
     for taster in range(rng.randint(2, 6)):
         bias = rng.uniform(-2, 2)
-        for dish in range(4):
+        for dish in range(DISH_COUNT):
             for quality in QUALITIES:
                 if (dish, quality) == (0, "salt") or rng.random() < 0.55:
                     level = (dish * 3 + QUALITIES.index(quality) * 2) % 9 + 1
@@ -35,6 +37,11 @@ def with_more_absent(scores, rng):
     share = rng.random()
     absent = {spoke for spoke in sorted({key[1:] for key in scores}) if rng.random() < share}
     return {key: 0 if key[1:] in absent else score for key, score in scores.items()}
+
+
+def in_two_teams(scores, rng):
+    """Keeps the even tasters to the even dishes, and the odd to the odd, but for a few scores."""
+    return {key: x for key, x in scores.items() if key[0] % 2 == key[1] % 2 or rng.random() < 0.05}
 
 
 def on_scale(score, scale):
@@ -67,7 +74,7 @@ def fit_biases(scores):
 
 
 def expected_spokes(scores, scale):
-    """Returns (tasters, average, disagreement) by (dish, quality)."""
+    """Returns (tasters, average, disagreement) by (dish, quality), and the known biases."""
     cells = {}
     for (taster, *spoke), score in scores.items():
         cells.setdefault(tuple(spoke), {})[taster] = score
@@ -81,15 +88,18 @@ def expected_spokes(scores, scale):
             spokes[spoke] = len(cell), scale[0], 0 if len(cell) > 1 else None
 
     present = {key: score for key, score in scores.items() if key[1:] not in spokes}
+    known_biases = {}
     for circle in circles:
         linked = {key: score for key, score in present.items() if key[0] in circle}
-        spokes |= corrected_spokes(linked, scale)
-    return spokes
+        biases = fit_biases(linked)
+        spokes |= corrected_spokes(linked, biases, scale)
+        if len(circle) > 1:
+            known_biases |= biases
+    return spokes, known_biases
 
 
-def corrected_spokes(scores, scale):
-    """Does the same for the scores of tasters who are all linked, with nothing absent."""
-    biases = fit_biases(scores)
+def corrected_spokes(scores, biases, scale):
+    """Returns the spokes for the scores of tasters who are all linked, with nothing absent."""
     cells = {}
     for (taster, dish, quality), score in scores.items():
         cells.setdefault((dish, quality), []).append(score - biases[taster])
@@ -115,7 +125,8 @@ def as_cell(score):
     return "" if score is None else float(score)
 
 
-def draw(scores, targets, scale):
+def run(scores, targets, scale):
+    """Returns the report and the charts."""
     with open("scores.csv", "w") as file:
         print("taster", "dish", *QUALITIES, sep=",", file=file)
         for pair in sorted({key[:2] for key in scores}):
@@ -126,8 +137,8 @@ def draw(scores, targets, scale):
     command = [os.environ["PROGRAM"], "scores.csv", "targets.csv", "-o", "charts.svg"]
     if scale != (0, 10):
         command += [f"--min={scale[0]}", f"--max={scale[1]}"]
-    subprocess.run(command, check=True, stdout=subprocess.DEVNULL)
-    return ElementTree.parse("charts.svg").getroot()
+    report = subprocess.run(command, check=True, capture_output=True, encoding="utf-8").stdout
+    return report, ElementTree.parse("charts.svg").getroot()
 
 
 def with_class(element, name):
@@ -167,33 +178,111 @@ def check_spoke(spoke, expected, target, rings, scale):
         assert ("▼" in label) == (excess > 0 and shown < target), label
 
 
-def check_panel(seed, scale, has_more_absent):
+def is_shown_as(text, value, otherwise="-"):
+    return text == otherwise if value is None else abs(float(text) - value) < ROUNDING
+
+
+def check_row(row, given, expected, target):
+    """Checks a quality's row in the report, and returns its gap."""
+    _, tasters, raw, adjusted, aim, gap, spread, *mark = row
+    count, average, disagreement = expected
+    assert int(tasters) == count and Fraction(aim) == target, row
+    assert is_shown_as(raw, sum(given) / len(given) if given else None), row
+    assert is_shown_as(adjusted, average) and is_shown_as(spread, disagreement), row
+    if average is None:
+        assert gap == "-" and not mark, row
+        return None
+
+    difference = Fraction(adjusted) - target
+    words = ["▲", "too", "high"] if difference > 0 else ["▼", "too", "low"]
+    is_marked = spread != "-" and abs(difference) > Fraction(spread)
+    assert Fraction(gap) == difference and mark == (words if is_marked else []), row
+    return difference
+
+
+def check_group(group, scores, targets, spokes, biases):
+    """Checks a group's part of the report, and returns each dish's standing and spokes' names."""
+    sections = [section.splitlines() for section in group.strip().split("\n\n")]
+    bias_rows, sections = sections[0][1:], sections[1:]
+    gaps, listed = {}, []
+    for name, standing, _, *lines in sections:
+        dish, rows = int(name), [line.split() for line in lines]
+        differences = []
+        for row in rows:
+            given = [score for key, score in scores.items() if key[1:] == (dish, row[0])]
+            expected = spokes.get((dish, row[0]), UNSCORED)
+            differences.append(check_row(row, given, expected, targets[row[0]]))
+        if None not in differences:
+            gaps[dish] = round(sum(map(abs, differences)) / len(differences), 2)
+        listed.append((dish, standing, tuple(row[0] for row in rows)))
+
+    dishes = [dish for dish, _, _ in listed]
+    ranked = gaps if len(gaps) > 1 else {}
+    in_file = [dish for _, dish, _ in sorted(scores) if dish in dishes]
+    assert dishes == sorted(dict.fromkeys(in_file), key=lambda d: ranked.get(d, math.inf)), gaps
+    for dish, standing, _ in listed:
+        if dish not in gaps:
+            assert standing.startswith("Not ranked: no score for"), standing
+            continue
+        place = 1 + sum(gap < gaps[dish] for gap in gaps.values())
+        rank = f"No. {place} of {len(ranked)}" if ranked else "Not ranked: no rival"
+        assert standing == f"{rank} in its group · mean gap {float(gaps[dish]):.2f}", standing
+
+    shown = {int(line.split()[0]): line.split()[-1] for line in bias_rows}
+    assert set(shown) == {taster for taster, dish, _ in scores if dish in dishes}, shown
+    assert all(is_shown_as(shown[taster], biases.get(taster), "unknown") for taster in shown), shown
+
+    reached = {dishes[0]}
+    for _ in range(DISH_COUNT):
+        tasters = {taster for taster, dish, _ in scores if dish in reached}
+        reached |= {dish for taster, dish, _ in scores if taster in tasters}
+    assert reached >= set(dishes), "no chain of tasters joins these dishes"
+    return listed
+
+
+def check_panel(seed, scale, changes):
     print("seed", seed, "scale", scale)
     rng = random.Random(seed)
     scores = random_scores(rng)
-    if has_more_absent:
-        scores = with_more_absent(scores, rng)
+    for change in changes:
+        scores = change(scores, rng)
     scores = {key: on_scale(score, scale) for key, score in scores.items()}
     shuffled = rng.sample(QUALITIES, len(QUALITIES))
     targets = {quality: on_scale(rng.randint(0, 10), scale) for quality in shuffled}
-    expected = expected_spokes(scores, scale)
-    cards = [card for card in draw(scores, targets, scale) if with_class(card, "chart")]
-    assert len(cards) == len({key[1] for key in scores})
+    spokes, biases = expected_spokes(scores, scale)
+    report, svg = run(scores, targets, scale)
+
+    top, *parts = re.split(r"^== Group \w+ ==$", report, flags=re.MULTILINE)
+    groups = [check_group(part, scores, targets, spokes, biases) for part in parts]
+    listed = [entry for group in groups for entry in group]
+    assert sorted(dish for dish, _, _ in listed) == sorted({key[1] for key in scores})
+
+    # The charts come in the report's order, under the same headings and with the same captions.
+    outline = ["Tasting panel"]
+    for letter, group in zip("ABCD", groups):
+        outline += [f"Group {letter}"] * (len(groups) > 1) + [str(dish) for dish, _, _ in group]
+    assert [x.text for x in svg.iter() if x.get("class") in ("title", "heading")] == outline
+
     layouts = set()
-    for card in cards:
-        dish = int(with_class(card, "heading")[0].text)
+    cards = [card for card in svg if with_class(card, "chart")]
+    assert len(cards) == len(listed)
+    for card, (dish, standing, order) in zip(cards, listed):
+        assert " ".join(note.text for note in with_class(card, "note")) == standing
         rings = tuple(float(ring.get("r")) for ring in with_class(card, "ring"))
         names = tuple(name.text for name in with_class(card, "quality"))
-        assert sorted(names) == sorted(QUALITIES)
+        assert sorted(names) == sorted(QUALITIES) and names == order
+        assert f"Spokes: {', '.join(names)}" in top.splitlines()
         layouts.add((names, rings))
         check_rings(card, rings, scale)
         for name, spoke in zip(names, with_class(card, "spoke")):
-            reading = expected.get((dish, name), (0, None, None))
-            check_spoke(spoke, reading, targets[name], rings, scale)
+            check_spoke(spoke, spokes.get((dish, name), UNSCORED), targets[name], rings, scale)
     assert len(layouts) == 1
 
 
 for seed in range(120):
-    check_panel(seed, (0, 10), has_more_absent=seed >= 60)
+    check_panel(seed, (0, 10), [with_more_absent] if seed >= 60 else [])
 for seed in range(120, 240):
-    check_panel(seed, OTHER_SCALES[seed % len(OTHER_SCALES)], has_more_absent=seed >= 180)
+    check_panel(seed, OTHER_SCALES[seed % 8], [with_more_absent] if seed >= 180 else [])
+for seed in range(240, 320):
+    changes = [in_two_teams, with_more_absent] if seed >= 280 else [in_two_teams]
+    check_panel(seed, OTHER_SCALES[seed % 8], changes)
