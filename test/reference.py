@@ -157,6 +157,46 @@ def check_rings(card, rings, scale):
     assert all(is_drawn_at(radius, n, rings, scale) for radius, n in zip(rings, numbers)), rings
 
 
+def check_directions(card):
+    """Each quality's dot, label and corners have to lie the same way from the center."""
+    spokes, tips = with_class(card, "spoke"), {"dish": [], "aim": []}
+    for at, spoke in enumerate(spokes):
+        degrees = 360 * at / len(spokes)
+        assert spoke[0].get("transform") == f"rotate({degrees:g})", spoke[0].attrib
+        across, down = math.sin(math.radians(degrees)), -math.cos(math.radians(degrees))
+        [name] = with_class(spoke, "quality")
+        x, y = float(name.get("x")), float(name.get("y"))
+        assert (x * across + y * down) / math.hypot(x, y) > math.cos(math.radians(10)), name.attrib
+        for kind, part, key in ("dish", "dot", "cy"), ("aim", "target", "y1"):
+            lengths = [-float(found.get(key)) for found in with_class(spoke, part)]
+            tips[kind].append((lengths[0] * across, lengths[0] * down) if lengths else None)
+
+    # An outline joins neighbors, and never goes to a spoke that has no score, or across one.
+    for kind, ends in tips.items():
+        parts = with_class(card, kind)
+        if None in ends:
+            edges = [pair for pair in zip(ends, ends[1:] + ends[:1]) if None not in pair]
+            expected = [length for edge in edges for end in edge for length in end]
+            drawn = [line.get(key) for line in parts for key in ("x1", "y1", "x2", "y2")]
+        else:
+            expected = [length for end in ends for length in end]
+            drawn = re.split("[ ,]", parts[0].get("points"))
+        assert len(drawn) == len(expected), (drawn, expected)
+        assert all(abs(float(a) - b) < 0.101 for a, b in zip(drawn, expected)), (drawn, expected)
+
+
+def check_cards_are_clear(svg, cards):
+    """No card may hide another, or run off the page."""
+    boxes = []
+    for card in cards:
+        left, top = map(float, re.findall(r"[\d.]+", card.get("transform")))
+        [frame] = with_class(card, "card")
+        right, bottom = left + float(frame.get("width")), top + float(frame.get("height"))
+        assert right < float(svg.get("width")) and bottom < float(svg.get("height"))
+        assert all(left > r or l > right or top > b or t > bottom for l, t, r, b in boxes), boxes
+        boxes.append((left, top, right, bottom))
+
+
 def check_spoke(spoke, expected, target, rings, scale):
     count, average, disagreement = expected
     label = " ".join(spoke.itertext())
@@ -266,6 +306,7 @@ def check_panel(seed, scale, changes):
     layouts = set()
     cards = [card for card in svg if with_class(card, "chart")]
     assert len(cards) == len(listed)
+    check_cards_are_clear(svg, cards)
     for card, (dish, standing, order) in zip(cards, listed):
         assert " ".join(note.text for note in with_class(card, "note")) == standing
         rings = tuple(float(ring.get("r")) for ring in with_class(card, "ring"))
@@ -274,6 +315,7 @@ def check_panel(seed, scale, changes):
         assert f"Spokes: {', '.join(names)}" in top.splitlines()
         layouts.add((names, rings))
         check_rings(card, rings, scale)
+        check_directions(card)
         for name, spoke in zip(names, with_class(card, "spoke")):
             check_spoke(spoke, spokes.get((dish, name), UNSCORED), targets[name], rings, scale)
     assert len(layouts) == 1
