@@ -131,6 +131,16 @@ test "the biases and the other spokes are what they'd be if absent scores were b
   }
 }
 
+test "one group's generosity doesn't make qualities look related" {
+  // Taken as one group, these dishes would put salt next to heat.
+  rows = ["Ann,A,1,5,1,5", "Bo,B,9,5,9,5", "Cy,C,2,5,2,5", "Di,D,8,5,8,5"].join("\n")
+  header = "taster,dish,salt,acid,heat,crunch\n"
+  expect analysis_of(panel.read(header + rows, ten)).order == [0, 1, 2, 3]
+
+  one_taster = rows.replace("Bo", "Ann").replace("Cy", "Ann").replace("Di", "Ann")
+  expect analysis_of(panel.read(header + one_taster, ten)).order == [0, 1, 3, 2]
+}
+
 test "dishes aren't ranked together if tasters who can't be compared swapped qualities" {
   // The dishes may be equal, with Ann two points more generous than Bo.
   analysis = analysis_of(panel_of(["Ann,A,7,", "Bo,A,,5", "Bo,B,5,", "Ann,B,,7"]))

@@ -20,3 +20,10 @@ test "a quality that's absent from every dish adds its own lines, and changes no
   others = report_of(fizzless).lines().filter(row => not row.starts_with("fizz "))
   expect others.map(row => row.replace(", fizz", "")).join("\n") + "\n" == report_of(plain)
 }
+
+test "a dish with no target says so, and doesn't blame a missing score" {
+  panel = samples.panel_of(["Ann,A,1,", "Ann,B,2,"])
+  aims = targets.read("dish,salt\nB,5", panel, ten)
+  expect text(panel, analysis.analyze(panel, aims, ten))
+    .contains("\nA\nNot ranked: it has no target\n")
+}

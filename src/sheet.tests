@@ -17,6 +17,11 @@ test "reads what a spreadsheet saves" {
   expect sheet.rows == [Row { line: 3, names: ["Pea soup"], scores: [some(6.5)] }]
 }
 
+test "a decimal comma may have any number of digits after it but three" {
+  sheet = read("dish;a;b;c\nSoup;6,5;6,25;6,2549", ["dish"], ten)
+  expect sheet.rows[0].scores == [some(6.5), some(6.25), some(6.25)]
+}
+
 test "each mistake is refused with its line" {
   expect refusal("") == "1: the file is empty"
   expect refusal("dish,salt\n") == "1: there are no rows below the header"
