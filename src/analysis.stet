@@ -97,12 +97,22 @@ pub fn analyze(panel: Panel, targets: [Target], scale: Scale) -> Analysis {
 }
 
 fn choose_order(readings: [List<Reading>], groups: [Size], quality_count: Size) -> Ring {
+  claim result.size == quality_count
+
   var by_group = Map<Size, spoke_order.GroupReadings>()
   for dish, group in groups { by_group.get_or_insert(group, []).push(readings[dish]) }
   spoke_order.choose(by_group.values(), quality_count)
 }
 
 fn ranked(spokes: [List<Spoke>], groups: [Size]) -> List<Profile> {
+  claim result.size == spokes.size
+  claim every dish, profile in result {
+    profile.spokes == spokes[dish]
+      and profile.entry.group == groups[dish]
+      and profile.entry.gap == ranking.mean_gap(profile.spokes)
+      and profile.rank == ranking.rank(profile.entry, result.map(other => other.entry))
+  }
+
   entries = List.filled_by(spokes.size, dish => {
     Entry { group: groups[dish], gap: ranking.mean_gap(spokes[dish]) }
   })
@@ -117,6 +127,9 @@ fn ranked(spokes: [List<Spoke>], groups: [Size]) -> List<Profile> {
 }
 
 fn known_biases(biases: [F64], circles: [Size]) -> List<Points?> {
+  claim result.size == biases.size
+  claim every taster, shown in result { shown is none or shown == to_points(biases[taster]) }
+
   var sizes = List.filled(circles.size, 0)
   for circle in circles { sizes[circle] += 1 }
   List.filled_by(biases.size, taster => {

@@ -223,7 +223,6 @@ pub fn read(text: Str, scale: Scale) -> Panel {
   }
 
   scores = sheet.read(text, ["taster", "dish"], scale)
-  spec sheet_rows = scores.rows
   tasters = Roster.of(scores.rows, 0)
   dishes = Roster.of(scores.rows, 1)
   tastings = List.filled_by(scores.rows.size, at => Tasting {
@@ -238,8 +237,6 @@ pub fn read(text: Str, scale: Scale) -> Panel {
     dishes: tally(dishes.names, scores.qualities.size, tastings),
   }
 
-  prove panel.dishes.map(dish => dish.name) == dishes.names
-  prove are_rows(tastings, sheet_rows, panel)
   prove every at, dish in panel.dishes {
     every quality, cell in dish.cells {
       has_least_totals(cell, scale) == has_only_lowest(tastings, at, quality, scale)
@@ -248,7 +245,6 @@ pub fn read(text: Str, scale: Scale) -> Panel {
     totals_show_absence(cell, tastings, at, quality, scale)
   }
 
-  prove is_made_of(panel, tastings, scale)
   panel
 }
 

@@ -7,6 +7,8 @@ import ./ring { Ring }
 pub type GroupReadings = List<List<Reading>>
 
 pub fn choose(groups: [GroupReadings], quality_count: Size) -> Ring {
+  claim result.size == quality_count
+
   // Distances are in whole thousandths, so that rounding errors don't break ties.
   distances = List.filled_by(quality_count, a => {
     List.filled_by(quality_count, b => {
