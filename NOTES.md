@@ -1,7 +1,7 @@
 # Notes
 
 ## Open questions
-- Should dishes be ranked together if tasters who aren't linked swapped qualities? Say Ana scores one dish's salt and Ben another's, and they share no score but an absent one, or score each other's heat. Such dishes used to be one group, where the more generous taster decided the winner, against rule 4. They're now listed apart.
+- Should dishes be ranked together if tasters who aren't linked swapped qualities? Say Ana scores the soup's salt and the stew's heat, and Ben the reverse. Or they score one dish's salt each, and both find heat absent from both. Such dishes used to be one group, where the more generous taster decided the winner, against rule 4. They're now listed apart.
 
 ## Rules that must always hold
 1. A missing score never counts as zero, in an average, in a ranking or in a picture, and never makes a quality absent.

@@ -35,12 +35,35 @@ The exit code is 1 for a mistake in a file, which is reported with its line, 2 f
 [NOTES.md](NOTES.md) has the finer rules.
 
 ## What's proved, and what's tested
-These are proved, for the results from which the report and the charts are made:
-- Recording a missing score changes nothing, and recording a real one adds just its taster. A spoke's count is the number of tasters recorded for it, and its label has that count.
-- A quality that nobody scored has no average and no mark, and if it has a target, the dish isn't ranked.
-- A quality that's found to be absent has the lowest score as its average, and a disagreement of 0.00 with two or more tasters. It's never marked too high against a target on the scale. One that nobody scored is never absent.
-- A dish's place depends only on its own group, and a group never has two scored dishes with no chain of shared tasters between them.
-- A spoke is marked exactly when its average differs from its target by more than its disagreement.
-- Every dish has the same spokes in the same order, as many as there are qualities. That none is repeated is checked on every run.
+The proofs cover every run that finishes. That a run does finish, without a panic, is only tested.
 
-The rest is only tested: reading the files, finding which qualities are absent, that those change no bias and no other spoke, the values of the biases, the gaps and the other averages and disagreements, that linked dishes do share a group, the choice of order, the shared scale, and the printing and drawing. test/reference.py compares the finished SVG with a separate fit in exact fractions, and test/large.sh runs 2,000 tasters and 2,000 dishes.
+**Proved about reading**
+- A score is missing exactly when its cell is blank, `-`, `NA` or `n/a`. Any other is the number under its quality's heading, rounded, and is on the scale. So is every target.
+- Every row counts once, for the taster and the dish that it names. A spoke's tasters are just those who gave it a score, each with the sum and the number of their scores.
+- A quality is absent exactly when it has a score and every one, repeats included, is the lowest.
+
+These start from the cells. Splitting the text into cells, skipping empty rows, telling the columns of names from those of qualities, and matching targets to dishes and qualities are only tested.
+
+**Proved about the results**
+- A spoke's count is its number of tasters. A quality that nobody scored has no average and no mark, and if it has a target, the dish isn't ranked.
+- Every average is on the scale. An absent quality's is the lowest score, with a disagreement of 0.00 from two or more tasters, and it's never marked too high. Any other is the mean of each taster's score less their own bias, rounded and held at the scale's ends. A bias that's shown is that one, rounded.
+- A spoke is marked exactly when its average differs from its target by more than its disagreement.
+- A mean gap is the mean distance from the target, to the nearest hundredth. A dish's place depends only on its own group, and is better than that of any rival with a larger gap.
+- A group never has two scored dishes with no chain of shared tasters between them. Wherever a quality isn't absent, all who scored it in a group are linked, so their biases can be compared.
+- The list that the report and the charts follow has every dish once, with just its own group, by place and with the unranked last. Groups are in the order of the file.
+- Every dish has the same spokes in the same order, as many as there are qualities.
+
+The disagreements of qualities that aren't absent, which biases are shown as unknown, that dishes which can be compared do share a group, and the choice of order are only tested. So is that an absent quality changes no other spoke and no bias.
+
+**Proved about the output**
+- Every chart is drawn on one set of axes, on the scale that was asked for, with its spokes named in one order.
+- A spoke has a dot just when it has a score, at its average.
+- A spoke's label and its row in the report have its count, and have a mark just when it does. The row has its average, or a dash.
+
+These stop at the pieces. The outlines, turning a value into pixels, putting each piece under the right group, dish and quality, and the rest of the text and the SVG are only tested.
+
+**Checked on every run**, which ends in a panic if one fails
+- Once corrected, no taster is on average above or below those who scored the same things, and linked tasters' biases average 0. That's what makes the biases the least-squares fit. It allows for rounding, by 0.001 on a scale of 0 to 10.
+- No spoke is repeated.
+
+That a dish neither gains nor loses by who was served it is tested on panels whose true levels are known. test/reference.py compares the report and the SVG with a separate fit in exact fractions, on nine scales, and test/large.sh runs 2,000 tasters and 2,000 dishes.
