@@ -181,3 +181,14 @@ test "dishes that are listed together differ by their true levels, whoever was s
     }
   }
 }
+
+test "two dishes that got the same scores from the same eight tasters share a place" {
+  var rows = List<Text>()
+  for taster, score in [3, 4, 4, 8, 5, 3, 8, 4] { rows.push("{taster},Soup,{score},") }
+  for taster, score in [5, 3, 4, 8, 4, 4, 3, 8] { rows.push("{taster},Stew,{score},") }
+
+  // Both average 4.875.
+  profiles = analysis_of(panel_of(rows.map(row => row[..]))).profiles
+  expect profiles.map(profile => profile.spokes[0].reading.average) == [some(4.88), some(4.88)]
+  expect profiles.map(profile => profile.rank?.place) == [some(1), some(1)]
+}
