@@ -176,8 +176,7 @@ test "dishes that are listed together differ by their true levels, whoever was s
         try analysis.profiles[dish].spokes[at].reading.average - Points(level)
       })
 
-      // A value that's halfway between two hundredths may be rounded either way.
-      expect errors.all(error => (error - errors[0]).abs() <= 0.01)
+      expect errors.all(error => error == errors[0])
     }
   }
 }

@@ -1,6 +1,6 @@
 import ./bias
 import ./links
-import ./samples { Tasting, Tastings, panel_from, panel_of, ten }
+import ./samples { Few, Tasting, Tastings, panel_from, panel_of, ten }
 
 fn readings_of(panel: Panel, scale: Scale = ten) -> List<List<Reading>> {
   circles = links.find_circles(panel, scale)
@@ -55,18 +55,21 @@ test "unlinked tasters change nothing" (tastings: Tastings) {
   dish.record(panel.tasters.size, [some(0), some(10)])
   dish.record(panel.tasters.size + 1, [some(10), some(1)])
   larger.dishes.push(dish)
-  for at, readings in readings_of(panel) {
-    for quality, reading in readings {
-      other = readings_of(larger)[at][quality]
-      expect is_close(reading.average, other.average)
-        and is_close(reading.disagreement, other.disagreement)
-    }
-  }
+  expect readings_of(larger)[..panel.dishes.size] == readings_of(panel)
 }
 
-// A value that's halfway between two hundredths may be rounded either way.
-fn is_close(a: Points?, b: Points?) -> Bool {
-  if a is some(x) and b is some(y) { (x - y).abs() <= 0.01 } else { a == b }
+// A mean of eight whole scores is often halfway between two hundredths.
+test "if everyone tasted everything, an average is the plain mean, with a half rounded to even" (
+  dishes: [[Few; 8]; 3],
+) {
+  var rows = List<Text>()
+  for dish, scores in dishes {
+    for taster, score in scores { rows.push("{taster},{dish},{score + 1},") }
+  }
+
+  for dish, reading in salt_of(rows.map(row => row[..])) {
+    expect reading.average == Points(dishes[dish].sum(score => score + 1)).div(8, :half_even)
+  }
 }
 
 test "a taster who turns generous lifts all of their circle's averages alike" (tastings: Tastings) {
@@ -86,11 +89,8 @@ test "a taster who turns generous lifts all of their circle's averages alike" (t
   for at, dish in panel.dishes {
     for quality, cell in dish.cells {
       lift: Points = if cell.any((taster, _) => circles[taster] == circles[0]) { 1 } else { 0 }
-      expect is_close(
-        after[at][quality].average,
-        before[at][quality].average.map(was => was + lift),
-      )
-      expect is_close(after[at][quality].disagreement, before[at][quality].disagreement)
+      expect after[at][quality].average == before[at][quality].average.map(was => was + lift)
+      expect after[at][quality].disagreement == before[at][quality].disagreement
     }
   }
 }

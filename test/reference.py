@@ -11,7 +11,6 @@ from xml.etree import ElementTree
 QUALITIES = ["salt", "acid", "heat", "crunch", "umami"]
 DISH_COUNT = 4
 UNSCORED = 0, None, None
-ROUNDING = 0.0051  # Numbers are shown to the hundredth.
 
 # Beside the usual one: 0 is off the scale, in its middle or at its top, and the span is small, odd
 # or large.
@@ -48,6 +47,15 @@ def on_scale(score, scale):
     """Stretches a score from 0 to 10 over the scale."""
     low, high = scale
     return low + Fraction(score * (high - low), 10)
+
+
+def rounded_root(square):
+    """Returns the square root to the hundredth, exactly, with a half rounded to even."""
+    below = math.isqrt(math.floor(square * 100**2))
+    halfway = Fraction(2 * below + 1, 200)
+    if square == halfway**2:
+        return round(halfway, 2)
+    return Fraction(below + (square > halfway**2), 100)
 
 
 def fit_biases(scores):
@@ -115,7 +123,7 @@ def corrected_spokes(scores, biases, scale):
         disagreement = None
         if len(xs) > 1 and left > 0:
             usual = variance([ys for key, ys in cells.items() if key[1] == quality])
-            disagreement = math.sqrt(max(variance([xs]), usual) * freedom / left)
+            disagreement = rounded_root(max(variance([xs]), usual) * freedom / left)
         average = min(scale[1], max(scale[0], sum(xs) / len(xs)))
         spokes[dish, quality] = len(xs), average, disagreement
     return spokes
@@ -208,18 +216,20 @@ def check_spoke(spoke, expected, target, rings, scale):
         assert "no score" in label and not dots, label
         return
 
-    shown = float(re.search(r"(-?[\d.]+) ·", label)[1])
-    assert abs(shown - average) < ROUNDING, (label, float(average))
+    shown = Fraction(re.search(r"(-?[\d.]+) ·", label)[1])
+    assert shown == round(average, 2), (label, float(average))
     assert is_drawn_at(-float(dots[0].get("cy")), shown, rings, scale), label
 
-    excess = -1 if disagreement is None else abs(shown - target) - disagreement
-    if abs(excess) > ROUNDING:
-        assert ("▲" in label) == (excess > 0 and shown > target), label
-        assert ("▼" in label) == (excess > 0 and shown < target), label
+    is_marked = disagreement is not None and abs(shown - target) > disagreement
+    assert ("▲" in label) == (is_marked and shown > target), label
+    assert ("▼" in label) == (is_marked and shown < target), label
 
 
 def is_shown_as(text, value, otherwise="-"):
-    return text == otherwise if value is None else abs(float(text) - value) < ROUNDING
+    """Whether the text is the value to the hundredth, with a half rounded to even."""
+    if value is None:
+        return text == otherwise
+    return text != otherwise and Fraction(text) == round(value, 2)
 
 
 def check_row(row, given, expected, target):
