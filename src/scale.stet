@@ -46,8 +46,11 @@ pub fn Scale.score(self, value: F64) -> Points? {
   if F64(@low) <= value <= F64(@high) { @held(value) } else { none }
 }
 
+// Averages are often exactly halfway between two hundredths. Rounding to millionths first drops the
+// fit's own tiny errors, which would otherwise decide which way they go.
 pub fn to_points(value: F64) -> Points {
-  Points.from_float(value, :half_even) else panic("a value that comes from scores is finite")
+  Points.from_float(value.round_to(6), :half_even)
+    else panic("a value that comes from scores is finite")
 }
 
 test "a score has to be on the scale, and is kept to the hundredth" {
@@ -60,4 +63,10 @@ test "a value is rounded to the nearest hundredth, and held at each end of the s
   scale = Scale { low: -3, high: 3 }
   expect [-1e12, -3.006, -1.236, 0.125, 0.135, 2.994, 3.006].map(value => scale.held(value))
     == [-3, -3, -1.24, 0.12, 0.14, 2.99, 3]
+}
+
+test "a half goes to the even hundredth, though it's off by a rounding error" {
+  error = each(-1e-9, 0.0, 1e-9)
+  expect [4.875, 5.125, -0.125].map(half => to_points(half + error)) == [4.88, 5.12, -0.12]
+  expect to_points(4.874999) == 4.87 and to_points(5.125001) == 5.13
 }
