@@ -107,3 +107,10 @@ test "each count is the number of different tasters who wrote a score there" (ta
     }
   }
 }
+
+test "heat scores of 2 and 9 don't agree, just because the 9 is all that its taster gave" {
+  // Cy's bias is whatever makes that 9 match Ana's 2, so nothing is left to measure for heat.
+  laksa = readings_of(panel_of(["Ana,A,4,", "Ben,A,6,", "Ana,B,6,2", "Ben,B,5,", "Cy,B,,9"]))[1]
+  expect laksa[0].disagreement == 1.84
+  expect laksa[1] == Reading { tasters: 2, average: 4.5, disagreement: none }
+}
