@@ -1,5 +1,6 @@
 import ./bias
 import ./links
+import ./panel { Opinion }
 import ./samples { Few, Tasting, Tastings, panel_from, panel_of, ten }
 
 fn readings_of(panel: Panel, scale: Scale = ten) -> List<List<Reading>> {
@@ -113,4 +114,46 @@ test "heat scores of 2 and 9 don't agree, just because the 9 is all that its tas
   laksa = readings_of(panel_of(["Ana,A,4,", "Ben,A,6,", "Ana,B,6,2", "Ben,B,5,", "Cy,B,,9"]))[1]
   expect laksa[0].disagreement == 1.84
   expect laksa[1] == Reading { tasters: 2, average: 4.5, disagreement: none }
+}
+
+// Whether the correction leaves any difference between the cell's tasters, if all of the panel's
+// scores are the same but for one in that cell.
+fn can_show_dissent(panel: Panel, dish: Size, quality: Size, scale: Scale) -> Bool {
+  var agreed = copy panel
+  for edit other in agreed.dishes {
+    for edit cell in other.cells {
+      for taster in cell.keys() { cell[taster] = Opinion { total: 0, tastings: 1 } }
+    }
+  }
+
+  panel.dishes[dish].cells[quality].keys().any(dissenter => {
+    var split = copy agreed
+    split.dishes[dish].cells[quality][dissenter].total = 10
+    biases = bias.estimate(split, links.find_circles(split, scale), scale)
+    scores = corrected_scores(split.dishes[dish].cells[quality], biases)
+    scores.any(score => not score.is_near(scores[0], 1e-6))
+  })
+}
+
+test "a disagreement is known just when some score for that quality could have shown dissent" (
+  tastings: Tastings,
+) {
+  panel = panel_from(tastings)
+  wide = Scale { low: -100, high: 100 }
+  circles = links.find_circles(panel, wide)
+  readings = readings_of(panel, wide)
+  for quality in 0..panel.qualities.size {
+    var measured = Set<Size>()
+    for at, dish in panel.dishes {
+      if can_show_dissent(panel, at, quality, wide) {
+        measured.add(circle_of(dish.cells[quality], circles))
+      }
+    }
+
+    for at, dish in panel.dishes {
+      cell = dish.cells[quality]
+      expect (readings[at][quality].disagreement is not none)
+        == (cell.size >= 2 and measured.has(circle_of(cell, circles)))
+    }
+  }
 }

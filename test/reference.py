@@ -106,6 +106,16 @@ def expected_spokes(scores, scale):
     return spokes, known_biases
 
 
+def measurable_qualities(scores):
+    """Returns the qualities whose tasters would still differ, once corrected, had they guessed."""
+    rng = random.Random(0)
+    guesses = {key: Fraction(rng.getrandbits(32)) for key in scores}
+    biases, cells = fit_biases(guesses), {}
+    for (taster, dish, quality), guess in guesses.items():
+        cells.setdefault((dish, quality), set()).add(guess - biases[taster])
+    return {quality for (_, quality), corrected in cells.items() if len(corrected) > 1}
+
+
 def corrected_spokes(scores, biases, scale):
     """Returns the spokes for the scores of tasters who are all linked, with nothing absent."""
     cells = {}
@@ -118,10 +128,10 @@ def corrected_spokes(scores, biases, scale):
 
     freedom = len(scores) - len(cells)
     left = freedom - (len(biases) - 1)
-    spokes = {}
+    spokes, measurable = {}, measurable_qualities(scores)
     for (dish, quality), xs in cells.items():
         disagreement = None
-        if len(xs) > 1 and left > 0:
+        if len(xs) > 1 and quality in measurable:
             usual = variance([ys for key, ys in cells.items() if key[1] == quality])
             disagreement = rounded_root(max(variance([xs]), usual) * freedom / left)
         average = min(scale[1], max(scale[0], sum(xs) / len(xs)))
