@@ -25,7 +25,7 @@
 - Within a group, each quality was scored by one set of linked tasters, wherever it isn't absent. A dish that fits several groups joins the first.
 - Groups are in the order of the file. A dish with no scores at all is a group by itself.
 - A dish isn't ranked if it has no target, if nobody scored one of its target's qualities, or if no other dish in its group can be ranked.
-- A spoke is never marked if it has one taster. Nor is it if estimating the biases used up all of the shared scores, unless its quality is absent.
+- A spoke is never marked if it has one taster. Nor is it if estimating the biases used up all of its quality's shared scores, unless that quality is absent. Its disagreement is then unknown, as when heat was only shared with a guest who scored nothing else.
 - Qualities are related if their adjusted averages rise and fall together among a group's dishes. The first column points up, and the columns keep their order if there are too few dishes to tell. The order is the best one for up to 16 qualities, and a good one for more.
 - With one or two qualities, a chart has dots but no outline.
 - A target for a dish or a quality that the scores don't have is refused, and so is a second target for a dish.

@@ -1,4 +1,5 @@
 // Sums up the corrected scores for each quality of each dish.
+import graph { UnionFind }
 import math
 import ./panel { Cell, Dish, Panel, compares_tasters, is_absent }
 import ./scale { Points, Scale, to_points }
@@ -11,8 +12,14 @@ pub type Spread = Points where it >= 0
 // The squared deviations of some scores from their cells' means, and their degrees of freedom.
 data Scatter { squares: F64 = 0.0, freedom: Int = 0 }
 
-// What a circle's scores show as a whole. `by_quality` covers all of its dishes.
-data Habits { members: Int = 0, freedom: Int = 0, by_quality: List<Scatter> }
+// What a circle's scores show as a whole. `by_quality` covers all of its dishes, and `measurable`
+// has the qualities for which they can show any disagreement.
+data Habits {
+  members: Int = 0,
+  freedom: Int = 0,
+  by_quality: List<Scatter>,
+  measurable: Set<Size> = Set(),
+}
 
 // Everything that it takes to turn a cell into a reading.
 pub type Calibration {
@@ -43,7 +50,38 @@ pub fn Calibration.new(panel: Panel, circles: [Size], biases: [F64], scale: Scal
     }
   }
 
+  for quality in 0..panel.qualities.size {
+    for taster in doubly_linked(panel, quality, scale) {
+      edit own = habits.get(circles[taster]) else panic("every circle has an entry")
+      own.measurable.add(quality)
+    }
+  }
+
   Calibration { scale, circles, biases, habits }
+}
+
+// Returns the tasters whose score for this quality links them to someone they're already linked to.
+// It takes such a second link to show any disagreement, since biases explain all of a first one.
+fn doubly_linked(panel: Panel, quality: Size, scale: Scale) -> Set<Size> {
+  var linked = UnionFind.new(), found = Set<Size>()
+  for dish in panel.dishes {
+    for other, cell in dish.cells {
+      if other == quality or not compares_tasters(cell, scale) { continue }
+      tasters = cell.keys()
+      for taster in tasters[1..] { _ = linked.union(tasters[0], taster) }
+    }
+  }
+
+  for dish in panel.dishes {
+    if not compares_tasters(dish.cells[quality], scale) { continue }
+    tasters = dish.cells[quality].keys()
+    for taster in tasters[1..] {
+      is_new_link = linked.union(tasters[0], taster)
+      if not is_new_link { found.add(taster) }
+    }
+  }
+
+  found
 }
 
 // Returns a reading for each quality.
@@ -110,11 +148,12 @@ fn Calibration.read_cell(self, cell: Cell, quality: Size) -> Reading {
 // Returns the standard deviation of a cell's scores, or the usual one for its quality if that's
 // more.
 fn Habits.disagreement(self, scatter: Scatter, quality: Size) -> Spread? {
-  // Fitting the biases uses up a degree of freedom for each member but one, and hides that share of
-  // the disagreement. If none are left, the corrected scores agree whatever the tasters said.
-  freedom_left = @freedom - (@members - 1)
-  if freedom_left == 0 { return none }
+  // These corrected scores would agree whatever the tasters had said.
+  if not @measurable.has(quality) { return none }
 
+  // Fitting the biases uses up a degree of freedom for each member but one, and hides that share of
+  // the disagreement. The second link that makes a quality measurable leaves at least one.
+  freedom_left = @freedom - (@members - 1)
   variance = max(scatter.variance(), @by_quality[quality].variance())
   to_points((variance * F64(@freedom) / F64(freedom_left)).sqrt())
 }
