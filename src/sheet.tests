@@ -36,3 +36,9 @@ test "each mistake is refused with its line" {
   expect refusal("dish,salt\nSoup,11") == "2: salt is 11, which is off the scale of 0 to 10"
   expect refusal("dish,salt\n\"Soup,1") == "2: a quote isn't closed"
 }
+
+test "a comma in a quality's name and in a dish's doesn't hide the bars between the cells" {
+  sheet = read("dish|heat, lingering\nPea, ham|8\n", ["dish"], ten)
+  expect sheet.qualities == ["heat, lingering"]
+  expect sheet.rows == [Row { line: 2, names: ["Pea, ham"], scores: [some(8)] }]
+}
