@@ -42,3 +42,38 @@ test "a comma in a quality's name and in a dish's doesn't hide the bars between 
   expect sheet.qualities == ["heat, lingering"]
   expect sheet.rows == [Row { line: 2, names: ["Pea, ham"], scores: [some(8)] }]
 }
+
+type Punctuation = comma | semicolon | tab | bar
+
+table symbol(mark: Punctuation) -> csv.Separator {
+  :comma     => ','
+  :semicolon => ';'
+  :tab       => '\t'
+  :bar       => '|'
+}
+
+// Returns the word, and then each mark with the word again.
+fn punctuated(word: Str, marks: [Punctuation]) -> Text {
+  word + marks.map(mark => "{Char(symbol(mark))}{word}").join("")
+}
+
+test "a sheet reads as it was written, whatever separates its cells and whatever its names hold" (
+  separator: Punctuation,
+  in_quality: List<Punctuation>,
+  in_dishes: [List<Punctuation>; 2],
+  is_dish_first: Bool,
+) {
+  quality = punctuated("heat", in_quality)
+  dishes = in_dishes.map(marks => punctuated("soup", marks))
+  var rows: List<List<Text>> = [["Dish", quality]]
+  for dish in dishes { rows.push([dish, "8"]) }
+  var writer = csv.Writer.for_programs(symbol(separator))
+  for row in rows {
+    writer.write_row(if is_dish_first { row } else { row.reversed() })
+  }
+
+  sheet = read(writer.take_text(), ["dish"], ten)
+  expect sheet.qualities == [quality.replace("\t", " ")]
+  expect sheet.rows.map(row => row.names[0]) == dishes.map(dish => dish.replace("\t", " "))
+  expect sheet.rows.all(row => row.scores == [some(8)])
+}
