@@ -29,4 +29,4 @@
 - Qualities are related if their adjusted averages rise and fall together among a group's dishes. The first column points up, and the columns keep their order if there are too few dishes to tell. The order is the best one for up to 16 qualities, and a good one for more.
 - With one or two qualities, a chart has dots but no outline.
 - A target for a dish or a quality that the scores don't have is refused, and so is a second target for a dish.
-- Cells may be separated by commas, semicolons, tabs or bars. A decimal comma is accepted, except before exactly three digits.
+- Cells may be separated by commas, semicolons, tabs or bars, and names may hold the other three. A decimal comma is accepted, except before exactly three digits.

@@ -14,6 +14,7 @@ pub data Sheet { header_line: Int, qualities: List<Text>, rows: List<Row> }
 data Columns { names: List<Size>, qualities: List<Size>, unnamed: List<Size> }
 
 const missing_marks: List<Text> = ["", "-", "na", "n/a"]
+const separators: List<csv.Separator> = [',', ';', '\t', '|']
 
 // Whether `score` is what the cell says. Only a blank or a mark for one is missing, and a number is
 // kept to the hundredth.
@@ -64,7 +65,7 @@ pub fn read(text: Str, name_columns: [Str], scale: Scale) -> Sheet {
       }
   }
 
-  var reader = csv.reader(text, csv.guess_separator(text))
+  var reader = csv.reader(text, find_separator(text, name_columns))
   header = next_cells(edit reader) else fail Problem { line: 1, message: "the file is empty" }
   header_line = reader.line
   columns = find_columns(header, name_columns, header_line)
@@ -87,6 +88,23 @@ pub fn read(text: Str, name_columns: [Str], scale: Scale) -> Sheet {
   }
 
   Sheet { header_line, qualities, rows }
+}
+
+// Names may hold the other separators, so the right one is the one that sets the name columns
+// apart. If none does, the file will be refused, and a guess serves to say why.
+fn find_separator(text: Str, name_columns: [Str]) -> csv.Separator {
+  separators.first_where(separator => has_headings(text, separator, name_columns))
+    else csv.guess_separator(text)
+}
+
+fn has_headings(text: Str, separator: csv.Separator, headings: [Str]) -> Bool {
+  var reader = csv.reader(text, separator)
+  while reader.next() catch _ { return false } {
+    keys = reader.row.map(cell => unicode.name_key(cell))
+    if keys.any(key => not key.is_empty()) { return headings.all(heading => keys.has(heading)) }
+  }
+
+  false
 }
 
 // Returns the next row that has anything in it, with single spaces between each cell's words.
