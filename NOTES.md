@@ -15,7 +15,7 @@
 
 ## Other rules
 - Names of tasters, dishes and qualities match whatever their case and spacing, and are shown as they were first typed.
-- Scores, targets and results are rounded to the hundredth, and what's halfway, to six decimal places, goes to the even one. Marks and ranks are decided on the hundredths that are shown, and equal gaps share a place.
+- Scores, targets and results are rounded to the hundredth, and what's halfway, to nine decimal places, goes to the even one. Marks and ranks are decided on the hundredths that are shown, and equal gaps share a place.
 - A taster who scores the same thing twice counts once, with the mean of their scores, and the report points it out.
 - A taster has one bias, for all qualities. Someone who only underrates heat shows up as disagreement about heat.
 - A spoke's disagreement is one standard deviation of its corrected scores, and never less than is usual for that quality, unless it's absent. It isn't a significance test.

@@ -46,10 +46,10 @@ pub fn Scale.score(self, value: F64) -> Points? {
   if F64(@low) <= value <= F64(@high) { @held(value) } else { none }
 }
 
-// Averages are often exactly halfway between two hundredths. Rounding to millionths first drops the
+// Averages are often exactly halfway between two hundredths. Rounding to billionths first drops the
 // fit's own tiny errors, which would otherwise decide which way they go.
 pub fn to_points(value: F64) -> Points {
-  Points.from_float(value.round_to(6), :half_even)
+  Points.from_float(value.round_to(9), :half_even)
     else panic("a value that comes from scores is finite")
 }
 
@@ -66,7 +66,8 @@ test "a value is rounded to the nearest hundredth, and held at each end of the s
 }
 
 test "a half goes to the even hundredth, though it's off by a rounding error" {
-  error = each(-1e-9, 0.0, 1e-9)
+  error = each(-4e-10, 0.0, 4e-10)
   expect [4.875, 5.125, -0.125].map(half => to_points(half + error)) == [4.88, 5.12, -0.12]
   expect to_points(4.874999) == 4.87 and to_points(5.125001) == 5.13
+  expect to_points(0.6549995865744678) == 0.65
 }
