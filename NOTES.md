@@ -2,6 +2,11 @@
 
 ## Open questions
 - Should dishes be ranked together if tasters who aren't linked swapped qualities? Say Ana scores the soup's salt and the stew's heat, and Ben the reverse. Or they score one dish's salt each, and both find heat absent from both. Such dishes used to be one group, where the more generous taster decided the winner, against rule 4. They're now listed apart.
+- Should one unlinked score take a dish out of its group? If Ana and Ben score the salt of a soup and a stew, and a guest scores only the soup's heat, neither dish is ranked, even if heat has no target. They could be compared on just the qualities that have targets.
+- Should unlinked tasters decide a ranking through the targets? If Ana scores salt and Ben heat, a dish that only has a target for salt is ranked against one that only has a target for heat, though nobody knows which of the two is harsher. They could be listed apart.
+- Should a guest who gives a single score count toward the disagreement? That score always fits once it's corrected, so it counts as agreement. In one trial, six such guests scored a dish's heat from 4 to 9, and its disagreement fell from 1.22 to 0.97, while salt's rose from 1.22 to 1.94. They could be left out of it.
+- Should a column of numbers that isn't a quality, such as `round`, be refused or skipped? It's taken for a quality, and if everyone writes the same there, it shrinks their biases: by half, beside one real quality.
+- Should `-o /dev/stdout` leave out the report? It now follows the SVG, so a program that's piped the two can't read the picture.
 
 ## Rules that must always hold
 1. A missing score never counts as zero, in an average, in a ranking or in a picture, and never makes a quality absent.

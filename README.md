@@ -35,7 +35,7 @@ The exit code is 1 for a mistake in a file, which is reported with its line, 2 f
 [NOTES.md](NOTES.md) has the finer rules.
 
 ## What's proved, and what's tested
-The proofs cover every run that finishes. That a run does finish, without a panic, is only tested.
+The proofs cover every run that finishes. That a run does finish, without a panic, is only tested, and so is the rounding of scores, averages and biases to the hundredth.
 
 **Proved about reading**
 - A score is missing exactly when its cell is blank, `-`, `NA` or `n/a`. Any other is the number under its quality's heading, rounded, and is on the scale. So is every target.
@@ -47,13 +47,13 @@ These start from the cells. Splitting the text into cells, skipping empty rows, 
 **Proved about the results**
 - A spoke's count is its number of tasters. A quality that nobody scored has no average and no mark, and if it has a target, the dish isn't ranked.
 - Every average is on the scale. An absent quality's is the lowest score, with a disagreement of 0.00 from two or more tasters, and it's never marked too high. Any other is the mean of each taster's score less their own bias, rounded and held at the scale's ends. A bias that's shown is that one, rounded.
-- A spoke is marked exactly when its average differs from its target by more than its disagreement.
-- A mean gap is the mean distance from the target, to the nearest hundredth. A dish's place depends only on its own group, and is better than that of any rival with a larger gap.
+- A spoke is marked exactly when its disagreement is known, and its average differs from its target by more than that.
+- A mean gap is the mean distance from the target, to the nearest hundredth. A dish's place depends only on the mean gaps in its own group, and is better than that of any rival with a larger gap.
 - A group never has two scored dishes with no chain of shared tasters between them. Wherever a quality isn't absent, all who scored it in a group are linked, so their biases can be compared.
 - The list that the report and the charts follow has every dish once, with just its own group, by place and with the unranked last. Groups are in the order of the file.
 - Every dish has the same spokes in the same order, as many as there are qualities.
 
-The disagreements of qualities that aren't absent, which biases are shown as unknown, that dishes which can be compared do share a group, and the choice of order are only tested. So is that an absent quality changes no other spoke and no bias.
+Unless a quality is absent, the size of its disagreement and whether it's known are only tested, and those decide the marks. Which biases are shown as unknown, that dishes which can be compared do share a group, and the choice of order are only tested too. So is that an absent quality changes no other spoke and no bias.
 
 **Proved about the output**
 - Every chart is drawn on one set of axes, on the scale that was asked for, with its spokes named in one order.
@@ -63,7 +63,7 @@ The disagreements of qualities that aren't absent, which biases are shown as unk
 These stop at the pieces. The outlines, turning a value into pixels, putting each piece under the right group, dish and quality, and the rest of the text and the SVG are only tested.
 
 **Checked on every run**, which ends in a panic if one fails
-- Once corrected, no taster is on average above or below those who scored the same things, and linked tasters' biases average 0. That's what makes the biases the least-squares fit. It allows for rounding, by 0.001 on a scale of 0 to 10.
+- Once corrected, no taster is on average above or below those who scored the same things, and linked tasters' biases average 0. That's what makes the biases the least-squares fit. It allows each taster 0.001 for rounding on a scale of 0 to 10, which could add up along a chain of tasters.
 - No spoke is repeated.
 
-That a dish neither gains nor loses by who was served it is tested on panels whose true levels are known. test/reference.py compares the report and the SVG with a separate fit in exact fractions, on nine scales, and test/large.sh runs 2,000 tasters and 2,000 dishes.
+That a dish neither gains nor loses by who was served it is tested on panels whose true levels are known. test/reference.py compares the report and the SVG, to the last digit, with a separate fit in exact fractions, on nine scales, and test/large.sh runs 2,000 tasters and 2,000 dishes.
