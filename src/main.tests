@@ -457,3 +457,92 @@ test "a dish with nothing but an absent quality is tasted, and isn't shared" wit
     """
   expect_report(rows, "dish,heat\n*,2\n", expected)
 }
+
+test "two guests who score only the heat leave every disagreement alone" with scenarios {
+  rows = """
+    taster,dish,salt,heat
+    Ana,Soup,6,4
+    Ben,Soup,7,6
+    Ana,Stew,5,3
+    Ben,Stew,4,4
+    Cy,Soup,,2
+    Dev,Soup,,8
+    """
+  expected = """
+    Scale: 0 to 10
+    Spokes: salt, heat
+
+    == Group A ==
+
+    Taster  Dishes  Shared   Bias
+    Ana          2       2  -0.38
+    Ben          2       2  +0.38
+    Cy           1       1  -3.00
+    Dev          1       1  +3.00
+
+    Stew
+    No. 1 of 2 in its group · mean gap 0.50
+    Quality  Tasters   Raw  Adjusted  Target    Gap  Disagreement
+    salt           2  4.50      4.50    5.00  -0.50          1.43
+    heat           2  3.50      3.50    4.00  -0.50          0.74
+
+    Soup
+    No. 2 of 2 in its group · mean gap 1.25
+    Quality  Tasters   Raw  Adjusted  Target    Gap  Disagreement
+    salt           2  6.50      6.50    5.00  +1.50          1.02  ▲ too high
+    heat           4  5.00      5.00    4.00  +1.00          1.02
+
+    """
+  expect_report(rows, "dish,salt,heat\n*,5,4\n", expected)
+}
+
+test "a repeat is one shared score, and leaving out one guest can make another" with scenarios {
+  rows = """
+    taster,dish,salt,heat
+    Ana,Soup,6,4
+    Ben,Soup,7,6
+    Ana,Stew,5,3
+    Ben,Stew,4,4
+    Cy,Soup,8,5
+    Dev,Stew,2,
+    Dev,Stew,4,
+    Eve,Stew,,7
+    Eve,Rice,9,
+    Fay,Rice,8,
+    """
+  expected = """
+    Scale: 0 to 10
+    Spokes: salt, heat
+
+    == Group A ==
+
+    Taster  Dishes  Shared   Bias
+    Ana          2       2  -1.25
+    Ben          2       2  -0.50
+    Cy           1       1  -0.12
+    Dev          1       1  -2.38
+    Eve          2       2  +2.62
+    Fay          1       1  +1.62
+
+    Stew
+    No. 1 of 2 in its group · mean gap 0.38
+    Quality  Tasters   Raw  Adjusted  Target    Gap  Disagreement
+    salt           3  4.00      5.38    5.00  +0.38          1.52
+    heat           3  4.67      4.38    4.00  +0.38          0.77
+    Repeated scores were averaged for: Dev
+
+    Soup
+    No. 2 of 2 in its group · mean gap 2.12
+    Quality  Tasters   Raw  Adjusted  Target    Gap  Disagreement
+    salt           3  7.00      7.62    5.00  +2.62          0.98  ▲ too high
+    heat           3  5.00      5.62    4.00  +1.62          0.93  ▲ too high
+
+    Rice
+    Not ranked: no score for 1 target quality
+    Quality  Tasters   Raw  Adjusted  Target    Gap  Disagreement
+    salt           2  8.50      6.38    5.00  +1.38             -
+    heat           0     -         -    4.00      -             -
+
+    """
+  expect_report(rows, "dish,salt,heat\n*,5,4\n", expected)
+}
