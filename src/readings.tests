@@ -1,7 +1,7 @@
 import ./bias
 import ./links
 import ./panel { Opinion }
-import ./samples { Few, Tasting, Tastings, panel_from, panel_of, ten }
+import ./samples { Few, Score, Tasting, Tastings, panel_from, panel_of, ten }
 
 fn readings_of(panel: Panel, scale: Scale = ten) -> List<List<Reading>> {
   circles = links.find_circles(panel, scale)
@@ -156,4 +156,28 @@ test "a disagreement is known just when some score for that quality could have s
         == (cell.size >= 2 and measured.has(circle_of(cell, circles)))
     }
   }
+}
+
+test "a new taster's single score changes no disagreement, unless its quality was absent" (
+  tastings: Tastings,
+  guests: List<(Few, Bool, Score)>,
+) {
+  var panel = panel_from(tastings)
+  for number, (choice, is_salt, score) in guests {
+    dish = choice % panel.dishes.size
+    quality = if is_salt { 0 } else { 1 }
+    was_absent = is_absent(panel.dishes[dish].cells[quality], ten)
+    before = disagreements_of(panel)
+    panel.dishes[dish].cells[quality][panel.tasters.size] = Opinion {
+      total: Points(score),
+      tastings: 1,
+    }
+
+    panel.tasters.push("Guest {number}")
+    expect was_absent or disagreements_of(panel) == before
+  }
+}
+
+fn disagreements_of(panel: Panel) -> List<List<Spread?>> {
+  readings_of(panel).map(dish => dish.map(reading => reading.disagreement))
 }

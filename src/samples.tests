@@ -11,7 +11,7 @@ pub fn panel_of(rows: [Str], scale: Scale = ten) -> Panel {
 
 // Generated tastings have few tasters and dishes, so that they often overlap.
 pub type Few = Int where 0 <= it <= 4
-type Score = Int where 0 <= it <= 10
+pub type Score = Int where 0 <= it <= 10
 pub data Tasting { taster: Few, dish: Few, salt: Score?, heat: Score? }
 pub type Tastings = List<Tasting> where it.size > 0
 

@@ -43,6 +43,16 @@ def in_two_teams(scores, rng):
     return {key: x for key, x in scores.items() if key[0] % 2 == key[1] % 2 or rng.random() < 0.05}
 
 
+def with_guests(scores, rng):
+    """Adds tasters with a score or two, some for a fifth dish, where only guests can meet."""
+    spokes = [(dish, quality) for dish in range(DISH_COUNT + 1) for quality in QUALITIES]
+    guests = {}
+    for guest in range(10, 10 + rng.randint(1, 6)):
+        for spoke in [rng.choice(spokes), rng.choice(spokes[-2:])][rng.randint(0, 1):]:
+            guests[guest, *spoke] = rng.randint(0, 10)
+    return scores | guests
+
+
 def on_scale(score, scale):
     """Stretches a score from 0 to 10 over the scale."""
     low, high = scale
@@ -81,27 +91,49 @@ def fit_biases(scores):
     return {taster: rows[i][size] for i, taster in enumerate(tasters)}
 
 
-def expected_spokes(scores, scale):
-    """Returns (tasters, average, disagreement) by (dish, quality), and the known biases."""
+def by_spoke(scores):
+    """Returns each taster's score by (dish, quality)."""
     cells = {}
     for (taster, *spoke), score in scores.items():
         cells.setdefault(tuple(spoke), {})[taster] = score
+    return cells
 
-    spokes, circles = {}, []
-    for spoke, cell in cells.items():
-        if max(cell.values()) > scale[0]:
-            joined = set(cell).union(*(circle for circle in circles if circle & set(cell)))
-            circles = [circle for circle in circles if not circle & joined] + [joined]
-        else:
+
+def by_circle(scores):
+    """Splits scores, with nothing absent, by the sets of linked tasters who gave them."""
+    circles = []
+    for cell in by_spoke(scores).values():
+        joined = set(cell).union(*(circle for circle in circles if circle & set(cell)))
+        circles = [circle for circle in circles if not circle & joined] + [joined]
+    return [{key: x for key, x in scores.items() if key[0] in circle} for circle in circles]
+
+
+def without_guests(scores):
+    """Leaves out a taster who shares just one score, and so on, until there's none."""
+    shared = [taster for cell in by_spoke(scores).values() if len(cell) > 1 for taster in cell]
+    guest = next((taster for taster in shared if shared.count(taster) == 1), None)
+    if guest is None:
+        return scores
+    return without_guests({key: x for key, x in scores.items() if key[0] != guest})
+
+
+def expected_spokes(scores, scale):
+    """Returns (tasters, average, disagreement) by (dish, quality), and the known biases."""
+    spokes = {}
+    for spoke, cell in by_spoke(scores).items():
+        if max(cell.values()) == scale[0]:
             spokes[spoke] = len(cell), scale[0], 0 if len(cell) > 1 else None
 
     present = {key: score for key, score in scores.items() if key[1:] not in spokes}
-    known_biases = {}
-    for circle in circles:
-        linked = {key: score for key, score in present.items() if key[0] in circle}
+    spreads, known_biases = {}, {}
+    for linked in by_circle(without_guests(present)):
+        spreads |= disagreements(linked)
+    for linked in by_circle(present):
         biases = fit_biases(linked)
-        spokes |= corrected_spokes(linked, biases, scale)
-        if len(circle) > 1:
+        for spoke, cell in by_spoke(linked).items():
+            mean = sum(score - biases[taster] for taster, score in cell.items()) / len(cell)
+            spokes[spoke] = len(cell), min(scale[1], max(scale[0], mean)), spreads.get(spoke)
+        if len(biases) > 1:
             known_biases |= biases
     return spokes, known_biases
 
@@ -116,9 +148,9 @@ def measurable_qualities(scores):
     return {quality for (_, quality), corrected in cells.items() if len(corrected) > 1}
 
 
-def corrected_spokes(scores, biases, scale):
-    """Returns the spokes for the scores of tasters who are all linked, with nothing absent."""
-    cells = {}
+def disagreements(scores):
+    """Returns the known ones, from a fit of just these scores, whose tasters are all linked."""
+    biases, cells = fit_biases(scores), {}
     for (taster, dish, quality), score in scores.items():
         cells.setdefault((dish, quality), []).append(score - biases[taster])
 
@@ -128,15 +160,12 @@ def corrected_spokes(scores, biases, scale):
 
     freedom = len(scores) - len(cells)
     left = freedom - (len(biases) - 1)
-    spokes, measurable = {}, measurable_qualities(scores)
+    spreads, measurable = {}, measurable_qualities(scores)
     for (dish, quality), xs in cells.items():
-        disagreement = None
         if len(xs) > 1 and quality in measurable:
             usual = variance([ys for key, ys in cells.items() if key[1] == quality])
-            disagreement = rounded_root(max(variance([xs]), usual) * freedom / left)
-        average = min(scale[1], max(scale[0], sum(xs) / len(xs)))
-        spokes[dish, quality] = len(xs), average, disagreement
-    return spokes
+            spreads[dish, quality] = rounded_root(max(variance([xs]), usual) * freedom / left)
+    return spreads
 
 
 def as_cell(score):
@@ -319,7 +348,7 @@ def check_panel(seed, scale, changes):
 
     # The charts come in the report's order, under the same headings and with the same captions.
     outline = ["Tasting panel"]
-    for letter, group in zip("ABCD", groups):
+    for letter, group in zip("ABCDE", groups):
         outline += [f"Group {letter}"] * (len(groups) > 1) + [str(dish) for dish, _, _ in group]
     assert [x.text for x in svg.iter() if x.get("class") in ("title", "heading")] == outline
 
@@ -348,3 +377,6 @@ for seed in range(120, 240):
 for seed in range(240, 320):
     changes = [in_two_teams, with_more_absent] if seed >= 280 else [in_two_teams]
     check_panel(seed, OTHER_SCALES[seed % 8], changes)
+for seed in range(320, 400):
+    changes = [[], [with_more_absent], [in_two_teams]][seed % 3]
+    check_panel(seed, OTHER_SCALES[seed % 8], changes + [with_guests])
