@@ -4,7 +4,6 @@
 - Should dishes be ranked together if tasters who aren't linked swapped qualities? Say Ana scores the soup's salt and the stew's heat, and Ben the reverse. Or they score one dish's salt each, and both find heat absent from both. Such dishes used to be one group, where the more generous taster decided the winner, against rule 4. They're now listed apart.
 - Should one unlinked score take a dish out of its group? If Ana and Ben score the salt of a soup and a stew, and a guest scores only the soup's heat, neither dish is ranked, even if heat has no target. They could be compared on just the qualities that have targets.
 - Should unlinked tasters decide a ranking through the targets? If Ana scores salt and Ben heat, a dish that only has a target for salt is ranked against one that only has a target for heat, though nobody knows which of the two is harsher. They could be listed apart.
-- Should a guest who gives a single score count toward the disagreement? That score always fits once it's corrected, so it counts as agreement. In one trial, six such guests scored a dish's heat from 4 to 9, and its disagreement fell from 1.22 to 0.97, while salt's rose from 1.22 to 1.94. They could be left out of it.
 - Should a column of numbers that isn't a quality, such as `round`, be refused or skipped? It's taken for a quality, and if everyone writes the same there, it shrinks their biases: by half, beside one real quality.
 - Should `-o /dev/stdout` leave out the report? It now follows the SVG, so a program that's piped the two can't read the picture.
 
@@ -17,6 +16,7 @@
 6. Every chart has the same spokes, in the same order and on the same scale.
 7. A quality that all of its tasters found absent is never shown above the lowest score, or marked too high.
 8. Adding a quality that's absent from every dish, scored by those who already scored each dish, changes no bias and no other spoke's numbers.
+9. A new taster's single score never changes a disagreement, unless its quality was absent from that dish.
 
 ## Other rules
 - Names of tasters, dishes and qualities match whatever their case and spacing, and are shown as they were first typed.
@@ -24,13 +24,14 @@
 - A taster who scores the same thing twice counts once, with the mean of their scores, and the report points it out.
 - A taster has one bias, for all qualities. Someone who only underrates heat shows up as disagreement about heat.
 - A spoke's disagreement is one standard deviation of its corrected scores, and never less than is usual for that quality, unless it's absent. It isn't a significance test.
+- A taster shares a score when someone else scored the same quality of the same dish, and it isn't absent. Repeats are one score. A guest is a taster who shares just one, or is left with just one once other guests are left out. Unless a quality is absent, disagreements are worked out as if guests weren't on the panel. Their scores count for everything else.
 - Biases average 0 among tasters who are linked. A taster who shared nothing isn't corrected.
 - An adjusted average that would leave the scale is held at its end.
 - Tasters are only linked by scoring the same quality of the same dish, where it isn't absent. Dishes are in one group only if the same sets of linked tasters scored them, which can split a chain that runs through different qualities or absent ones.
 - Within a group, each quality was scored by one set of linked tasters, wherever it isn't absent. A dish that fits several groups joins the first.
 - Groups are in the order of the file. A dish with no scores at all is a group by itself.
 - A dish isn't ranked if it has no target, if nobody scored one of its target's qualities, or if no other dish in its group can be ranked.
-- A spoke is never marked if it has one taster. Nor is it if estimating the biases used up all of its quality's shared scores, unless that quality is absent. Its disagreement is then unknown, as when heat was only shared with a guest who scored nothing else.
+- A spoke with one taster has an unknown disagreement, and is never marked. Unless its quality is absent, the same goes for one with fewer than two tasters who aren't guests, and for one whose quality's shared scores were all used up by estimating the biases.
 - Qualities are related if their adjusted averages rise and fall together among a group's dishes. The first column points up, and the columns keep their order if there are too few dishes to tell. The order is the best one for up to 16 qualities, and a good one for more.
 - With one or two qualities, a chart has dots but no outline.
 - A target for a dish or a quality that the scores don't have is refused, and so is a second target for a dish.

@@ -1,6 +1,7 @@
 // Sums up the corrected scores for each quality of each dish.
 import graph { UnionFind }
 import math
+import ./guests
 import ./panel { Cell, Dish, Panel, compares_tasters, is_absent }
 import ./scale { Points, Scale, to_points }
 
@@ -12,8 +13,8 @@ pub type Spread = Points where it >= 0
 // The squared deviations of some scores from their cells' means, and their degrees of freedom.
 data Scatter { squares: F64 = 0.0, freedom: Int = 0 }
 
-// What a circle's scores show as a whole. `by_quality` covers all of its dishes, and `measurable`
-// has the qualities for which they can show any disagreement.
+// What a circle's scores show as a whole, leaving out its guests. `by_quality` covers all of its
+// dishes, and `measurable` has the qualities for which they can show any disagreement.
 data Habits {
   members: Int = 0,
   freedom: Int = 0,
@@ -26,23 +27,25 @@ pub type Calibration {
   scale: Scale,
   circles: List<Size>,
   biases: List<F64>,
+  is_guest: List<Bool>,
   habits: Map<Size, Habits>,
 }
 
 pub fn Calibration.new(panel: Panel, circles: [Size], biases: [F64], scale: Scale) -> Calibration {
+  is_guest = guests.find(panel, scale)
   var habits = Map<Size, Habits>()
-  for circle in circles {
+  for taster, circle in circles {
     edit own = habits.get_or_insert(circle, Habits {
       by_quality: List.filled(panel.qualities.size, Scatter {}),
     })
 
-    own.members += 1
+    if not is_guest[taster] { own.members += 1 }
   }
 
   for dish in panel.dishes {
     for quality, cell in dish.cells {
       if not compares_tasters(cell, scale) { continue }
-      scatter = Scatter.of(corrected_scores(cell, biases))
+      scatter = Scatter.of(cell, biases, is_guest) else continue
       edit own = habits.get(circle_of(cell, circles)) else panic("every circle has an entry")
       own.freedom += scatter.freedom
       own.by_quality[quality].squares += scatter.squares
@@ -57,7 +60,7 @@ pub fn Calibration.new(panel: Panel, circles: [Size], biases: [F64], scale: Scal
     }
   }
 
-  Calibration { scale, circles, biases, habits }
+  Calibration { scale, circles, biases, is_guest, habits }
 }
 
 // Returns the tasters whose score for this quality links them to someone they're already linked to.
@@ -136,12 +139,15 @@ fn Calibration.read_cell(self, cell: Cell, quality: Size) -> Reading {
     }
   }
 
-  scores = corrected_scores(cell, @biases)
-
   // A correction can overshoot the scale, as when a harsh taster gives full marks.
-  average = @scale.held(mean(scores))
+  average = @scale.held(mean(corrected_scores(cell, @biases)))
   habits = @habits.get(circle_of(cell, @circles)) else panic("every circle has an entry")
-  disagreement = if cell.size < 2 { none } else { habits.disagreement(Scatter.of(scores), quality) }
+  disagreement = if Scatter.of(cell, @biases, @is_guest) is some(scatter) {
+    habits.disagreement(scatter, quality)
+  } else {
+    none
+  }
+
   Reading { tasters: cell.size, average, disagreement }
 }
 
@@ -158,7 +164,14 @@ fn Habits.disagreement(self, scatter: Scatter, quality: Size) -> Spread? {
   to_points((variance * F64(@freedom) / F64(freedom_left)).sqrt())
 }
 
-fn Scatter.of(scores: [F64]) -> Scatter {
+// Returns none unless the cell has two tasters who aren't guests. A fit without the guests would
+// move the others' biases all alike, so the panel's own biases give the same scatter.
+fn Scatter.of(cell: Cell, biases: [F64], is_guest: [Bool]) -> Scatter? {
+  scores = cell.filter_map((taster, opinion) => {
+    if is_guest[taster] { none } else { some(opinion.score() - biases[taster]) }
+  })
+
+  if scores.size < 2 { return none }
   center = mean(scores)
   squares = math.sum_of(scores, score => (score - center) * (score - center))
   Scatter { squares, freedom: scores.size - 1 }

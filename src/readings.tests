@@ -112,7 +112,7 @@ test "each count is the number of different tasters who wrote a score there" (ta
 test "heat scores of 2 and 9 don't agree, just because the 9 is all that its taster gave" {
   // Cy's bias is whatever makes that 9 match Ana's 2, so nothing is left to measure for heat.
   laksa = readings_of(panel_of(["Ana,A,4,", "Ben,A,6,", "Ana,B,6,2", "Ben,B,5,", "Cy,B,,9"]))[1]
-  expect laksa[0].disagreement == 1.84
+  expect laksa[0].disagreement == 1.5
   expect laksa[1] == Reading { tasters: 2, average: 4.5, disagreement: none }
 }
 
@@ -142,6 +142,7 @@ test "a disagreement is known just when some score for that quality could have s
   wide = Scale { low: -100, high: 100 }
   circles = links.find_circles(panel, wide)
   readings = readings_of(panel, wide)
+  is_guest = guests.find(panel, wide)
   for quality in 0..panel.qualities.size {
     var measured = Set<Size>()
     for at, dish in panel.dishes {
@@ -152,8 +153,9 @@ test "a disagreement is known just when some score for that quality could have s
 
     for at, dish in panel.dishes {
       cell = dish.cells[quality]
+      regulars = cell.count((taster, _) => not is_guest[taster])
       expect (readings[at][quality].disagreement is not none)
-        == (cell.size >= 2 and measured.has(circle_of(cell, circles)))
+        == (regulars >= 2 and measured.has(circle_of(cell, circles)))
     }
   }
 }
@@ -176,6 +178,16 @@ test "a new taster's single score changes no disagreement, unless its quality wa
     panel.tasters.push("Guest {number}")
     expect was_absent or disagreements_of(panel) == before
   }
+}
+
+test "a guest's score still keeps a quality from being absent, so the others' zeros are compared" {
+  // Ann and Bo differ by 2 on salt and by 0 on heat.
+  dish = readings_of(panel_of(["Ann,A,4,0", "Bo,A,6,0", "Cy,A,,5"]))[0]
+  expect dish.map(reading => reading.disagreement) == [some(1), some(1)]
+}
+
+test "guests still agree that a quality is absent" {
+  expect salt_of(["Ann,A,0,4", "Bo,A,0,6"]) == [Reading { tasters: 2, average: 0, disagreement: 0 }]
 }
 
 fn disagreements_of(panel: Panel) -> List<List<Spread?>> {
