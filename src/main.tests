@@ -546,3 +546,147 @@ test "a repeat is one shared score, and leaving out one guest can make another" 
     """
   expect_report(rows, "dish,salt,heat\n*,5,4\n", expected)
 }
+
+test "a guest's score for a quality with no target doesn't cancel a ranking" with scenarios {
+  rows = """
+    taster,dish,salt,heat
+    Ana,Soup,6,
+    Ben,Soup,7,
+    Ana,Stew,5,
+    Ben,Stew,4,
+    Cy,Soup,,7
+    Ana,Rice,2,
+    Ben,Rice,4,
+    """
+  expected = """
+    Scale: 0 to 10
+    Spokes: salt, heat
+
+    == Group A ==
+
+    Taster  Dishes  Shared     Bias
+    Ana          3       3    -0.33
+    Ben          3       3    +0.33
+    Cy           1       0  unknown
+
+    Stew
+    No. 1 of 2 in its group · mean gap 0.50
+    Quality  Tasters   Raw  Adjusted  Target    Gap  Disagreement
+    salt           2  4.50      4.50    5.00  -0.50          1.44
+    heat           0     -         -       -      -             -
+
+    Soup
+    No. 2 of 2 in its group · mean gap 1.50
+    Quality  Tasters   Raw  Adjusted  Target    Gap  Disagreement
+    salt           2  6.50      6.50    5.00  +1.50          1.08  ▲ too high
+    heat           1  7.00      7.00       -      -             -
+
+    Rice
+    Not ranked: it has no target
+    Quality  Tasters   Raw  Adjusted  Target  Gap  Disagreement
+    salt           2  3.00      3.00       -    -          1.15
+    heat           0     -         -       -    -             -
+
+    """
+  expect_report(rows, "dish,salt\nSoup,5\nStew,5\n", expected)
+}
+
+test "a guest's score sets a dish apart if the dish has a target for it" with scenarios {
+  rows = """
+    taster,dish,salt,heat
+    Ana,Soup,6,
+    Ben,Soup,7,
+    Ana,Stew,5,
+    Ben,Stew,4,
+    Cy,Soup,,7
+    Ana,Rice,2,
+    Ben,Rice,4,
+    """
+  expected = """
+    Scale: 0 to 10
+    Spokes: salt, heat
+    Shared tasters don't link these groups well enough to compare them.
+
+    == Group A ==
+
+    Taster  Dishes  Shared     Bias
+    Ana          1       1    -0.33
+    Ben          1       1    +0.33
+    Cy           1       0  unknown
+
+    Soup
+    Not ranked: no rival in its group · mean gap 1.25
+    Quality  Tasters   Raw  Adjusted  Target    Gap  Disagreement
+    salt           2  6.50      6.50    5.00  +1.50          1.08  ▲ too high
+    heat           1  7.00      7.00    6.00  +1.00             -
+
+    == Group B ==
+
+    Taster  Dishes  Shared   Bias
+    Ana          2       2  -0.33
+    Ben          2       2  +0.33
+
+    Stew
+    No. 1 of 2 in its group · mean gap 0.50
+    Quality  Tasters   Raw  Adjusted  Target    Gap  Disagreement
+    salt           2  4.50      4.50    5.00  -0.50          1.44
+    heat           0     -         -       -      -             -
+
+    Rice
+    No. 2 of 2 in its group · mean gap 2.00
+    Quality  Tasters   Raw  Adjusted  Target    Gap  Disagreement
+    salt           2  3.00      3.00    5.00  -2.00          1.15  ▼ too low
+    heat           0     -         -       -      -             -
+
+    """
+  expect_report(rows, "dish,salt,heat\nSoup,5,6\n*,5,\n", expected)
+}
+
+test "dishes are listed apart if unlinked tasters scored their targets' qualities" with scenarios {
+  rows = """
+    taster,dish,salt,heat
+    Ana,Soup,6,
+    Ben,Soup,,3
+    Ana,Stew,4,
+    Ben,Stew,,7
+    Ana,Rice,8,
+    Ben,Rice,,2
+    """
+  expected = """
+    Scale: 0 to 10
+    Spokes: salt, heat
+    Shared tasters don't link these groups well enough to compare them.
+
+    == Group A ==
+
+    Taster  Dishes  Shared     Bias
+    Ana          2       0  unknown
+    Ben          2       0  unknown
+
+    Soup
+    No. 1 of 2 in its group · mean gap 1.00
+    Quality  Tasters   Raw  Adjusted  Target    Gap  Disagreement
+    salt           1  6.00      6.00    5.00  +1.00             -
+    heat           1  3.00      3.00       -      -             -
+
+    Rice
+    No. 2 of 2 in its group · mean gap 3.00
+    Quality  Tasters   Raw  Adjusted  Target    Gap  Disagreement
+    salt           1  8.00      8.00    5.00  +3.00             -
+    heat           1  2.00      2.00       -      -             -
+
+    == Group B ==
+
+    Taster  Dishes  Shared     Bias
+    Ana          1       0  unknown
+    Ben          1       0  unknown
+
+    Stew
+    Not ranked: no rival in its group · mean gap 2.00
+    Quality  Tasters   Raw  Adjusted  Target    Gap  Disagreement
+    salt           1  4.00      4.00       -      -             -
+    heat           1  7.00      7.00    5.00  +2.00             -
+
+    """
+  expect_report(rows, "dish,salt,heat\nSoup,5,\nStew,,5\nRice,5,\n", expected)
+}
