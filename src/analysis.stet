@@ -1,6 +1,6 @@
 // Puts the steps together, from a panel's scores to all that's printed and drawn.
 import ./bias
-import ./links { are_judged_alike, is_unlinked, keeps_apart, was_scored_by_any }
+import ./links { are_judged_alike, is_unlinked, keeps_apart, was_judged_by_any, was_scored_by_any }
 import ./panel { Dish, Panel, is_absent }
 import ./ranking { Entry, Rank }
 import ./readings { Calibration, Reading, is_corrected, is_reading_of }
@@ -12,6 +12,10 @@ import ./targets { Target }
 
 // One dish's results. `spokes` is in the order of the chart.
 pub data Profile { spokes: List<Spoke>, entry: Entry, rank: Rank? }
+
+spec fn Profile.is_rival_of(self, other: Profile) -> Bool {
+  @entry.group == other.entry.group and @rank is not none and other.rank is not none
+}
 
 // `order` has each spoke's quality. `biases` follows the panel's tasters, with none for one who
 // shared nothing, and `profiles` follows its dishes.
@@ -77,6 +81,20 @@ pub fn analyze(panel: Panel, targets: [Target], scale: Scale) -> Analysis {
         every b, second in result.profiles {
           if first.entry.group == second.entry.group {
             are_judged_alike(panel.dishes[a], panel.dishes[b], team, scale)
+          }
+        }
+      }
+    }
+  }
+
+  // Rivals had the same sets of linked tasters for the qualities that they have targets for.
+  claim every team: Set<Size> {
+    if is_unlinked(panel.dishes, team, scale) {
+      every a, first in result.profiles {
+        every b, second in result.profiles {
+          if first.is_rival_of(second) {
+            was_judged_by_any(panel.dishes[a], targets[a], team)
+              == was_judged_by_any(panel.dishes[b], targets[b], team)
           }
         }
       }

@@ -1,5 +1,6 @@
 import ./samples {
-  Few, Tastings, has_only_zeros, panel_from, panel_of, ten, ten_from, with_no_heat, without_absent,
+  Few, Tastings, has_only_zeros, panel_from, panel_of, ten, ten_from, with_no_heat,
+  with_specialists, without_absent,
 }
 
 // Every dish aims for a salt level that's 5 above the lowest.
@@ -190,4 +191,61 @@ test "two dishes that got the same scores from the same eight tasters share a pl
   profiles = analysis_of(panel_of(rows.map(row => row[..]))).profiles
   expect profiles.map(profile => profile.spokes[0].reading.average) == [some(4.88), some(4.88)]
   expect profiles.map(profile => profile.rank?.place) == [some(1), some(1)]
+}
+
+// Whether each dish has a target for salt, and for heat.
+type Aims = [[Bool; 2]; 5]
+
+fn targets_from(aims: Aims, panel: Panel) -> List<Target> {
+  List.filled_by(panel.dishes.size, dish => {
+    aims[dish].map(is_aimed => if is_aimed { some(Points(5)) } else { none })
+  })
+}
+
+test "a dish joins the first group with the same circles for what counts, and for each quality" (
+  tastings: Tastings,
+  mild: List<Few>,
+  aims: Aims,
+) {
+  rows = with_no_heat(each(tastings, with_specialists(tastings)), mild)
+  panel = panel_from(rows)
+  circles = links.find_circles(panel_from(without_absent(rows)), ten)
+
+  // Blanks a score that has no target, if its dish has a score that does.
+  counted = rows.map(row => {
+    dish = panel.dishes.find_where(dish => dish.name == "{row.dish}") else panic("it was read")
+    [has_salt, has_heat] = aims[dish]
+    is_judged = rows.filter(other => other.dish == row.dish).any(other => {
+      (has_salt and other.salt is not none) or (has_heat and other.heat is not none)
+    })
+
+    samples.Tasting {
+      ..row,
+      salt: if has_salt or not is_judged { row.salt } else { none },
+      heat: if has_heat or not is_judged { row.heat } else { none },
+    }
+  })
+
+  judges = panel.dishes.map(dish => {
+    scored =
+      counted.filter(row => "{row.dish}" == dish.name and (row.salt else row.heat) is not none)
+    Set.of(scored.map(row => circles[panel.tasters.find("{row.taster}") else panic("it was read")]))
+  })
+
+  // Absent scores count toward the circles of a dish, but not toward those of a quality.
+  present = panel_from(without_absent(counted)).dishes
+  profiles = analyze(panel, targets_from(aims, panel), ten).profiles
+  groups = profiles.map(profile => profile.entry.group)
+  for dish, group in groups {
+    earlier = List<Size>.filled_by(dish, at => at)
+    strangers = earlier.filter(other => {
+      judges[dish].is_empty() or judges[dish] != judges[other] or [0, 1].any(quality => {
+        tasters = present[dish].cells[quality].keys() + present[other].cells[quality].keys()
+        Set.of(tasters.map(taster => circles[taster])).size > 1
+      })
+    })
+
+    open_groups = groups[..dish].filter(id => strangers.all(other => groups[other] != id))
+    expect group == (open_groups.min() else dish)
+  }
 }

@@ -6,6 +6,7 @@
 // the same circles, and no quality went to one circle for one dish and to another for the other.
 import ./panel { Cell, Dish, Panel, compares_tasters, is_absent }
 import ./scale { Scale }
+import ./targets { Target }
 
 // Whether no dish was scored both by one of `team` and by someone outside it. No chain of shared
 // tasters leads out of such a team, and the tasters that any dish's chains reach are such a team.
@@ -24,6 +25,15 @@ pub spec fn was_scored_by(dish: Dish, taster: Size) -> Bool {
 pub spec fn was_scored_by_any(dish: Dish, team: Set<Size>) -> Bool {
   any cell in dish.cells {
     any taster, _ in cell { team.has(taster) }
+  }
+}
+
+pub spec fn has_level(target: Target, quality: Int) -> Bool { target.get(quality) is some(some(_)) }
+
+// Whether anyone in `team` scored a quality that the dish has a target for.
+pub spec fn was_judged_by_any(dish: Dish, target: Target, team: Set<Size>) -> Bool {
+  any quality, cell in dish.cells {
+    has_level(target, quality) and any taster, _ in cell { team.has(taster) }
   }
 }
 

@@ -1,4 +1,4 @@
-import ./samples { Few, Tastings, panel_from, panel_of, ten, with_no_heat, without_absent }
+import ./samples { Tastings, panel_from, panel_of, ten, without_absent }
 
 test "a chain of shared tasters joins dishes, whatever the order of the rows" {
   panel = panel_of(["Ann,A,1,", "Cy,D,1,", "Di,E,1,", "Bo,B,1,", "Bo,C,1,", "Cy,C,1,", "Ann,B,1,"])
@@ -46,34 +46,5 @@ test "tasters are in one circle exactly when a search leads from one to the othe
     }
 
     for other, circle in circles { expect reached.has(other) == (circle == circles[start]) }
-  }
-}
-
-test "a dish joins the first group that had the same circles, and the same one for each quality" (
-  tastings: Tastings,
-  mild: List<Few>,
-) {
-  rows = with_no_heat(tastings, mild)
-  panel = panel_from(rows)
-  circles = find_circles(panel_from(without_absent(rows)), ten)
-  judges = panel.dishes.map(dish => {
-    scored = rows.filter(row => "{row.dish}" == dish.name and (row.salt else row.heat) is not none)
-    Set.of(scored.map(row => circles[panel.tasters.find("{row.taster}") else panic("it was read")]))
-  })
-
-  // Absent scores count toward the circles of a dish, but not toward those of a quality.
-  present = panel_from(without_absent(rows)).dishes
-  groups = find_groups(panel, ten)
-  for dish, group in groups {
-    earlier = List<Size>.filled_by(dish, at => at)
-    strangers = earlier.filter(other => {
-      judges[dish].is_empty() or judges[dish] != judges[other] or [0, 1].any(quality => {
-        tasters = present[dish].cells[quality].keys() + present[other].cells[quality].keys()
-        Set.of(tasters.map(taster => circles[taster])).size > 1
-      })
-    })
-
-    open_groups = groups[..dish].filter(id => strangers.all(other => groups[other] != id))
-    expect group == (open_groups.min() else dish)
   }
 }

@@ -39,6 +39,13 @@ pub fn with_no_heat(tastings: [Tasting], dishes: [Few]) -> List<Tasting> {
   })
 }
 
+// Keeps the even tasters to salt and the odd ones to heat, since chance links nearly everyone.
+pub fn with_specialists(tastings: [Tasting]) -> List<Tasting> {
+  tastings.map(row => {
+    if row.taster % 2 == 0 { Tasting { ..row, heat: none } } else { Tasting { ..row, salt: none } }
+  })
+}
+
 pub fn ten_from(low: i8) -> Scale { Scale { low, high: i32(low) + 10 } }
 
 // Tasters and dishes are named by their numbers, and scores are counted up from `low`.
