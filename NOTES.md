@@ -1,9 +1,6 @@
 # Notes
 
 ## Open questions
-- Should dishes be ranked together if tasters who aren't linked swapped qualities? Say Ana scores the soup's salt and the stew's heat, and Ben the reverse. Or they score one dish's salt each, and both find heat absent from both. Such dishes used to be one group, where the more generous taster decided the winner, against rule 4. They're now listed apart.
-- Should one unlinked score take a dish out of its group? If Ana and Ben score the salt of a soup and a stew, and a guest scores only the soup's heat, neither dish is ranked, even if heat has no target. They could be compared on just the qualities that have targets.
-- Should unlinked tasters decide a ranking through the targets? If Ana scores salt and Ben heat, a dish that only has a target for salt is ranked against one that only has a target for heat, though nobody knows which of the two is harsher. They could be listed apart.
 - Should a column of numbers that isn't a quality, such as `round`, be refused or skipped? It's taken for a quality, and if everyone writes the same there, it shrinks their biases: by half, beside one real quality.
 - Should `-o /dev/stdout` leave out the report? It now follows the SVG, so a program that's piped the two can't read the picture.
 
@@ -17,6 +14,7 @@
 7. A quality that all of its tasters found absent is never shown above the lowest score, or marked too high.
 8. Adding a quality that's absent from every dish, scored by those who already scored each dish, changes no bias and no other spoke's numbers.
 9. A new taster's single score never changes a disagreement, unless its quality was absent from that dish.
+10. Two dishes are ranked together only if the same sets of linked tasters scored the qualities that they have targets for.
 
 ## Other rules
 - Names of tasters, dishes and qualities match whatever their case and spacing, and are shown as they were first typed.
@@ -27,8 +25,10 @@
 - A taster shares a score when someone else scored the same quality of the same dish, and it isn't absent. Repeats are one score. A guest is a taster who shares just one, or is left with just one once other guests are left out. Unless a quality is absent, disagreements are worked out as if guests weren't on the panel. Their scores count for everything else.
 - Biases average 0 among tasters who are linked. A taster who shared nothing isn't corrected.
 - An adjusted average that would leave the scale is held at its end.
-- Tasters are only linked by scoring the same quality of the same dish, where it isn't absent. Dishes are in one group only if the same sets of linked tasters scored them, which can split a chain that runs through different qualities or absent ones.
-- Within a group, each quality was scored by one set of linked tasters, wherever it isn't absent. A dish that fits several groups joins the first.
+- Tasters are only linked by scoring the same quality of the same dish, where it isn't absent. Links come from all scores.
+- When dishes are grouped, a dish counts only its scores for the qualities that it has a target for. If it has no such scores, it counts all of them. A group still lists everyone who scored its dishes.
+- Dishes are in one group only if the same sets of linked tasters gave their scores that count, which can split a chain that runs through different qualities or absent ones.
+- Within a group, each quality was scored by one set of linked tasters, wherever it counts and isn't absent. So dishes stay apart if unlinked tasters swapped qualities that count, also where they meet only on absent scores. A dish that fits several groups joins the first.
 - Groups are in the order of the file. A dish with no scores at all is a group by itself.
 - A dish isn't ranked if it has no target, if nobody scored one of its target's qualities, or if no other dish in its group can be ranked.
 - A spoke with one taster has an unknown disagreement, and is never marked. Unless its quality is absent, the same goes for one with fewer than two tasters who aren't guests, and for one whose quality's shared scores were all used up by estimating the biases.

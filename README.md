@@ -31,7 +31,7 @@ The exit code is 1 for a mistake in a file, which is reported with its line, 2 f
 - Every other spoke is corrected, even if just one score is above the lowest, or all are full marks. So a trace of heat can come out higher than anyone scored it, and full marks from generous tasters come out below the top. The report has the raw average beside it.
 - The pale bar is the panel's disagreement, on each side of the average. A target beyond it is marked ▲ if the dish has too much, or ▼ if it has too little. A hollow dot has too few scores to tell.
 - A guest who shares just one score with the others counts in `n` and the average, but not in the disagreement, since their bias would explain whatever they said.
-- Dishes are ranked by their mean gap from target, but only within a group that shared tasters link.
+- Dishes are ranked by their mean gap from target, but only within a group that shared tasters link. A dish is grouped by who scored the qualities that it has a target for, so its other spokes may not be comparable with its rivals'.
 
 [NOTES.md](NOTES.md) has the finer rules.
 

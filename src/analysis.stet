@@ -74,13 +74,13 @@ pub fn analyze(panel: Panel, targets: [Target], scale: Scale) -> Analysis {
     }
   }
 
-  // Within a group, a quality is never compared across tasters whose biases can't be compared.
+  // Within a group, a quality that counts is never compared across tasters who aren't linked.
   claim every team: Set<Size> {
     if is_unlinked(panel.dishes, team, scale) {
       every a, first in result.profiles {
         every b, second in result.profiles {
           if first.entry.group == second.entry.group {
-            are_judged_alike(panel.dishes[a], panel.dishes[b], team, scale)
+            are_judged_alike(panel.dishes[a], targets[a], panel.dishes[b], targets[b], team, scale)
           }
         }
       }
@@ -102,7 +102,7 @@ pub fn analyze(panel: Panel, targets: [Target], scale: Scale) -> Analysis {
   }
 
   circles = links.find_circles(panel, scale)
-  groups = links.find_groups(panel, scale)
+  groups = links.find_groups(panel, targets, scale)
   biases = bias.estimate(panel, circles, scale)
   calibration = Calibration.new(panel, circles, biases, scale)
   readings = panel.dishes.map(dish => calibration.read(dish))

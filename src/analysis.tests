@@ -149,15 +149,25 @@ test "dishes aren't ranked together if tasters who can't be compared swapped qua
   expect analysis.profiles.all(profile => profile.rank is none)
 }
 
+// Whether each dish has a target for salt, and for heat.
+type Aims = [[Bool; 2]; 5]
+
+fn targets_from(aims: Aims, panel: Panel) -> List<Target> {
+  List.filled_by(panel.dishes.size, dish => {
+    aims[dish].map(is_aimed => if is_aimed { some(Points(5)) } else { none })
+  })
+}
+
 // A taster tries a dish, and scores its salt or its heat.
 data Serving { taster: Few, dish: Few, is_salt: Bool }
 type Servings = List<Serving> where it.size > 0
 
 // Every score is a true level plus its taster's leaning, so the right differences are known.
-test "dishes that are listed together differ by their true levels, whoever was served them" (
+test "a group's dishes differ by their true levels in what counts, whoever was served them" (
   servings: Servings,
   levels: [[Few; 2]; 5],
   leanings: [Few; 5],
+  aims: Aims,
 ) {
   panel = panel_from(servings.map(serving => {
     score = 1 + levels[serving.dish][if serving.is_salt { 0 } else { 1 }] + leanings[serving.taster]
@@ -169,10 +179,12 @@ test "dishes that are listed together differ by their true levels, whoever was s
     }
   }))
 
-  analysis = analysis_of(panel)
+  analysis = analyze(panel, targets_from(aims, panel), ten)
   for group in analysis.groups() {
     for at, quality in analysis.order {
       errors = group.filter_map(dish => {
+        is_judged = analysis.profiles[dish].spokes.any(spoke => spoke.difference() is not none)
+        if is_judged and not aims[dish][quality] { return none }
         level = levels[panel.dishes[dish].name.to_int() else panic("it's a number")][quality]
         try analysis.profiles[dish].spokes[at].reading.average - Points(level)
       })
@@ -191,15 +203,6 @@ test "two dishes that got the same scores from the same eight tasters share a pl
   profiles = analysis_of(panel_of(rows.map(row => row[..]))).profiles
   expect profiles.map(profile => profile.spokes[0].reading.average) == [some(4.88), some(4.88)]
   expect profiles.map(profile => profile.rank?.place) == [some(1), some(1)]
-}
-
-// Whether each dish has a target for salt, and for heat.
-type Aims = [[Bool; 2]; 5]
-
-fn targets_from(aims: Aims, panel: Panel) -> List<Target> {
-  List.filled_by(panel.dishes.size, dish => {
-    aims[dish].map(is_aimed => if is_aimed { some(Points(5)) } else { none })
-  })
 }
 
 test "a dish joins the first group with the same circles for what counts, and for each quality" (

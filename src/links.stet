@@ -4,6 +4,7 @@
 // or if a chain of such pairs joins them. Tasters who are joined form a circle. Nothing says
 // whether one circle is harsher than another, so dishes are only comparable if they were scored by
 // the same circles, and no quality went to one circle for one dish and to another for the other.
+// That goes by the scores that count, which are those that a dish would be ranked on.
 import ./panel { Cell, Dish, Panel, compares_tasters, is_absent }
 import ./scale { Scale }
 import ./targets { Target }
@@ -37,6 +38,20 @@ pub spec fn was_judged_by_any(dish: Dish, target: Target, team: Set<Size>) -> Bo
   }
 }
 
+// Whether this quality's scores count when the dish is grouped. They do if it has a target, or if
+// no quality has both a target and a score.
+pub spec fn counts(dish: Dish, target: Target, quality: Int) -> Bool {
+  has_level(target, quality)
+    or every other, cell in dish.cells { cell.is_empty() or not has_level(target, other) }
+}
+
+// Whether anyone in `team` gave the dish a score that counts.
+pub spec fn was_counted_for_any(dish: Dish, target: Target, team: Set<Size>) -> Bool {
+  any quality, cell in dish.cells {
+    counts(dish, target, quality) and any taster, _ in cell { team.has(taster) }
+  }
+}
+
 // Whether nobody in `team` shares a score with anyone outside it, except for an absent quality.
 // Then nothing shows whether the team is harsher than the rest.
 pub spec fn is_unlinked(dishes: [Dish], team: Set<Size>, scale: Scale) -> Bool {
@@ -46,10 +61,20 @@ pub spec fn is_unlinked(dishes: [Dish], team: Set<Size>, scale: Scale) -> Bool {
 }
 
 // Whether no quality was scored inside the team for one dish and outside it for the other, leaving
-// aside those that are absent.
-pub spec fn are_judged_alike(a: Dish, b: Dish, team: Set<Size>, scale: Scale) -> Bool {
+// aside those that are absent or don't count.
+pub spec fn are_judged_alike(
+  a: Dish,
+  a_target: Target,
+  b: Dish,
+  b_target: Target,
+  team: Set<Size>,
+  scale: Scale,
+) -> Bool {
   every quality in 0..min(a.cells.size, b.cells.size) {
-    if not is_absent(a.cells[quality], scale) and not is_absent(b.cells[quality], scale) {
+    if counts(a, a_target, quality)
+        and counts(b, b_target, quality)
+        and not is_absent(a.cells[quality], scale)
+        and not is_absent(b.cells[quality], scale) {
       every first, _ in a.cells[quality] {
         every second, _ in b.cells[quality] { team.has(first) == team.has(second) }
       }
@@ -120,6 +145,24 @@ fn join_tasters(edit circles: List<Size>, cell: Cell) {
   }
 }
 
+// Returns the dish with just the scores that count.
+fn counted_part(dish: Dish, target: Target) -> Dish {
+  claim result.cells.size == dish.cells.size
+  claim every quality, cell in result.cells {
+    if counts(dish, target, quality) {
+      identical(cell, dish.cells[quality])
+    } else {
+      cell.is_empty()
+    }
+  }
+
+  aimed = List<Cell>.filled_by(dish.cells.size, quality => {
+    if target[quality] is none { Map() } else { dish.cells[quality] }
+  })
+
+  if aimed.all(cell => cell.is_empty()) { dish } else { Dish { name: dish.name, cells: aimed } }
+}
+
 // Returns the circles whose tasters scored the dish, even if only for a quality that's absent.
 fn circles_of(dish: Dish, circles: [Size]) -> Set<Size> {
   claim every team: Set<Size> {
@@ -136,18 +179,18 @@ fn correcting_circle(cell: Cell, circles: [Size], scale: Scale) -> Size? {
   if cell.is_empty() or is_absent(cell, scale) { none } else { circles[cell.keys()[0]] }
 }
 
-// Who scored a dish, or all the dishes of a group. `by_quality` has each quality's correcting
-// circle.
+// Who gave the scores that count, for a dish or for all the dishes of a group. `by_quality` has
+// each quality's correcting circle.
 data Judges { circles: Set<Size>, by_quality: List<Size?> }
 
 spec fn Judges.reach(self, team: Set<Size>) -> Bool {
   any circle in @circles { team.has(circle) }
 }
 
-// Whether each quality that was corrected in the dish was corrected by the circle given here.
-spec fn Judges.covers(self, dish: Dish, circles: [Size], scale: Scale) -> Bool {
+// Whether each quality that counts and was corrected was corrected by the circle given here.
+spec fn Judges.covers(self, dish: Dish, target: Target, circles: [Size], scale: Scale) -> Bool {
   every quality, cell in dish.cells {
-    if not cell.is_empty() and not is_absent(cell, scale) {
+    if counts(dish, target, quality) and not cell.is_empty() and not is_absent(cell, scale) {
       @by_quality.get(quality) is some(some(circle)) and circles.get(cell.keys()[0]) == circle
     }
   }
@@ -159,15 +202,18 @@ spec fn Judges.agrees_with(self, other: Judges) -> Bool {
   }
 }
 
-fn Judges.of(dish: Dish, circles: [Size], scale: Scale) -> Judges {
-  claim result.covers(dish, circles, scale)
+fn Judges.of(dish: Dish, target: Target, circles: [Size], scale: Scale) -> Judges {
+  claim result.covers(dish, target, circles, scale)
   claim every team: Set<Size> {
-    if respects(circles, team) { result.reach(team) == was_scored_by_any(dish, team) }
+    if respects(circles, team) {
+      result.reach(team) == was_counted_for_any(dish, target, team)
+    }
   }
 
+  counted = counted_part(dish, target)
   Judges {
-    circles: circles_of(dish, circles),
-    by_quality: dish.cells.map(cell => correcting_circle(cell, circles, scale)),
+    circles: circles_of(counted, circles),
+    by_quality: counted.cells.map(cell => correcting_circle(cell, circles, scale)),
   }
 }
 
@@ -203,7 +249,8 @@ data Group { first_dish: Size, judges: Judges }
 
 // Returns each dish's group, which is known by its first dish. A dish joins the first group with
 // all of whose dishes it can be compared. One that has no scores at all is in a group of its own.
-pub fn find_groups(panel: Panel, scale: Scale) -> List<Size> {
+pub fn find_groups(panel: Panel, targets: [Target], scale: Scale) -> List<Size> {
+  require targets.size == panel.dishes.size
   claim result.size == panel.dishes.size
   claim every dish in 0..result.size { result[dish] <= dish }
   claim every team: Set<Size> {
@@ -220,9 +267,18 @@ pub fn find_groups(panel: Panel, scale: Scale) -> List<Size> {
       every a, first in result {
         every b, second in result {
           if first == second {
-            are_judged_alike(panel.dishes[a], panel.dishes[b], team, scale)
+            are_judged_alike(panel.dishes[a], targets[a], panel.dishes[b], targets[b], team, scale)
           }
         }
+      }
+    }
+  }
+
+  claim every team: Set<Size> {
+    if is_unlinked(panel.dishes, team, scale) {
+      every dish, first in result {
+        was_counted_for_any(panel.dishes[dish], targets[dish], team)
+          == was_counted_for_any(panel.dishes[first], targets[first], team)
       }
     }
   }
@@ -234,18 +290,19 @@ pub fn find_groups(panel: Panel, scale: Scale) -> List<Size> {
     invariant every group in groups { group.first_dish < at }
     invariant every done, first in firsts { first <= done }
     invariant every team: Set<Size> {
-      if keeps_apart(panel.dishes, team) {
+      if is_unlinked(panel.dishes, team, scale) {
         every group in groups {
-          was_scored_by_any(panel.dishes[group.first_dish], team) == group.judges.reach(team)
+          was_counted_for_any(panel.dishes[group.first_dish], targets[group.first_dish], team)
+            == group.judges.reach(team)
         }
       }
     }
 
     invariant every team: Set<Size> {
-      if keeps_apart(panel.dishes, team) {
+      if is_unlinked(panel.dishes, team, scale) {
         every done, first in firsts {
-          was_scored_by_any(panel.dishes[done], team)
-            == was_scored_by_any(panel.dishes[first], team)
+          was_counted_for_any(panel.dishes[done], targets[done], team)
+            == was_counted_for_any(panel.dishes[first], targets[first], team)
         }
       }
     }
@@ -260,11 +317,13 @@ pub fn find_groups(panel: Panel, scale: Scale) -> List<Size> {
 
     invariant every group in groups {
       every done, first in firsts {
-        if first == group.first_dish { group.judges.covers(panel.dishes[done], circles, scale) }
+        if first == group.first_dish {
+          group.judges.covers(panel.dishes[done], targets[done], circles, scale)
+        }
       }
     }
 
-    judges = Judges.of(dish, circles, scale)
+    judges = Judges.of(dish, targets[at], circles, scale)
     if groups.find_where(group => group.judges.is_comparable_to(judges)) is some(found) {
       groups[found].judges.include(judges)
       firsts.push(groups[found].first_dish)
@@ -274,16 +333,53 @@ pub fn find_groups(panel: Panel, scale: Scale) -> List<Size> {
     }
   }
 
-  prove every a, first in firsts {
-    every b, second in firsts {
-      if first == second {
-        any group in groups {
-          group.judges.covers(panel.dishes[a], circles, scale)
-            and group.judges.covers(panel.dishes[b], circles, scale)
+  prove every team: Set<Size> {
+    if is_unlinked(panel.dishes, team, scale) {
+      every dish in panel.dishes {
+        every cell in dish.cells {
+          if not is_absent(cell, scale) {
+            every taster, _ in cell {
+              if circles.get(cell.keys()[0]) is some(circle) {
+                team.has(taster) == team.has(circle)
+              }
+            }
+          }
         }
       }
     }
   }
 
+  prove every a, first in firsts {
+    every b, second in firsts {
+      if first == second {
+        any group in groups {
+          group.judges.covers(panel.dishes[a], targets[a], circles, scale)
+            and group.judges.covers(panel.dishes[b], targets[b], circles, scale)
+        }
+      }
+    }
+  }
+
+  prove every team: Set<Size> {
+    if keeps_apart(panel.dishes, team) { is_unlinked(panel.dishes, team, scale) }
+  }
+
+  proof some_score_counts(panel.dishes, targets)
   firsts
+}
+
+// A dish that has a score has one that counts, so grouping by those never bridges a broken chain.
+proof fn some_score_counts(dishes: [Dish], targets: [Target]) {
+  require targets.size == dishes.size
+  claim every team: Set<Size> {
+    if keeps_apart(dishes, team) {
+      every at, dish in dishes {
+        was_counted_for_any(dish, targets[at], team) == was_scored_by_any(dish, team)
+      }
+    }
+  }
+
+  prove every dish in dishes {
+    every cell in dish.cells { cell.is_empty() or was_scored_by(dish, cell.keys()[0]) }
+  }
 }
