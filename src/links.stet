@@ -99,17 +99,11 @@ pub fn find_circles(panel: Panel, scale: Scale) -> List<Size> {
 
   var circles: List<Size> = List.filled_by(panel.tasters.size, taster => taster)
   for dish in panel.dishes {
-    invariant circles.size == panel.tasters.size
     invariant every team: Set<Size> {
       if is_unlinked(panel.dishes, team, scale) { respects(circles, team) }
     }
 
     for cell in dish.cells {
-      invariant circles.size == panel.tasters.size
-      invariant every team: Set<Size> {
-        if is_unlinked(panel.dishes, team, scale) { respects(circles, team) }
-      }
-
       if compares_tasters(cell, scale) { join_tasters(edit circles, cell) }
     }
   }
@@ -333,6 +327,7 @@ pub fn find_groups(panel: Panel, targets: [Target], scale: Scale) -> List<Size> 
     }
   }
 
+  // A cell's tasters are all on the same side as the circle that corrects it.
   prove every team: Set<Size> {
     if is_unlinked(panel.dishes, team, scale) {
       every dish in panel.dishes {
@@ -349,6 +344,7 @@ pub fn find_groups(panel: Panel, targets: [Target], scale: Scale) -> List<Size> 
     }
   }
 
+  // Two dishes of a group were corrected by the same circles, which are the group's.
   prove every a, first in firsts {
     every b, second in firsts {
       if first == second {
@@ -358,10 +354,6 @@ pub fn find_groups(panel: Panel, targets: [Target], scale: Scale) -> List<Size> 
         }
       }
     }
-  }
-
-  prove every team: Set<Size> {
-    if keeps_apart(panel.dishes, team) { is_unlinked(panel.dishes, team, scale) }
   }
 
   proof some_score_counts(panel.dishes, targets)
@@ -377,9 +369,5 @@ proof fn some_score_counts(dishes: [Dish], targets: [Target]) {
         was_counted_for_any(dish, targets[at], team) == was_scored_by_any(dish, team)
       }
     }
-  }
-
-  prove every dish in dishes {
-    every cell in dish.cells { cell.is_empty() or was_scored_by(dish, cell.keys()[0]) }
   }
 }
