@@ -1,8 +1,7 @@
 # Notes
 
 ## Open questions
-- Should a column of numbers that isn't a quality, such as `round`, be refused or skipped? It's taken for a quality, and if everyone writes the same there, it shrinks their biases: by half, beside one real quality.
-- Should `-o /dev/stdout` leave out the report? It now follows the SVG, so a program that's piped the two can't read the picture.
+There are none.
 
 ## Rules that must always hold
 1. A missing score never counts as zero, in an average, in a ranking or in a picture, and never makes a quality absent.
@@ -15,6 +14,7 @@
 8. Adding a quality that's absent from every dish, scored by those who already scored each dish, changes no bias and no other spoke's numbers.
 9. A new taster's single score never changes a disagreement, unless its quality was absent from that dish.
 10. Two dishes are ranked together only if the same sets of linked tasters scored the qualities that they have targets for.
+11. Nothing in a skipped column changes the report or the charts.
 
 ## Other rules
 - Names of tasters, dishes and qualities match whatever their case and spacing, and are shown as they were first typed.
@@ -36,3 +36,6 @@
 - With one or two qualities, a chart has dots but no outline.
 - A target for a dish or a quality that the scores don't have is refused, and so is a second target for a dish.
 - Cells may be separated by commas, semicolons, tabs or bars, and names may hold the other three. A decimal comma is accepted, except before exactly three digits.
+- With `--skip NAME`, both files are read as if every column called NAME weren't there, whatever it holds, so a row with nothing but a comment is an empty row. NAME matches whatever its case and spacing.
+- If that NAME is blank, `taster` or `dish`, or neither file has such a column, the exit code is 2, nothing is printed or saved, and the message gives `--skip` and NAME.
+- The report follows the charts if both go to standard output.
