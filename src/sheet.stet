@@ -14,7 +14,7 @@ pub data Sheet { header_line: Int, qualities: List<Text>, rows: List<Row> }
 data Columns { names: List<Size>, qualities: List<Size>, unnamed: List<Size> }
 
 const missing_marks: List<Text> = ["", "-", "na", "n/a"]
-const separators: List<csv.Separator> = [',', ';', '\t', '|']
+pub const separators: List<csv.Separator> = [',', ';', '\t', '|']
 
 // Whether `score` is what the cell says. Only a blank or a mark for one is missing, and a number is
 // kept to the hundredth.
