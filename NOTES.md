@@ -38,4 +38,6 @@ There are none.
 - Cells may be separated by commas, semicolons, tabs or bars, and names may hold the other three. A decimal comma is accepted, except before exactly three digits.
 - With `--skip NAME`, both files are read as if every column called NAME weren't there, whatever it holds, so a row with nothing but a comment is an empty row. NAME matches whatever its case and spacing.
 - If that NAME is blank, `taster` or `dish`, or neither file has such a column, the exit code is 2, nothing is printed or saved, and the message gives `--skip` and NAME.
+- A skipped cell may hold stray quotes or bytes that aren't UTF-8, and may be left off the end of a row. A separator or a line break in it has to be quoted, as in any cell. So a cell that starts with a quote runs on to the next one, even rows later, if that ends a cell.
+- A file that has no header is refused for that, even if `--skip` names a column that neither file has.
 - The report follows the charts if both go to standard output.

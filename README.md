@@ -21,7 +21,9 @@ The targets have a row for each dish. The row `*` is for dishes that have none, 
     *,6,4,5
     Laksa,6,,7
 
-The exit code is 1 for a mistake in a file, which is reported with its line, 2 for a wrong option or a file that can't be read, and 3 if the output couldn't be written.
+**Any other column of numbers is taken for a quality.** A `round` column would get a spoke and shrink the biases, and a column of comments would get the file refused. Leave them out of both files with `--skip round --skip comments`.
+
+The exit code is 1 for a mistake in a file, which is reported with its line, 2 for a wrong option, such as a `--skip` that neither file has, or a file that can't be read, and 3 if the output couldn't be written.
 
 ## Reading a chart
 - The green shape is the dish, and the dashed one is its target. `n` is the number of tasters. Where nobody gave a score, the shape has a gap.

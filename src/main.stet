@@ -8,6 +8,7 @@ import ./poster
 import ./report
 import ./scale { Scale }
 import ./sheet
+import ./skip
 import ./targets
 
 // Corrects tasting scores for harsh and generous tasters, and compares each dish with its target.
@@ -17,15 +18,29 @@ data Options {
   out: cli.File?,     // save the radar charts in this SVG file
   min: i32 = 0,       // the lowest score on the scale
   max: i32 = 10,      // the highest score on the scale
+  skip: List<Text>,   // leave out the columns with this name, which aren't qualities
 } where min < max, "--min has to be less than --max"
 
-Options is cli.Cli { scores as "SCORES", targets as "TARGETS", out as "-o --out" }
+Options is cli.Cli {
+  scores as "SCORES", targets as "TARGETS", out as "-o --out", skip as "--skip NAME"
+}
 
 type Failure = bad_data(Text) | bad_usage(Text) | read_failed(Text) | write_failed(Text)
 
-// Reads a file and parses it, and adds the file's name to any problem.
-fn load<T: Owned>(file: cli.File, parse: fn(Str) -> T fails sheet.Problem) -> T {
-  text = io.read_text(file.path()) catch e { fail Failure.read_failed("{e}") }
+fn read_bytes(file: cli.File) -> List<u8> {
+  io.read(file.path()) catch e { fail Failure.read_failed("{e}") }
+}
+
+// Parses a file's contents without the skipped columns, and adds the file's name to any problem.
+fn load<T: Owned>(
+  file: cli.File,
+  take contents: List<u8>,
+  name_columns: [Str],
+  skipped: [Text],
+  parse: fn(Str) -> T fails sheet.Problem,
+) -> T {
+  text = skip.without_columns(contents, name_columns, skipped).into_text()
+    else fail Failure.read_failed("{io.error(file.path(), :not_utf8)}")
   parse(text) catch problem {
     fail Failure.bad_data("{file.text()}:{problem.line}: {problem.message}")
   }
@@ -63,9 +78,30 @@ fn run(options: Options) {
     }
   }
 
+  if options.skip.first_where(name => skip.is_reserved(name, panel.name_columns)) is some(name) {
+    fail Failure.bad_usage("--skip \"{name}\": the name can't be blank, taster or dish")
+  }
+
+  // A misspelled name leaves its column in, so it's reported before any mistake in that column.
+  // Unless that takes the targets' header, they aren't opened until the scores are found sound.
+  scores_file = read_bytes(options.scores)
+  elsewhere = skip.unmatched(scores_file, panel.name_columns, options.skip)
+  read_early = if elsewhere.is_empty() { none } else { some(read_bytes(options.targets)) }
+  if read_early is some(file)
+      and skip.unmatched(file, targets.name_columns, elsewhere).first() is some(name) {
+    fail Failure.bad_usage("--skip \"{name}\": neither file has such a column")
+  }
+
   range = Scale { low: options.min, high: options.max }
-  scores = load(options.scores, text => panel.read(text, range))
-  aims = load(options.targets, text => targets.read(text, scores, range))
+  scores = load(options.scores, scores_file, panel.name_columns, options.skip, text => {
+    panel.read(text, range)
+  })
+
+  targets_file = read_early else read_bytes(options.targets)
+  aims = load(options.targets, targets_file, targets.name_columns, options.skip, text => {
+    targets.read(text, scores, range)
+  })
+
   results = analysis.analyze(scores, aims, range)
   if options.out is some(out) {
     save_charts(out, poster.svg(scores, results), options) catch io.Error(e) {

@@ -212,6 +212,8 @@ spec fn is_made_of(panel: Panel, tastings: [Tasting], scale: Scale) -> Bool {
   }
 }
 
+pub const name_columns: [Str] = ["taster", "dish"]
+
 // Reads a sheet with a row for each tasting. Names that differ only in case are the same name.
 pub fn read(text: Str, scale: Scale) -> Panel {
   claim if sheet.read(text, ["taster", "dish"], scale) returns given {
@@ -222,7 +224,7 @@ pub fn read(text: Str, scale: Scale) -> Panel {
     fails
   }
 
-  scores = sheet.read(text, ["taster", "dish"], scale)
+  scores = sheet.read(text, name_columns, scale)
   tasters = Roster.of(scores.rows, 0)
   dishes = Roster.of(scores.rows, 1)
   tastings = List.filled_by(scores.rows.size, at => Tasting {

@@ -8,6 +8,20 @@ import ./sheet
 
 data Header { separator: csv.Separator, keys: List<Text> }
 
+// Whether the name is blank, or is that of one of the name columns.
+pub fn is_reserved(name: Str, name_columns: [Str]) -> Bool {
+  key = key_of(name)
+  key.is_empty() or name_columns.has(key)
+}
+
+// Returns the names that the file has no column for. If it has no header, there's no telling, and
+// it will be refused for that.
+pub fn unmatched(file: [u8], name_columns: [Str], names: [Text]) -> List<Text> {
+  if names.is_empty() { return [] }
+  header = find_header(file, name_columns) else return []
+  names.filter(name => not header.keys.has(key_of(name)))
+}
+
 // Returns the file without the columns that have these names. Each row stays on its line.
 pub fn without_columns(take file: List<u8>, name_columns: [Str], names: [Text]) -> List<u8> {
   if names.is_empty() { return file }

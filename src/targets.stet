@@ -7,6 +7,8 @@ import ./sheet { Problem }
 // A level for each of the panel's qualities, or none where the chef doesn't mind.
 pub type Target = List<Points?>
 
+pub const name_columns: [Str] = ["dish"]
+
 // The name of the row for the dishes that have no row of their own.
 const other_dishes = "*"
 
@@ -22,7 +24,7 @@ pub fn read(text: Str, panel: Panel, scale: Scale) -> List<Target> {
     result.size == panel.dishes.size and every target in result { fits(target, panel, scale) }
   }
 
-  targets = sheet.read(text, ["dish"], scale)
+  targets = sheet.read(text, name_columns, scale)
   quality_keys = panel.qualities.map(name => unicode.name_key(name))
   positions = targets.qualities.map(name => {
     quality_keys.find(unicode.name_key(name)) else fail Problem {

@@ -24,3 +24,10 @@ test "$(grep -c '^t[0-9]*[02468] .* -1\.00$' report)" = 1000
 test "$(grep -c '^t[0-9]*[13579] .* +1\.00$' report)" = 1000
 test "$(grep -c ' of 2000 in its group' report)" = 2000
 test "$(grep -c "class='chart'" charts.svg)" = 2000
+
+# Skipped columns change nothing.
+awk 'NR == 1 { print "round," $0 ",comments"; next } { print NR "," $0 ",\"flat, thin\"" }' \
+  scores.csv > noted.csv
+"$PROGRAM" noted.csv targets.csv -o noted.svg --skip round --skip comments > noted
+cmp report noted
+cmp charts.svg noted.svg
