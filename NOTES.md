@@ -1,7 +1,7 @@
 # Notes
 
 ## Open questions
-There are none.
+- Should a guest's single score move every average? A guest counts as much as anyone in making the biases average 0. Ana and Ben give a soup's salt 6 and 7 and its heat 4 and 6, and a stew's 5 and 4, and 3 and 4. Against targets of 5 and 4, the stew wins. If a guest gives the soup's heat a 2, every average falls by 1.00, the soup wins, and the stew is marked too low on both. The biases could average 0 among just those who aren't guests.
 
 ## Rules that must always hold
 1. A missing score never counts as zero, in an average, in a ranking or in a picture, and never makes a quality absent.

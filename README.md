@@ -45,18 +45,20 @@ The proofs cover every run that finishes. That a run does finish, without a pani
 - Every row counts once, for the taster and the dish that it names. A spoke's tasters are just those who gave it a score, each with the sum and the number of their scores.
 - A quality is absent exactly when it has a score and every one, repeats included, is the lowest.
 
-These start from the cells. Splitting the text into cells, skipping empty rows, telling the columns of names from those of qualities, and matching targets to dishes and qualities are only tested.
+These start from the cells. Cutting out the columns that `--skip` names, splitting the text into cells, skipping empty rows, telling the columns of names from those of qualities, and matching targets to dishes and qualities are only tested.
 
 **Proved about the results**
 - A spoke's count is its number of tasters. A quality that nobody scored has no average and no mark, and if it has a target, the dish isn't ranked.
 - Every average is on the scale. An absent quality's is the lowest score, with a disagreement of 0.00 from two or more tasters, and it's never marked too high. Any other is the mean of each taster's score less their own bias, rounded and held at the scale's ends. A bias that's shown is that one, rounded.
 - A spoke is marked exactly when its disagreement is known, and its average differs from its target by more than that.
 - A mean gap is the mean distance from the target, to the nearest hundredth. A dish's place depends only on the mean gaps in its own group, and is better than that of any rival with a larger gap.
-- A group never has two scored dishes with no chain of shared tasters between them. Wherever a quality isn't absent, all who scored it in a group are linked, so their biases can be compared.
+- A group never has two scored dishes with no chain of shared tasters between them.
+- Two dishes are ranked together only if the same sets of linked tasters scored the qualities that they have targets for.
+- Wherever a quality counts and isn't absent, all who scored it in a group are linked, so their biases can be compared. It counts for a dish that has a target for it, or that has no score for any quality with a target.
 - The list that the report and the charts follow has every dish once, with just its own group, by place and with the unranked last. Groups are in the order of the file.
 - Every dish has the same spokes in the same order, as many as there are qualities.
 
-Unless a quality is absent, the size of its disagreement and whether it's known are only tested, and those decide the marks. Which biases are shown as unknown, that dishes which can be compared do share a group, and the choice of order are only tested too. So is that an absent quality changes no other spoke and no bias.
+Unless a quality is absent, the size of its disagreement and whether it's known are only tested, and those decide the marks. Which biases are shown as unknown, that dishes which can be compared do share a group, and the choice of order are only tested too. So is that an absent quality changes no other spoke and no bias, and that a guest's single score changes no disagreement unless its quality was absent.
 
 **Proved about the output**
 - Every chart is drawn on one set of axes, on the scale that was asked for, with its spokes named in one order.
