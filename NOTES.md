@@ -1,7 +1,7 @@
 # Notes
 
 ## Open questions
-- Should a guest's single score move every average? A guest counts as much as anyone in making the biases average 0. Ana and Ben give a soup's salt 6 and 7 and its heat 4 and 6, and a stew's 5 and 4, and 3 and 4. Against targets of 5 and 4, the stew wins. If a guest gives the soup's heat a 2, every average falls by 1.00, the soup wins, and the stew is marked too low on both. The biases could average 0 among just those who aren't guests.
+None.
 
 ## Rules that must always hold
 1. A missing score never counts as zero, in an average, in a ranking or in a picture, and never makes a quality absent.
@@ -15,6 +15,9 @@
 9. A new taster's single score never changes a disagreement, unless its quality was absent from that dish.
 10. Two dishes are ranked together only if the same sets of linked tasters scored the qualities that they have targets for.
 11. Nothing in a skipped column changes the report or the charts.
+12. Swapping a trial and its control only reverses their changes and marks, and swaps Better with Worse.
+13. No change is shown between spokes whose tasters aren't linked, unless one is absent.
+14. A trial has just the numbers that it would have as a dish of its own with that target.
 
 ## Other rules
 - Names of tasters, dishes and qualities match whatever their case and spacing, and are shown as they were first typed.
@@ -22,8 +25,8 @@
 - A taster who scores the same thing twice counts once, with the mean of their scores, and the report points it out.
 - A taster has one bias, for all qualities. Someone who only underrates heat shows up as disagreement about heat.
 - A spoke's disagreement is one standard deviation of its corrected scores, and never less than is usual for that quality, unless it's absent. It isn't a significance test.
-- A taster shares a score when someone else scored the same quality of the same dish, and it isn't absent. Repeats are one score. A guest is a taster who shares just one, or is left with just one once other guests are left out. Unless a quality is absent, disagreements are worked out as if guests weren't on the panel. Their scores count for everything else.
-- Biases average 0 among tasters who are linked. A taster who shared nothing isn't corrected.
+- A taster shares a score when someone else scored the same quality of the same dish, and it isn't absent. Repeats are one score. A guest is a taster who shares just one, or is left with just one once other guests are left out. Unless a quality is absent, disagreements are worked out as if guests weren't on the panel. Their scores count for everything else, but for where the biases average 0.
+- Biases average 0 among the linked tasters who aren't guests, or among all of them if all are guests. A taster who shared nothing isn't corrected.
 - An adjusted average that would leave the scale is held at its end.
 - Tasters are only linked by scoring the same quality of the same dish, where it isn't absent. Links come from all scores.
 - When dishes are grouped, a dish counts only its scores for the qualities that it has a target for. If it has no such scores, it counts all of them. A group still lists everyone who scored its dishes.
@@ -39,5 +42,15 @@
 - With `--skip NAME`, both files are read as if every column called NAME weren't there, whatever it holds, so a row with nothing but a comment is an empty row. NAME matches whatever its case and spacing.
 - If that NAME is blank, `taster` or `dish`, or neither file has such a column, the exit code is 2, nothing is printed or saved, and the message gives `--skip` and NAME.
 - A skipped cell may hold stray quotes or bytes that aren't UTF-8, and may be left off the end of a row. A separator or a line break in it has to be quoted, as in any cell. So a cell that starts with a quote runs on to the next one, even rows later, if that ends a cell.
-- A file that has no header is refused for that, even if `--skip` names a column that neither file has.
+- A file that has no header is refused for that, even if `--skip` or `--trials` names a column that isn't there.
+- With `--trials NAME`, each dish and label is a dish of its own, called `Soup (v2)`, or `Soup` if the label is blank. `-` and `NA` are labels like any other. NAME and labels match whatever their case and spacing, and a label is shown as first typed for its dish.
+- Two trials that would share a name, whatever its case and spacing, are a mistake in the file, on the line where the second first appears.
+- Every trial has its dish's target, so a target for `Soup (v2)` is refused unless the dish column has that name.
+- A dish's control is its trial with `--control`'s label, or else its first in the file. `--control ''` picks the blank label.
+- If that NAME is blank, `taster`, `dish`, skipped or not in the scores, or no trial has the control's label, or `--control` comes without `--trials`, the exit code is 2, nothing is printed or saved, and the message gives the option and its value. NAME is checked before the scores' rows, and the label after them.
+- Every other trial is compared with its control, dish by dish in the order of the file, unless they're in different groups.
+- A change is the trial's adjusted average less the control's. It's unknown if either has no score, or if their tasters aren't linked and neither is absent. Its margin is the square root of the sum of the squared disagreements, to the nearest hundredth, and is unknown if they or the change are.
+- A change that's larger than its margin is marked more or less, and also closer or further if the distance from target changed by more than the margin.
+- A trial gets no verdict if it has no target, or if one of its target's qualities has no margin. It's Better if something is closer, nothing is further and its mean gap is smaller, and Worse in the reverse case. Otherwise it's Mixed if anything is closer or further, and else there's no clear gain or loss.
+- Each compared pair gets a chart after the usual ones, on the same axes. It marks changes, and leaves differences from the target to the two dishes' own charts. A spoke whose tasters aren't linked says so.
 - The report follows the charts if both go to standard output.
