@@ -32,7 +32,7 @@ The exit code is 1 for a mistake in a file, which is reported with its line, 2 f
 - An absent quality says nothing about who is harsh. Its scores count as blank for the biases, the Shared column, which tasters are linked and every other spoke's disagreement. Its tasters still count as having scored the dish, in the Dishes column and when dishes are grouped.
 - Every other spoke is corrected, even if just one score is above the lowest, or all are full marks. So a trace of heat can come out higher than anyone scored it, and full marks from generous tasters come out below the top. The report has the raw average beside it.
 - The pale bar is the panel's disagreement, on each side of the average. A target beyond it is marked ▲ if the dish has too much, or ▼ if it has too little. A hollow dot has too few scores to tell.
-- A guest who shares just one score with the others counts in `n` and the average, but not in the disagreement, since their bias would explain whatever they said.
+- A guest who shares just one score with the others counts in `n` and the average, but not in the disagreement, since their bias would explain whatever they said. The biases average 0 without the guests, unless there's nobody else, so a guest doesn't move everyone's averages.
 - Dishes are ranked by their mean gap from target, but only within a group that shared tasters link. A dish is grouped by who scored the qualities that it has a target for, so its other spokes may not be comparable with its rivals'.
 
 [NOTES.md](NOTES.md) has the finer rules.
@@ -68,7 +68,7 @@ Unless a quality is absent, the size of its disagreement and whether it's known 
 These stop at the pieces. The outlines, turning a value into pixels, putting each piece under the right group, dish and quality, and the rest of the text and the SVG are only tested.
 
 **Checked on every run**, which ends in a panic if one fails
-- Once corrected, no taster is on average above or below those who scored the same things, and linked tasters' biases average 0. That's what makes the biases the least-squares fit. It allows each taster 0.001 for rounding on a scale of 0 to 10, which could add up along a chain of tasters.
+- Once corrected, no taster is on average above or below those who scored the same things, and the biases of linked tasters who aren't guests average 0, or of all of them if all are guests. Finding the guests is only tested. Those two conditions make the biases the least-squares fit. The check allows each taster 0.001 for rounding on a scale of 0 to 10, which could add up along a chain of tasters.
 - No spoke is repeated.
 
 That a dish neither gains nor loses by who was served it is tested on panels whose true levels are known. test/reference.py compares the report and the SVG, to the last digit, with a separate fit in exact fractions, on nine scales, and test/large.sh runs 2,000 tasters and 2,000 dishes.

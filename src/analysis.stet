@@ -1,5 +1,6 @@
 // Puts the steps together, from a panel's scores to all that's printed and drawn.
 import ./bias
+import ./guests
 import ./links { are_judged_alike, is_unlinked, keeps_apart, was_judged_by_any, was_scored_by_any }
 import ./panel { Dish, Panel, is_absent }
 import ./ranking { Entry, Rank }
@@ -34,8 +35,15 @@ pub fn analyze(panel: Panel, targets: [Target], scale: Scale) -> Analysis {
   }
 
   // Every average is corrected by one set of biases, which leaves no taster generous or harsh.
-  spec fitted = bias.estimate(panel, links.find_circles(panel, scale), scale)
-  claim bias.is_fair(fitted, panel, links.find_circles(panel, scale), scale)
+  spec fitted =
+    bias.estimate(panel, links.find_circles(panel, scale), guests.find(panel, scale), scale)
+  claim bias.is_fair(
+    fitted,
+    panel,
+    links.find_circles(panel, scale),
+    guests.find(panel, scale),
+    scale,
+  )
   claim every dish, profile in result.profiles {
     every at, quality in result.order {
       is_corrected(profile.spokes[at].reading, panel.dishes[dish].cells[quality], fitted, scale)
@@ -103,8 +111,9 @@ pub fn analyze(panel: Panel, targets: [Target], scale: Scale) -> Analysis {
 
   circles = links.find_circles(panel, scale)
   groups = links.find_groups(panel, targets, scale)
-  biases = bias.estimate(panel, circles, scale)
-  calibration = Calibration.new(panel, circles, biases, scale)
+  is_guest = guests.find(panel, scale)
+  biases = bias.estimate(panel, circles, is_guest, scale)
+  calibration = Calibration.new(panel, circles, is_guest, biases, scale)
   readings = panel.dishes.map(dish => calibration.read(dish))
   order = choose_order(readings, groups, panel.qualities.size)
   spokes = List.filled_by(readings.size, dish => {

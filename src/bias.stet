@@ -3,6 +3,7 @@
 // A score is taken to be the dish's true level of that quality, plus the taster's bias, plus noise.
 // The biases are the least-squares fit, so someone who only tasted the salty dishes doesn't look
 // generous. Scores only reveal differences between biases, so each circle's are set to average 0.
+// Guests are left out of that average, or one guest's score would move everyone's results.
 import math
 import ./panel { Panel, compares_tasters }
 import ./scale { Scale }
@@ -14,8 +15,8 @@ data Comparison { tasters: List<Size>, scores: List<F64> }
 const tolerance = 1e-12
 
 // Returns each taster's bias, which is above 0 for a generous one.
-pub fn estimate(panel: Panel, circles: [Size], scale: Scale) -> List<F64> {
-  claim is_fair(result, panel, circles, scale)
+pub fn estimate(panel: Panel, circles: [Size], is_guest: [Bool], scale: Scale) -> List<F64> {
+  claim is_fair(result, panel, circles, is_guest, scale)
 
   comparisons = find_comparisons(panel, scale)
   var excess = List.filled(circles.size, 0.0)
@@ -23,15 +24,22 @@ pub fn estimate(panel: Panel, circles: [Size], scale: Scale) -> List<F64> {
     add_deviations(edit excess, comparison.tasters, comparison.scores)
   }
 
-  biases = centered(solve(comparisons, circles, excess), circles)
-  if not is_fair(biases, panel, circles, scale) { panic("the biases fit the scores") }
+  biases = centered(solve(comparisons, circles, excess), circles, is_guest)
+  if not is_fair(biases, panel, circles, is_guest, scale) { panic("the biases fit the scores") }
   biases
 }
 
 // Whether, once these biases are taken off, no taster scores above or below the others who scored
-// the same things, and each circle's biases average 0. Only the least-squares fit does both. This
-// checks the solver, so it shares none of its arithmetic.
-pub fn is_fair(biases: [F64], panel: Panel, circles: [Size], scale: Scale) -> Bool {
+// the same things, and each circle's biases average 0, leaving out its guests unless that's all of
+// it. Only the least-squares fit does both. This checks the solver, so it shares none of its
+// arithmetic.
+pub fn is_fair(
+  biases: [F64],
+  panel: Panel,
+  circles: [Size],
+  is_guest: [Bool],
+  scale: Scale,
+) -> Bool {
   if biases.size != panel.tasters.size { return false }
 
   var leanings = List.filled(biases.size, Drift {}), by_circle = List.filled(biases.size, Drift {})
@@ -46,7 +54,14 @@ pub fn is_fair(biases: [F64], panel: Panel, circles: [Size], scale: Scale) -> Bo
     }
   }
 
-  for taster, bias in biases { by_circle[circles[taster]].add(bias) }
+  for taster, bias in biases {
+    if not is_guest[taster] { by_circle[circles[taster]].add(bias) }
+  }
+
+  has_only_guests = by_circle.map(drift => drift.count == 0)
+  for taster, bias in biases {
+    if has_only_guests[circles[taster]] { by_circle[circles[taster]].add(bias) }
+  }
 
   // Rounding errors grow with the scores. On a scale of 0 to 10, this allows 0.001.
   limit = 1e-4 * max(F64(scale.low).abs(), F64(scale.high).abs())
@@ -140,9 +155,15 @@ fn weighted_square(values: [F64], weights: [F64]) -> F64 {
   math.sum_of_pairs(values, weights, (value, weight) => weight * value * value)
 }
 
-fn centered(biases: [F64], circles: [Size]) -> List<F64> {
+fn centered(biases: [F64], circles: [Size], is_guest: [Bool]) -> List<F64> {
+  var has_regulars = List.filled(circles.size, false)
+  for taster, circle in circles {
+    if not is_guest[taster] { has_regulars[circle] = true }
+  }
+
   var totals = List.filled(circles.size, 0.0), sizes = List.filled(circles.size, 0.0)
   for taster, circle in circles {
+    if is_guest[taster] and has_regulars[circle] { continue }
     totals[circle] += biases[taster]
     sizes[circle] += 1.0
   }

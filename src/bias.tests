@@ -1,7 +1,10 @@
+import ./guests
 import ./links
 import ./samples { Tastings, panel_from, panel_of, ten, without_absent }
 
-fn biases_of(panel: Panel) -> List<F64> { estimate(panel, links.find_circles(panel, ten), ten) }
+fn biases_of(panel: Panel) -> List<F64> {
+  estimate(panel, links.find_circles(panel, ten), guests.find(panel, ten), ten)
+}
 
 fn rounded_biases(rows: [Str]) -> List<F64> {
   biases_of(panel_of(rows)).map(bias => bias.round_to(6))
@@ -22,6 +25,10 @@ test "each circle is corrected by itself, and a lone taster isn't corrected" {
     == [-0.5, 0.5, -2.0, 2.0, 0.0]
 }
 
+test "a guest's bias takes up their score, and leaves the others' alone" {
+  expect rounded_biases(["Ann,A,6,4", "Bo,A,7,6", "Cy,A,,2"]) == [-0.75, 0.75, -3.0]
+}
+
 test "a blank doesn't make a taster look harsh" {
   expect rounded_biases(["Ann,A,8,8", "Bo,A,8,"]) == [0.0, 0.0]
 }
@@ -39,12 +46,13 @@ test "finds the biases along a chain of 300 tasters" {
 }
 
 // These two conditions have only one solution, which is the least-squares fit.
-test "no corrected taster is above or below the others, and each circle averages 0" (
+test "no corrected taster is above or below the others, and each circle's regulars average 0" (
   tastings: Tastings,
 ) {
   panel = panel_from(tastings)
   circles = links.find_circles(panel, ten)
-  biases = estimate(panel, circles, ten)
+  is_guest = guests.find(panel, ten)
+  biases = estimate(panel, circles, is_guest, ten)
   cells = panel_from(without_absent(tastings)).dishes.flat_map(dish => dish.cells)
   for taster, circle in circles {
     var above_others = 0.0, circle_total = 0.0
@@ -56,8 +64,11 @@ test "no corrected taster is above or below the others, and each circle averages
       }
     }
 
-    for other, bias in biases {
-      if circles[other] == circle { circle_total += bias }
+    members = List<Size>.filled_by(circles.size, at => at).filter(at => circles[at] == circle)
+    for other in members {
+      if not is_guest[other] or members.all(member => is_guest[member]) {
+        circle_total += biases[other]
+      }
     }
 
     expect above_others.abs() < 1e-8 and circle_total.abs() < 1e-8
@@ -67,7 +78,8 @@ test "no corrected taster is above or below the others, and each circle averages
 test "the check takes the fit, and nothing else" {
   panel = panel_of(["Ann,A,3,0", "Bo,A,5,0", "Cy,B,9,"])
   circles = links.find_circles(panel, ten)
-  expect is_fair([-1.0, 1.0, 0.0], panel, circles, ten)
+  is_guest = guests.find(panel, ten)
+  expect is_fair([-1.0, 1.0, 0.0], panel, circles, is_guest, ten)
 
   wrong: List<List<F64>> = [
     [0.0, 0.0, 0.0],       // Nobody is corrected.
@@ -78,7 +90,15 @@ test "the check takes the fit, and nothing else" {
     [-1.0, 1.0, F64.nan()],
     [-1.0, 1.0],
   ]
-  for biases in wrong { expect not is_fair(biases, panel, circles, ten) }
+  for biases in wrong { expect not is_fair(biases, panel, circles, is_guest, ten) }
+}
+
+test "the check refuses biases that only average 0 with a guest's" {
+  panel = panel_of(["Ann,A,6,4", "Bo,A,7,6", "Cy,A,,2"])
+  circles = links.find_circles(panel, ten)
+  is_guest = guests.find(panel, ten)
+  expect is_fair([-0.75, 0.75, -3.0], panel, circles, is_guest, ten)
+  expect not is_fair([0.25, 1.75, -2.0], panel, circles, is_guest, ten)
 }
 
 // A failed check would end the program, so it has to allow for rounding on any scale.
@@ -96,5 +116,6 @@ test "the fit passes its check, however wide or far from 0 the scale is" (tastin
 
   panel = panel_of(rows.map(row => row[..]), scale)
   circles = links.find_circles(panel, scale)
-  expect is_fair(estimate(panel, circles, scale), panel, circles, scale)
+  is_guest = guests.find(panel, scale)
+  expect is_fair(estimate(panel, circles, is_guest, scale), panel, circles, is_guest, scale)
 }

@@ -1,4 +1,4 @@
-// Finds the tasters who say nothing about how much the panel disagrees.
+// Finds the tasters who say nothing about how much the panel disagrees, or how harsh it is.
 //
 // A guest is a taster who doesn't share two scores with others who aren't guests. Their bias takes
 // up all of the one score that they may share, so once corrected it agrees, whatever it was.

@@ -517,30 +517,30 @@ test "a repeat is one shared score, and leaving out one guest can make another" 
     == Group A ==
 
     Taster  Dishes  Shared   Bias
-    Ana          2       2  -1.25
-    Ben          2       2  -0.50
-    Cy           1       1  -0.12
-    Dev          1       1  -2.38
-    Eve          2       2  +2.62
-    Fay          1       1  +1.62
+    Ana          2       2  -0.62
+    Ben          2       2  +0.12
+    Cy           1       1  +0.50
+    Dev          1       1  -1.75
+    Eve          2       2  +3.25
+    Fay          1       1  +2.25
 
     Stew
-    No. 1 of 2 in its group · mean gap 0.38
+    No. 1 of 2 in its group · mean gap 0.25
     Quality  Tasters   Raw  Adjusted  Target    Gap  Disagreement
-    salt           3  4.00      5.38    5.00  +0.38          1.52
-    heat           3  4.67      4.38    4.00  +0.38          0.77
+    salt           3  4.00      4.75    5.00  -0.25          1.52
+    heat           3  4.67      3.75    4.00  -0.25          0.77
     Repeated scores were averaged for: Dev
 
     Soup
-    No. 2 of 2 in its group · mean gap 2.12
+    No. 2 of 2 in its group · mean gap 1.50
     Quality  Tasters   Raw  Adjusted  Target    Gap  Disagreement
-    salt           3  7.00      7.62    5.00  +2.62          0.98  ▲ too high
-    heat           3  5.00      5.62    4.00  +1.62          0.93  ▲ too high
+    salt           3  7.00      7.00    5.00  +2.00          0.98  ▲ too high
+    heat           3  5.00      5.00    4.00  +1.00          0.93  ▲ too high
 
     Rice
     Not ranked: no score for 1 target quality
     Quality  Tasters   Raw  Adjusted  Target    Gap  Disagreement
-    salt           2  8.50      6.38    5.00  +1.38             -
+    salt           2  8.50      5.75    5.00  +0.75             -
     heat           0     -         -    4.00      -             -
 
     """

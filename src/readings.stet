@@ -1,7 +1,6 @@
 // Sums up the corrected scores for each quality of each dish.
 import graph { UnionFind }
 import math
-import ./guests
 import ./panel { Cell, Dish, Panel, compares_tasters, is_absent }
 import ./scale { Points, Scale, to_points }
 
@@ -31,8 +30,13 @@ pub type Calibration {
   habits: Map<Size, Habits>,
 }
 
-pub fn Calibration.new(panel: Panel, circles: [Size], biases: [F64], scale: Scale) -> Calibration {
-  is_guest = guests.find(panel, scale)
+pub fn Calibration.new(
+  panel: Panel,
+  circles: [Size],
+  is_guest: [Bool],
+  biases: [F64],
+  scale: Scale,
+) -> Calibration {
   var habits = Map<Size, Habits>()
   for taster, circle in circles {
     edit own = habits.get_or_insert(circle, Habits {
@@ -165,7 +169,7 @@ fn Habits.disagreement(self, scatter: Scatter, quality: Size) -> Spread? {
 }
 
 // Returns none unless the cell has two tasters who aren't guests. A fit without the guests would
-// move the others' biases all alike, so the panel's own biases give the same scatter.
+// give the others the same biases, and so the same scatter.
 fn Scatter.of(cell: Cell, biases: [F64], is_guest: [Bool]) -> Scatter? {
   scores = cell.filter_map((taster, opinion) => {
     if is_guest[taster] { none } else { some(opinion.score() - biases[taster]) }

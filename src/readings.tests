@@ -1,11 +1,14 @@
 import ./bias
+import ./guests
 import ./links
 import ./panel { Opinion }
 import ./samples { Few, Score, Tasting, Tastings, panel_from, panel_of, ten }
 
 fn readings_of(panel: Panel, scale: Scale = ten) -> List<List<Reading>> {
   circles = links.find_circles(panel, scale)
-  calibration = Calibration.new(panel, circles, bias.estimate(panel, circles, scale), scale)
+  is_guest = guests.find(panel, scale)
+  biases = bias.estimate(panel, circles, is_guest, scale)
+  calibration = Calibration.new(panel, circles, is_guest, biases, scale)
   panel.dishes.map(dish => calibration.read(dish))
 }
 
@@ -73,15 +76,22 @@ test "if everyone tasted everything, an average is the plain mean, with a half r
   }
 }
 
-test "a taster who turns generous lifts all of their circle's averages alike" (tastings: Tastings) {
+test "a taster who turns generous lifts their circle's averages alike, unless they're its guest" (
+  tastings: Tastings,
+) {
   panel = panel_from(tastings)
   wide = Scale { low: -100, high: 100 }
   circles = links.find_circles(panel, wide)
-  members = circles.count(circle => circle == circles[0])
+  is_guest = guests.find(panel, wide)
+  linked = List<Size>.filled_by(circles.size, at => at).filter(at => circles[at] == circles[0])
+  regulars = linked.filter(taster => not is_guest[taster])
+  members = if regulars.is_empty() { linked } else { regulars }
   var kinder = copy panel
   for edit dish in kinder.dishes {
     for edit cell in dish.cells {
-      if edit cell.get(0) is some(opinion) { opinion.total += Points(members * opinion.tastings) }
+      if edit cell.get(0) is some(opinion) {
+        opinion.total += Points(members.size * opinion.tastings)
+      }
     }
   }
 
@@ -89,7 +99,8 @@ test "a taster who turns generous lifts all of their circle's averages alike" (t
   after = readings_of(kinder, wide)
   for at, dish in panel.dishes {
     for quality, cell in dish.cells {
-      lift: Points = if cell.any((taster, _) => circles[taster] == circles[0]) { 1 } else { 0 }
+      is_lifted = members.has(0) and cell.any((taster, _) => linked.has(taster))
+      lift: Points = if is_lifted { 1 } else { 0 }
       expect after[at][quality].average == before[at][quality].average.map(was => was + lift)
       expect after[at][quality].disagreement == before[at][quality].disagreement
     }
@@ -113,7 +124,7 @@ test "heat scores of 2 and 9 don't agree, just because the 9 is all that its tas
   // Cy's bias is whatever makes that 9 match Ana's 2, so nothing is left to measure for heat.
   laksa = readings_of(panel_of(["Ana,A,4,", "Ben,A,6,", "Ana,B,6,2", "Ben,B,5,", "Cy,B,,9"]))[1]
   expect laksa[0].disagreement == 1.5
-  expect laksa[1] == Reading { tasters: 2, average: 4.5, disagreement: none }
+  expect laksa[1] == Reading { tasters: 2, average: 2.25, disagreement: none }
 }
 
 // Whether the correction leaves any difference between the cell's tasters, if all of the panel's
@@ -129,7 +140,8 @@ fn can_show_dissent(panel: Panel, dish: Size, quality: Size, scale: Scale) -> Bo
   panel.dishes[dish].cells[quality].keys().any(dissenter => {
     var split = copy agreed
     split.dishes[dish].cells[quality][dissenter].total = 10
-    biases = bias.estimate(split, links.find_circles(split, scale), scale)
+    circles = links.find_circles(split, scale)
+    biases = bias.estimate(split, circles, guests.find(split, scale), scale)
     scores = corrected_scores(split.dishes[dish].cells[quality], biases)
     scores.any(score => not score.is_near(scores[0], 1e-6))
   })
@@ -180,6 +192,22 @@ test "a new taster's single score changes no disagreement, unless its quality wa
   }
 }
 
+test "a new taster's single score moves no average, if they join someone who isn't a guest" (
+  tastings: Tastings,
+  choice: Few,
+  score: Score,
+) {
+  panel = panel_from(tastings)
+  dish = choice % panel.dishes.size
+  cell = panel.dishes[dish].cells[0]
+  is_guest = guests.find(panel, ten)
+  if is_absent(cell, ten) or cell.all((taster, _) => is_guest[taster]) { return }
+  var larger = copy panel
+  larger.dishes[dish].record(panel.tasters.size, [some(Points(score)), none])
+  larger.tasters.push("Guest")
+  expect averages_of(larger) == averages_of(panel)
+}
+
 test "a guest's score still keeps a quality from being absent, so the others' zeros are compared" {
   // Ann and Bo differ by 2 on salt and by 0 on heat.
   dish = readings_of(panel_of(["Ann,A,4,0", "Bo,A,6,0", "Cy,A,,5"]))[0]
@@ -192,4 +220,8 @@ test "guests still agree that a quality is absent" {
 
 fn disagreements_of(panel: Panel) -> List<List<Spread?>> {
   readings_of(panel).map(dish => dish.map(reading => reading.disagreement))
+}
+
+fn averages_of(panel: Panel) -> List<List<Points?>> {
+  readings_of(panel).map(dish => dish.map(reading => reading.average))
 }

@@ -130,6 +130,10 @@ def expected_spokes(scores, scale):
         spreads |= disagreements(linked)
     for linked in by_circle(present):
         biases = fit_biases(linked)
+        left = by_spoke(without_guests(linked)).values()
+        regulars = {taster for cell in left if len(cell) > 1 for taster in cell} or set(biases)
+        middle = sum(biases[taster] for taster in regulars) / len(regulars)
+        biases = {taster: bias - middle for taster, bias in biases.items()}
         for spoke, cell in by_spoke(linked).items():
             mean = sum(score - biases[taster] for taster, score in cell.items()) / len(cell)
             spokes[spoke] = len(cell), min(scale[1], max(scale[0], mean)), spreads.get(spoke)
