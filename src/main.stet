@@ -60,7 +60,9 @@ fn run(options: Options) {
   claim before analysis.analyze(given, levels, range) {
     range.low == options.min
       and range.high == options.max
-      and (any panel.read(_, read_on) returned read { read_on == range and identical(read, given) })
+      and (any panel.read(_, read_on, _) returned read {
+        read_on == range and identical(read, given)
+      })
       and (any targets.read(_, _, _) returned read { read == levels })
       and every target in levels { targets.fits(target, given, range) }
   }

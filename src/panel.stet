@@ -4,6 +4,7 @@ part lemmas/panel
 import unicode
 import ./scale { Points, Scale }
 import ./sheet { Row }
+import ./trials { Lineup, Mention, Trial }
 
 // One taster's scores for one quality of one dish. There are several if they tasted it again.
 pub data Opinion { total: Points, tastings: Int }
@@ -14,7 +15,13 @@ pub type Cell = Map<Size, Opinion>
 // `cells` has an item for each quality.
 pub data Dish { name: Text, cells: List<Cell> }
 
-pub data Panel { qualities: List<Text>, tasters: List<Text>, dishes: List<Dish> }
+// `trials` follows the dishes.
+pub data Panel {
+  qualities: List<Text>,
+  tasters: List<Text>,
+  dishes: List<Dish>,
+  trials: List<Trial>,
+}
 
 pub fn Opinion.score(self) -> F64 { F64(@total) / F64(@tastings) }
 
@@ -191,13 +198,21 @@ fn Roster.of(rows: [Row], column: Size) -> Roster {
   roster
 }
 
+// Whether the row names the trial at this position, and no other.
+spec fn is_trial_at(row: Row, position: Size, trials: [Trial]) -> Bool {
+  position < trials.size and row.names.size == 2 and every at, trial in trials {
+    (is_same_name(row.names[1], trial.recipe) and is_same_name(row.label, trial.label))
+      == (at == position)
+  }
+}
+
 // Whether these are the rows, one for one, with each name turned into its position in the panel.
 spec fn are_rows(tastings: [Tasting], rows: [Row], panel: Panel) -> Bool {
   tastings.size == rows.size and every at, row in rows {
     row.names.size == 2
       and tastings[at].scores == row.scores
       and is_listed_at(row.names[0], tastings[at].taster, panel.tasters)
-      and is_listed_at(row.names[1], tastings[at].dish, panel.dishes.map(dish => dish.name))
+      and is_trial_at(row, tastings[at].dish, panel.trials)
   }
 }
 
@@ -215,18 +230,32 @@ spec fn is_made_of(panel: Panel, tastings: [Tasting], scale: Scale) -> Bool {
 pub const name_columns: [Str] = ["taster", "dish"]
 
 // Reads a sheet with a row for each tasting. Names that differ only in case are the same name.
-pub fn read(text: Str, scale: Scale) -> Panel {
-  claim if sheet.read(text, ["taster", "dish"], scale) returns given {
-    succeeds and result.qualities == given.qualities and any rows: List<Tasting> {
-      are_rows(rows, given.rows, result) and is_made_of(result, rows, scale)
+pub fn read(text: Str, scale: Scale, trial_column: Text? = none) -> Panel {
+  claim if sheet.read(text, ["taster", "dish"], scale, trial_column) returns given {
+    if succeeds {
+      result.qualities == given.qualities and any rows: List<Tasting> {
+        are_rows(rows, given.rows, result) and is_made_of(result, rows, scale)
+      }
+    } else {
+      given.rows.any(row => not row.label.is_empty())
     }
   } else {
     fails
   }
 
-  scores = sheet.read(text, name_columns, scale)
+  claim if succeeds {
+    result.trials.size == result.dishes.size
+      and every at, dish in result.dishes { dish.name == result.trials[at].name() }
+  }
+
+  scores = sheet.read(text, name_columns, scale, trial_column)
   tasters = Roster.of(scores.rows, 0)
-  dishes = Roster.of(scores.rows, 1)
+  recipes = Roster.of(scores.rows, 1)
+  dishes = Lineup.of(List.filled_by(scores.rows.size, at => Mention {
+    trial: Trial { recipe: recipes.names[recipes.positions[at]], label: scores.rows[at].label },
+    line: scores.rows[at].line,
+  }))
+
   tastings = List.filled_by(scores.rows.size, at => Tasting {
     taster: tasters.positions[at],
     dish: dishes.positions[at],
@@ -236,7 +265,8 @@ pub fn read(text: Str, scale: Scale) -> Panel {
   panel = Panel {
     qualities: scores.qualities,
     tasters: tasters.names,
-    dishes: tally(dishes.names, scores.qualities.size, tastings),
+    dishes: tally(dishes.trials.map(trial => trial.name()), scores.qualities.size, tastings),
+    trials: dishes.trials,
   }
 
   prove every at, dish in panel.dishes {

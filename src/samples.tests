@@ -9,6 +9,11 @@ pub fn panel_of(rows: [Str], scale: Scale = ten) -> Panel {
   panel.read("taster,dish,salt,heat\n{rows.join("\n")}", scale)
 }
 
+// Each row is a taster, a dish, a label, and scores for salt and heat.
+pub fn trials_of(rows: [Str]) -> Panel {
+  panel.read("taster,dish,trial,salt,heat\n{rows.join("\n")}", ten, "trial")
+}
+
 // Generated tastings have few tasters and dishes, so that they often overlap.
 pub type Few = Int where 0 <= it <= 4
 pub type Score = Int where 0 <= it <= 10

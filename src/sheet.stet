@@ -6,12 +6,13 @@ import ./scale { Points, Scale }
 pub data Problem { line: Int, message: Text }
 
 // `names` follows the name columns that were asked for, and `scores` follows the sheet's qualities.
-pub data Row { line: Int, names: List<Text>, scores: List<Points?> }
+// `label` is blank unless a column of labels was asked for.
+pub data Row { line: Int, names: List<Text>, label: Text = "", scores: List<Points?> }
 
 pub data Sheet { header_line: Int, qualities: List<Text>, rows: List<Row> }
 
 // The positions of the columns, by what they hold.
-data Columns { names: List<Size>, qualities: List<Size>, unnamed: List<Size> }
+data Columns { names: List<Size>, label: Size?, qualities: List<Size>, unnamed: List<Size> }
 
 const missing_marks: List<Text> = ["", "-", "na", "n/a"]
 pub const separators: List<csv.Separator> = [',', ';', '\t', '|']
@@ -44,8 +45,12 @@ pub spec fn is_read_from(
     }
 }
 
-// Every column that isn't one of `name_columns` is a quality. Empty rows and columns are skipped.
-pub fn read(text: Str, name_columns: [Str], scale: Scale) -> Sheet {
+// Names match whatever their case and spacing.
+pub fn key_of(name: Str) -> Text { unicode.name_key(unicode.words(name).join(" ")) }
+
+// Every column that isn't one of `name_columns` or `label_column` is a quality. Unlike a name, a
+// label may be blank. Empty rows and columns are skipped.
+pub fn read(text: Str, name_columns: [Str], scale: Scale, label_column: Text? = none) -> Sheet {
   claim if succeeds {
     every row in result.rows {
       row.names.size == name_columns.size
@@ -68,7 +73,7 @@ pub fn read(text: Str, name_columns: [Str], scale: Scale) -> Sheet {
   var reader = csv.reader(text, find_separator(text, name_columns))
   header = next_cells(edit reader) else fail Problem { line: 1, message: "the file is empty" }
   header_line = reader.line
-  columns = find_columns(header, name_columns, header_line)
+  columns = find_columns(header, name_columns, label_column, header_line)
   qualities = columns.qualities.map(column => header[column])
 
   var rows = List<Row>()
@@ -117,15 +122,15 @@ fn next_cells(edit reader: csv.Reader) -> List<Text>? {
   none
 }
 
-fn find_columns(header: [Text], name_columns: [Str], line: Int) -> Columns {
+fn find_columns(header: [Text], name_columns: [Str], label_column: Text?, line: Int) -> Columns {
   claim if succeeds { result.names.size == name_columns.size }
 
   keys = header.map(heading => unicode.name_key(heading))
-  var columns = Columns { names: [], qualities: [], unnamed: [] }
-  for name in name_columns {
-    column = keys.find_where(key => key == name)
-      else fail Problem { line, message: "there's no column called \"{name}\"" }
-    columns.names.push(column)
+  var columns = Columns {
+    names: name_columns.map(name => find_column(keys, name, line)),
+    label: label_column.map(name => find_column(keys, key_of(name), line)),
+    qualities: [],
+    unnamed: [],
   }
 
   for column, key in keys {
@@ -133,7 +138,7 @@ fn find_columns(header: [Text], name_columns: [Str], line: Int) -> Columns {
       columns.unnamed.push(column)
     } else if keys[..column].has(key) {
       fail Problem { line, message: "two columns are called \"{header[column]}\"" }
-    } else if not columns.names.has(column) {
+    } else if not columns.names.has(column) and columns.label != column {
       columns.qualities.push(column)
     }
   }
@@ -143,6 +148,11 @@ fn find_columns(header: [Text], name_columns: [Str], line: Int) -> Columns {
   }
 
   columns
+}
+
+fn find_column(keys: [Text], name: Str, line: Int) -> Size {
+  keys.find_where(key => key == name)
+    else fail Problem { line, message: "there's no column called \"{name}\"" }
 }
 
 fn read_row(cells: [Text], header: [Text], columns: Columns, scale: Scale, line: Int) -> Row {
@@ -170,7 +180,8 @@ fn read_row(cells: [Text], header: [Text], columns: Columns, scale: Scale, line:
   }
 
   scores = columns.qualities.map(column => read_score(cells[column], header[column], scale, line))
-  Row { line, names: columns.names.map(column => cells[column]), scores }
+  label = columns.label.map(column => cells[column]) else ""
+  Row { line, names: columns.names.map(column => cells[column]), label, scores }
 }
 
 // Returns none for a score that's missing.

@@ -77,3 +77,13 @@ test "a sheet reads as it was written, whatever separates its cells and whatever
   expect sheet.rows.map(row => row.names[0]) == dishes.map(dish => dish.replace("\t", " "))
   expect sheet.rows.all(row => row.scores == [some(8)])
 }
+
+test "a column of labels isn't a quality, and may have blanks" {
+  sheet = read("Batch  No,dish,salt\n12,Soup,1\n,Soup,2\n", ["dish"], ten, " batch no")
+  expect sheet.qualities == ["salt"]
+  expect sheet.rows.map(row => row.label) == ["12", ""]
+  expect read("dish,batch,salt,Batch\nSoup,1,2,3", ["dish"], ten, "batch") fails Problem {
+    line: 1,
+    message: `two columns are called "Batch"`,
+  }
+}

@@ -3,8 +3,7 @@
 // This works on bytes, and not through csv.Reader, since a comment may have a stray quote or may
 // not be UTF-8. The other cells are passed on as they were written, to be read as strictly as ever.
 import csv
-import unicode
-import ./sheet
+import ./sheet { key_of }
 
 data Header { separator: csv.Separator, keys: List<Text> }
 
@@ -48,9 +47,6 @@ pub fn without_columns(take file: List<u8>, name_columns: [Str], names: [Text]) 
 
   kept
 }
-
-// Names match whatever their case and spacing.
-fn key_of(name: Str) -> Text { unicode.name_key(unicode.words(name).join(" ")) }
 
 // The header is the first line that has the name columns. It needn't be the first with anything in
 // it, since there may be a comment above it.

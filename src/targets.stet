@@ -17,11 +17,12 @@ pub spec fn fits(target: Target, panel: Panel, scale: Scale) -> Bool {
   target.size == panel.qualities.size and every level in target { scale.admits(level) }
 }
 
-// Returns each dish's target. A name that the scores don't have is refused, as it's probably a typo
-// that would leave a dish with the wrong target.
+// Returns each dish's target, which is the same for all of a recipe's trials. A name that the
+// scores don't have is refused, as it's probably a typo that would leave a dish with the wrong
+// target.
 pub fn read(text: Str, panel: Panel, scale: Scale) -> List<Target> {
   claim if succeeds {
-    result.size == panel.dishes.size and every target in result { fits(target, panel, scale) }
+    result.size == panel.trials.size and every target in result { fits(target, panel, scale) }
   }
 
   targets = sheet.read(text, name_columns, scale)
@@ -33,7 +34,7 @@ pub fn read(text: Str, panel: Panel, scale: Scale) -> List<Target> {
     }
   })
 
-  dish_keys = panel.dishes.map(dish => unicode.name_key(dish.name))
+  dish_keys = panel.trials.map(trial => unicode.name_key(trial.recipe))
   known_dishes = Set.of(dish_keys)
   no_target = List<Points?>.filled(panel.qualities.size, none)
   var by_dish = Map<Text, Target>()

@@ -1,4 +1,4 @@
-import ./samples { panel_of, ten }
+import ./samples { panel_of, ten, trials_of }
 
 fn targets_from(text: Str) -> List<Target> { read(text, panel_of(["Ann,A,1,1", "Ann,B,1,1"]), ten) }
 
@@ -25,4 +25,11 @@ test "a misspelled or repeated name is refused" {
     line: 3,
     message: `"a" already has a target`,
   }
+}
+
+test "every trial has its dish's target, and can't be given another" {
+  tasted = trials_of(["Ann,A,v1,1,1", "Ann,B,v1,1,1", "Ann,a,,1,1"])
+  expect read("dish,salt\nA,3\n*,5", tasted, ten).map(target => target[0])
+    == [some(3), some(5), some(3)]
+  expect read("dish,salt\nA (v1),3", tasted, ten) fails Problem { line: 2, .. }
 }

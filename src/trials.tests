@@ -1,0 +1,33 @@
+import ./samples { trials_of }
+
+fn names_of(rows: [Str]) -> List<Text> { trials_of(rows).dishes.map(dish => dish.name) }
+
+test "each dish and label is a dish of its own, and a blank label adds nothing to its name" {
+  expect names_of(["Ann,Soup,v1,1,", "Ann,Soup, ,1,", "Ann,Stew,v1,1,", "Ann,Soup,-,1,"])
+    == ["Soup (v1)", "Soup", "Stew (v1)", "Soup (-)"]
+}
+
+test "a label matches whatever its case and spacing, and is shown as first typed for its dish" {
+  rows: List<Str> = [
+    "Ann,Soup,In use,1,",
+    "Ann,Stew,IN USE,1,",
+    "Bo,SOUP, in  use,2,",
+    "Bo,soup,v2,3,",
+  ]
+  expect names_of(rows) == ["Soup (In use)", "Stew (IN USE)", "Soup (v2)"]
+  expect trials_of(rows).dishes.map(dish => dish.cells[0].size) == [2, 1, 1]
+}
+
+test "two trials that would share a name are refused where the second first appears" {
+  expect names_of(["Ann,Soup,v2,1,", "Bo,Soup,v2,1,", "Ann,SOUP  (V2),,1,"]) fails Problem {
+    line: 4,
+    message: `trial "v2" of "Soup" and dish "SOUP (V2)" would both be called "SOUP (V2)"`,
+  }
+
+  expect names_of(["Ann,Soup (v2),,1,", "Ann,Soup,v2,1,"]) fails Problem { line: 3, .. }
+  expect names_of(["Ann,Soup (a),b,1,", "Ann,Soup,a) (b,1,"]) fails Problem { line: 3, .. }
+}
+
+test "a dish may look like a trial, if there's no such trial" {
+  expect names_of(["Ann,Soup (v2),a,1,", "Ann,Soup,v2,1,"]) == ["Soup (v2) (a)", "Soup (v2)"]
+}
