@@ -19,10 +19,15 @@ data Options {
   min: i32 = 0,       // the lowest score on the scale
   max: i32 = 10,      // the highest score on the scale
   skip: List<Text>,   // leave out the columns with this name, which aren't qualities
+  trials: Text?,      // the scores' column with this name tells a dish's trials apart
 } where min < max, "--min has to be less than --max"
 
 Options is cli.Cli {
-  scores as "SCORES", targets as "TARGETS", out as "-o --out", skip as "--skip NAME"
+  scores as "SCORES",
+  targets as "TARGETS",
+  out as "-o --out",
+  skip as "--skip NAME",
+  trials as "--trials NAME"
 }
 
 type Failure = bad_data(Text) | bad_usage(Text) | read_failed(Text) | write_failed(Text)
@@ -55,6 +60,25 @@ fn save_charts(out: cli.File, svg: Str, options: Options) {
   io.save_or_print(out.path(), add => add(svg))
 }
 
+fn wrong_option(option: Str, value: Str, reason: Str) -> Failure {
+  :bad_usage("{option} \"{value}\": {reason}")
+}
+
+// Refuses the names that are wrong whatever the files hold.
+fn check_names(options: Options) {
+  reserved = "the name can't be blank, taster or dish"
+  for name in options.skip {
+    if skip.is_reserved(name, panel.name_columns) { fail wrong_option("--skip", name, reserved) }
+  }
+
+  if options.trials is some(name) {
+    if skip.is_reserved(name, panel.name_columns) { fail wrong_option("--trials", name, reserved) }
+    if options.skip.any(skipped => sheet.key_of(skipped) == sheet.key_of(name)) {
+      fail wrong_option("--trials", name, "that column is skipped")
+    }
+  }
+}
+
 fn run(options: Options) {
   // The two files are read on the scale that was asked for, and analyzed on it as they were read.
   claim before analysis.analyze(given, levels, range) {
@@ -80,23 +104,26 @@ fn run(options: Options) {
     }
   }
 
-  if options.skip.first_where(name => skip.is_reserved(name, panel.name_columns)) is some(name) {
-    fail Failure.bad_usage("--skip \"{name}\": the name can't be blank, taster or dish")
-  }
+  check_names(options)
 
   // A misspelled name leaves its column in, so it's reported before any mistake in that column.
   // Unless that takes the targets' header, they aren't opened until the scores are found sound.
   scores_file = read_bytes(options.scores)
+  if options.trials is some(name)
+      and not skip.unmatched(scores_file, panel.name_columns, [name]).is_empty() {
+    fail wrong_option("--trials", name, "the scores have no such column")
+  }
+
   elsewhere = skip.unmatched(scores_file, panel.name_columns, options.skip)
   read_early = if elsewhere.is_empty() { none } else { some(read_bytes(options.targets)) }
   if read_early is some(file)
       and skip.unmatched(file, targets.name_columns, elsewhere).first() is some(name) {
-    fail Failure.bad_usage("--skip \"{name}\": neither file has such a column")
+    fail wrong_option("--skip", name, "neither file has such a column")
   }
 
   range = Scale { low: options.min, high: options.max }
   scores = load(options.scores, scores_file, panel.name_columns, options.skip, text => {
-    panel.read(text, range)
+    panel.read(text, range, options.trials)
   })
 
   targets_file = read_early else read_bytes(options.targets)

@@ -786,3 +786,85 @@ test "a file's own mistakes are reported as they would be without its skipped co
       == CommandResult { exit_code: 2, stderr: "radar: \"scores\": it isn't UTF-8 text\n" }
   })
 }
+
+test "a dish with one trial is named for it, and a guest moves no average" with scenarios {
+  rows = """
+    taster,dish,trial,salt,heat
+    Ana,Soup,v2,6,4
+    Ben,Soup,v2,7,6
+    Ana,Stew,,5,3
+    Ben,Stew,,4,4
+    Cy,Soup,v2,,2
+    """
+  expected = """
+    Scale: 0 to 10
+    Spokes: salt, heat
+
+    == Group A ==
+
+    Taster  Dishes  Shared   Bias
+    Ana          2       2  -0.38
+    Ben          2       2  +0.38
+    Cy           1       1  -3.00
+
+    Stew
+    No. 1 of 2 in its group · mean gap 0.50
+    Quality  Tasters   Raw  Adjusted  Target    Gap  Disagreement
+    salt           2  4.50      4.50    5.00  -0.50          1.43
+    heat           2  3.50      3.50    4.00  -0.50          0.74
+
+    Soup (v2)
+    No. 2 of 2 in its group · mean gap 1.25
+    Quality  Tasters   Raw  Adjusted  Target    Gap  Disagreement
+    salt           2  6.50      6.50    5.00  +1.50          1.02  ▲ too high
+    heat           3  4.00      5.00    4.00  +1.00          1.02
+
+    """
+  expect_report(rows, "dish,salt,heat\n*,5,4\n", expected, "--trials trial")
+}
+
+const soups = """
+  taster,dish,trial,salt,heat
+  Ana,Soup,v1,7,3
+  Ben,Soup,v1,8,5
+  Cy,Soup,v1,8,4
+  Ana,Soup,v2,4,4
+  Ben,Soup,v2,6,5
+  Ben,Soup,v3,8,8
+  Cy,Soup,v3,7,7
+  Ana,Stew,v1,5,6
+  Cy,Stew,v1,5,7
+  """
+const soup_targets = "dish,salt,heat\nSoup,5,4\n*,5,7\n"
+
+test "a wrong option about trials is refused, and nothing is printed or saved" with scenarios {
+  (options, message) = each(
+    ("--trials version", `--trials "version": the scores have no such column`),
+    ("--trials ' '", `--trials " ": the name can't be blank, taster or dish`),
+    ("--trials ''", `--trials "": the name can't be blank, taster or dish`),
+    ("--trials Taster", `--trials "Taster": the name can't be blank, taster or dish`),
+    ("--trials DISH", `--trials "DISH": the name can't be blank, taster or dish`),
+    ("--trials Trial --skip ' TRIAL'", `--trials "Trial": that column is skipped`),
+  )
+
+  with_tool(() => {
+    write_file("scores", soups)
+    write_file("targets", soup_targets)
+    expect run_command("scores targets -o out.svg {options}")
+      == CommandResult { exit_code: 2, stderr: "radar: {message}\n" }
+    expect read_file("out.svg") is none
+  })
+}
+
+test "two trials with one name, or no header, are mistakes in the file" with scenarios {
+  with_tool(() => {
+    write_file("scores", "taster,dish,trial,salt\nAna,Soup (2),,1\nAna,Soup,2,1\n")
+    clash = `dish "Soup (2)" and trial "2" of "Soup" would both be called "Soup (2)"`
+    expect run_command("scores targets --trials trial")
+      == CommandResult { exit_code: 1, stderr: "radar: scores:3: {clash}\n" }
+
+    write_file("scores", "")
+    expect run_command("scores targets --trials trial")
+      == CommandResult { exit_code: 1, stderr: "radar: scores:1: the file is empty\n" }
+  })
+}
