@@ -173,6 +173,14 @@ fn correcting_circle(cell: Cell, circles: [Size], scale: Scale) -> Size? {
   if cell.is_empty() or is_absent(cell, scale) { none } else { circles[cell.keys()[0]] }
 }
 
+// Whether the two cells were corrected by different circles, so that their averages could differ
+// just because one circle is the harsher.
+pub fn are_corrected_apart(a: Cell, b: Cell, circles: [Size], scale: Scale) -> Bool {
+  correcting_circle(a, circles, scale) is some(first)
+    and correcting_circle(b, circles, scale) is some(second)
+    and first != second
+}
+
 // Who gave the scores that count, for a dish or for all the dishes of a group. `by_quality` has
 // each quality's correcting circle.
 data Judges { circles: Set<Size>, by_quality: List<Size?> }

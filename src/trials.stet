@@ -1,7 +1,7 @@
 // Tells the trials of a dish apart. Each is a dish of its own to the rest of the program, so the
 // name in the dish column is called its recipe here.
 import unicode
-import ./sheet { Problem }
+import ./sheet { Problem, key_of }
 
 // `label` may be blank, and always is without --trials.
 pub data Trial { recipe: Text, label: Text }
@@ -45,4 +45,26 @@ pub fn Lineup.of(mentions: [Mention]) -> Lineup {
   }
 
   lineup
+}
+
+pub fn Trial.has_label(self, label: Str) -> Bool { key_of(@label) == key_of(label) }
+
+// A trial and its control, known by their positions among the dishes.
+pub data Pair { control: Size, trial: Size }
+
+// Pairs every other trial with its control, recipe by recipe, in the order of the file.
+pub fn pairs(trials: [Trial], control_label: Text?) -> List<Pair> {
+  var by_recipe = Map<Text, List<Size>>()
+  for at, trial in trials { by_recipe.get_or_insert(trial.recipe, []).push(at) }
+
+  var found = List<Pair>()
+  for _, own in by_recipe {
+    control = own.first_where(at => control_label is some(label) and trials[at].has_label(label))
+      else own[0]
+    for trial in own {
+      if trial != control { found.push(Pair { control, trial }) }
+    }
+  }
+
+  found
 }

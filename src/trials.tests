@@ -31,3 +31,13 @@ test "two trials that would share a name are refused where the second first appe
 test "a dish may look like a trial, if there's no such trial" {
   expect names_of(["Ann,Soup (v2),a,1,", "Ann,Soup,v2,1,"]) == ["Soup (v2) (a)", "Soup (v2)"]
 }
+
+test "a control is the trial with that label, or else the first, and pairs go dish by dish" {
+  served: List<Str> = ["Soup,a", "Stew,x", "Stew,", "Rice,In use", "Soup,In use", "Soup,"]
+  rows = served.map(name => "Ann,{name},1,")
+  paired = trials_of(rows.map(row => row[..])).trials
+  expect pairs(paired, none).map(pair => (pair.control, pair.trial)) == [(0, 4), (0, 5), (1, 2)]
+  expect pairs(paired, " IN  use").map(pair => (pair.control, pair.trial))
+    == [(4, 0), (4, 5), (1, 2)]
+  expect pairs(paired, "").map(pair => (pair.control, pair.trial)) == [(5, 0), (5, 4), (2, 1)]
+}
