@@ -3,6 +3,7 @@ import cli
 import io
 import system
 import ./analysis
+import ./comparison
 import ./panel
 import ./poster
 import ./report
@@ -98,7 +99,7 @@ fn run(options: Options) {
     }
   }
 
-  claim before report.text(given, shown) {
+  claim before report.text(given, shown, _) {
     any analysis.analyze(analyzed, _, _) returned found {
       identical(analyzed, given) and identical(found, shown)
     }
@@ -132,13 +133,14 @@ fn run(options: Options) {
   })
 
   results = analysis.analyze(scores, aims, range)
+  comparisons = comparison.compare_all(scores, results, none)
   if options.out is some(out) {
     save_charts(out, poster.svg(scores, results), options) catch io.Error(e) {
       fail Failure.write_failed("the charts weren't saved: {e}")
     }
   }
 
-  io.with_stdout(add => add(report.text(scores, results))) catch e {
+  io.with_stdout(add => add(report.text(scores, results, comparisons))) catch e {
     fail Failure.write_failed("the report is incomplete: {e}")
   }
 }

@@ -36,5 +36,5 @@ test "a damaged file is either refused or drawn" (position: u8, replacement: u8?
   scores = panel.read(bytes.utf8_lossy(), ten) catch sheet.Problem(_) { return }
   results = analysis_of(scores) catch sheet.Problem(_) { return }
   expect not svg(scores, results).contains("NaN")
-    and not report.text(scores, results).contains("NaN")
+    and not report.text(scores, results, []).contains("NaN")
 }

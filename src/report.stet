@@ -3,15 +3,17 @@ import math
 import printf
 import unicode
 import ./analysis { Analysis, Profile }
+import ./change { Change }
+import ./comparison { Comparison }
 import ./panel { Cell, Dish, Panel, compares_tasters }
 import ./scale { Points, to_points }
 import ./spoke { Spoke }
 import ./wording
 
-pub fn text(panel: Panel, analysis: Analysis) -> Text {
-  spoke_names = analysis.order.map(quality => panel.qualities[quality]).join(", ")
+pub fn text(panel: Panel, analysis: Analysis, comparisons: [Comparison]) -> Text {
+  qualities = analysis.order.map(quality => panel.qualities[quality])
   var out = "Scale: {analysis.scale.low} to {analysis.scale.high}\n"
-  out.add(line("Spokes: {spoke_names}"))
+  out.add(line("Spokes: {qualities.join(", ")}"))
   groups = analysis.groups()
   if groups.size > 1 { out.add(line(wording.groups_warning)) }
 
@@ -23,6 +25,8 @@ pub fn text(panel: Panel, analysis: Analysis) -> Text {
     }
   }
 
+  if not comparisons.is_empty() { out.add("\n== Trials ==\n") }
+  for compared in comparisons { out.add(trial_section(panel, qualities, compared)) }
   out
 }
 
@@ -89,6 +93,34 @@ fn spoke_row(quality: Str, cell: Cell, spoke: Spoke) -> List<Text> {
     or_dash(spoke.reading.disagreement),
   ]
   if spoke.mark() is some(mark) { row.push("{mark.symbol} {mark.word}") }
+  row
+}
+
+fn trial_section(panel: Panel, qualities: [Text], compared: Comparison) -> Text {
+  heading = "\n{line(wording.pair_name(panel, compared.pair))}"
+  finding = compared.finding else return "{heading}Not compared: they're in different groups\n"
+
+  var rows: List<List<Text>> = [
+    ["Quality", "Control", "n", "Trial", "n", "Target", "Change", "Margin"],
+  ]
+  for at, change in finding.changes { rows.push(change_row(qualities[at], change)) }
+  numbers =
+    unicode.format_table(rows, [:left, :right, :right, :right, :right, :right, :right, :right])
+  "{heading}{line(wording.verdict(finding, qualities))}{numbers}"
+}
+
+fn change_row(quality: Str, change: Change) -> List<Text> {
+  var row: List<Text> = [
+    quality,
+    or_dash(change.control.reading.average),
+    "{change.control.reading.tasters}",
+    or_dash(change.trial.reading.average),
+    "{change.trial.reading.tasters}",
+    or_dash(change.control.target),
+    change.amount().map(points => wording.signed(points)) else "-",
+    or_dash(change.margin()),
+  ]
+  if wording.change_mark(change) is some(mark) { row.push(mark) }
   row
 }
 

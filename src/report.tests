@@ -2,7 +2,7 @@ import ./samples { Tastings, panel_from, ten }
 import ./targets
 
 fn report_of(panel: Panel) -> Text {
-  text(panel, analysis.analyze(panel, targets.read("dish,salt\n*,5", panel, ten), ten))
+  text(panel, analysis.analyze(panel, targets.read("dish,salt\n*,5", panel, ten), ten), [])
 }
 
 test "a quality that's absent from every dish adds its own lines, and changes nothing else" (
@@ -24,6 +24,6 @@ test "a quality that's absent from every dish adds its own lines, and changes no
 test "a dish with no target says so, and doesn't blame a missing score" {
   panel = samples.panel_of(["Ann,A,1,", "Ann,B,2,"])
   aims = targets.read("dish,salt\nB,5", panel, ten)
-  expect text(panel, analysis.analyze(panel, aims, ten))
+  expect text(panel, analysis.analyze(panel, aims, ten), [])
     .contains("\nA\nNot ranked: it has no target\n")
 }

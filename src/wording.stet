@@ -1,6 +1,10 @@
 // The phrases that the report and the charts share.
 import ./analysis { Profile }
+import ./change { Change }
+import ./comparison { Finding }
+import ./panel { Panel }
 import ./scale { Points }
+import ./trials { Pair }
 
 pub const groups_warning = "Shared tasters don't link these groups well enough to compare them."
 
@@ -24,6 +28,34 @@ pub fn standing(profile: Profile) -> Text {
 
   rank = profile.rank else return "Not ranked: no rival in its group · mean gap {gap}"
   "No. {rank.place} of {rank.out_of} in its group · mean gap {gap}"
+}
+
+pub fn pair_name(panel: Panel, pair: Pair) -> Text {
+  "{panel.dishes[pair.trial].name} against {panel.dishes[pair.control].name}"
+}
+
+// `qualities` has the spokes' names.
+pub fn verdict(finding: Finding, qualities: [Text]) -> Text {
+  match finding.verdict {
+    :no_target => "No verdict: it has no target"
+    :too_few_scores => {
+      var names = List<Text>()
+      for at, change in finding.changes {
+        if change.lacks_margin() { names.push(qualities[at]) }
+      }
+
+      "No verdict: too few scores for {names.join(", ")}"
+    }
+    :better => "Better"
+    :worse => "Worse"
+    :mixed => "Mixed"
+    :unclear => "No clear gain or loss"
+  }
+}
+
+pub fn change_mark(change: Change) -> Text? {
+  words = (try change.direction()).words
+  if change.progress() is some(progress) { "{words}, {progress.name}" } else { Text(words) }
 }
 
 pub fn signed(points: Points) -> Text {
