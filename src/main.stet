@@ -21,6 +21,7 @@ data Options {
   max: i32 = 10,      // the highest score on the scale
   skip: List<Text>,   // leave out the columns with this name, which aren't qualities
   trials: Text?,      // the scores' column with this name tells a dish's trials apart
+  control: Text?,     // compare a dish's trials with the one that has this label, and not its first
 } where min < max, "--min has to be less than --max"
 
 Options is cli.Cli {
@@ -28,7 +29,8 @@ Options is cli.Cli {
   targets as "TARGETS",
   out as "-o --out",
   skip as "--skip NAME",
-  trials as "--trials NAME"
+  trials as "--trials NAME",
+  control as "--control LABEL"
 }
 
 type Failure = bad_data(Text) | bad_usage(Text) | read_failed(Text) | write_failed(Text)
@@ -77,6 +79,8 @@ fn check_names(options: Options) {
     if options.skip.any(skipped => sheet.key_of(skipped) == sheet.key_of(name)) {
       fail wrong_option("--trials", name, "that column is skipped")
     }
+  } else if options.control is some(label) {
+    fail wrong_option("--control", label, "it needs --trials")
   }
 }
 
@@ -127,13 +131,17 @@ fn run(options: Options) {
     panel.read(text, range, options.trials)
   })
 
+  if options.control is some(label) and not scores.trials.any(trial => trial.has_label(label)) {
+    fail wrong_option("--control", label, "no trial has that label")
+  }
+
   targets_file = read_early else read_bytes(options.targets)
   aims = load(options.targets, targets_file, targets.name_columns, options.skip, text => {
     targets.read(text, scores, range)
   })
 
   results = analysis.analyze(scores, aims, range)
-  comparisons = comparison.compare_all(scores, results, none)
+  comparisons = comparison.compare_all(scores, results, options.control)
   if options.out is some(out) {
     save_charts(out, poster.svg(scores, results), options) catch io.Error(e) {
       fail Failure.write_failed("the charts weren't saved: {e}")

@@ -845,6 +845,9 @@ test "a wrong option about trials is refused, and nothing is printed or saved" w
     ("--trials Taster", `--trials "Taster": the name can't be blank, taster or dish`),
     ("--trials DISH", `--trials "DISH": the name can't be blank, taster or dish`),
     ("--trials Trial --skip ' TRIAL'", `--trials "Trial": that column is skipped`),
+    ("--trials trial --control v9", `--control "v9": no trial has that label`),
+    ("--trials trial --control ''", `--control "": no trial has that label`),
+    ("--control v1", `--control "v1": it needs --trials`),
   )
 
   with_tool(() => {
@@ -1169,5 +1172,89 @@ test "a label or a quality can't send control characters to the terminal" with s
     write_file("targets", "dish,s\u{1b}[2J\n*,1")
     result = run_command("scores targets --trials trial")
     expect result.stdout.contains("too few scores") and not result.stdout.contains("\u{1b}")
+  })
+}
+
+test "--control picks the control, for the dishes that have its label" with scenarios {
+  rows = """
+    Batch No,taster,dish,note,salt
+    2,Ana,Stew,,3
+    New,Ben,Soup,good,6
+    ,Ana,Stew,,5
+    In use,Ana,Soup,,7
+    NEW,Ana,Soup,,4
+    in  USE,Ben,Soup,briny,9
+    2,Ben,Stew,,4
+    ,Ben,Stew,,6
+    new,Ana,Soup,,5
+    """
+  expected = """
+    Scale: 0 to 10
+    Spokes: salt
+
+    == Group A ==
+
+    Taster  Dishes  Shared   Bias
+    Ana          4       4  -0.69
+    Ben          4       4  +0.69
+
+    Soup (New)
+    No. 1 of 4 in its group · mean gap 0.25
+    Quality  Tasters   Raw  Adjusted  Target    Gap  Disagreement
+    salt           2  5.25      5.25    5.00  +0.25          0.34
+    Repeated scores were averaged for: Ana
+
+    Stew
+    No. 2 of 4 in its group · mean gap 0.50
+    Quality  Tasters   Raw  Adjusted  Target    Gap  Disagreement
+    salt           2  5.50      5.50    5.00  +0.50          0.34  ▲ too high
+
+    Stew (2)
+    No. 3 of 4 in its group · mean gap 1.50
+    Quality  Tasters   Raw  Adjusted  Target    Gap  Disagreement
+    salt           2  3.50      3.50    5.00  -1.50          0.34  ▼ too low
+
+    Soup (In use)
+    No. 4 of 4 in its group · mean gap 3.00
+    Quality  Tasters   Raw  Adjusted  Target    Gap  Disagreement
+    salt           2  8.00      8.00    5.00  +3.00          0.51  ▲ too high
+
+    == Trials ==
+
+    Stew against Stew (2)
+    Better
+    Quality  Control  n  Trial  n  Target  Change  Margin
+    salt        3.50  2   5.50  2    5.00   +2.00    0.48  ▲ more, closer
+
+    Soup (New) against Soup (In use)
+    Better
+    Quality  Control  n  Trial  n  Target  Change  Margin
+    salt        8.00  2   5.25  2    5.00   -2.75    0.61  ▼ less, closer
+
+    """
+  expect_report(
+    rows,
+    "dish,salt\n*,5\n",
+    expected,
+    "--trials 'batch  no' --control 'IN USE' --skip note",
+  )
+}
+
+test "a trial has just the numbers that it would have as a dish of its own" with scenarios {
+  with_tool(() => {
+    var renamed = "taster,dish,salt,heat\n"
+    for row in soups.lines()[1..] {
+      [taster, dish, label, salt, heat] = row.split(',').list() else panic("it has five cells")
+      renamed.add("{taster},{dish} ({label}),{salt},{heat}\n")
+    }
+
+    write_file("scores", renamed)
+    write_file("targets", "dish,salt,heat\n*,5,4\nStew (v1),5,7\n")
+    apart = run_command("scores targets").stdout
+
+    write_file("scores", soups)
+    write_file("targets", soup_targets)
+    together = run_command("scores targets --trials trial {each("", "--control v3")}").stdout
+    expect together.starts_with("{apart}\n== Trials ==\n")
   })
 }
