@@ -20,13 +20,18 @@ pub fn draw(axes: Axes, qualities: [Text], spokes: [Spoke]) -> Html {
   parts.append(outline(axes, spokes.map(spoke => spoke.reading.average), "dish"))
   parts.append(outline(axes, spokes.map(spoke => spoke.target), "aim"))
   for at, spoke in spokes {
-    lines = label(qualities[at], spoke)
-    center = axes.labels[at].center
-    top = Point { x: center.x, y: center.y - lettering.extent(lines).height / 2.0 }
-    parts.push("<g class='spoke'>{draw_spoke(axes, at, spoke)}{lettering.draw(lines, top)}</g>\n")
+    parts.push(placed(axes, at, draw_spoke(axes, spoke), label(qualities[at], spoke)))
   }
 
   "<g class='chart'>{parts}{ring_numbers(axes)}</g>"
+}
+
+// Turns a spoke that was drawn pointing up into its place, and labels it.
+pub fn placed(axes: Axes, at: Size, parts: [Html], lines: [Line]) -> Html {
+  turned: Html = "<g transform='rotate({axes.degrees(at).round_to(3)})'>{parts}</g>"
+  center = axes.labels[at].center
+  top = Point { x: center.x, y: center.y - lettering.extent(lines).height / 2.0 }
+  "<g class='spoke'>{turned}{lettering.draw(lines, top)}</g>\n"
 }
 
 pub fn label(quality: Str, spoke: Spoke) -> List<Line> {
@@ -37,7 +42,7 @@ pub fn label(quality: Str, spoke: Spoke) -> List<Line> {
   claim result.any(line => line.style == :too_high) == (spoke.mark() == :too_high)
   claim result.any(line => line.style == :too_low) == (spoke.mark() == :too_low)
 
-  var lines = lettering.wrap(quality, :quality, max_name_width)
+  var lines = name_lines(quality)
   lines.push(value_line(spoke))
   if spoke.mark() is some(mark) and spoke.difference() is some(difference) {
     style: lettering.Style = match mark {
@@ -51,17 +56,19 @@ pub fn label(quality: Str, spoke: Spoke) -> List<Line> {
   lines
 }
 
-fn value_line(spoke: Spoke) -> Line {
+pub fn name_lines(quality: Str) -> List<Line> { lettering.wrap(quality, :quality, max_name_width) }
+
+pub fn value_line(spoke: Spoke) -> Line {
   count = spoke.reading.tasters
   average = spoke.reading.average else return Line { text: "no score · n={count}", style: :missing }
   Line { text: "{average} · n={count}", style: :value }
 }
 
-fn rings(axes: Axes) -> List<Html> {
+pub fn rings(axes: Axes) -> List<Html> {
   axes.rings().map(value => "<circle class='ring' r='{px(axes.distance(value))}'/>")
 }
 
-fn ring_numbers(axes: Axes) -> List<Html> {
+pub fn ring_numbers(axes: Axes) -> List<Html> {
   axes.rings().map(value => {
     at = axes.number_point(value)
     number = value.text().without_trailing_zeros()
@@ -71,7 +78,7 @@ fn ring_numbers(axes: Axes) -> List<Html> {
 
 // Joins the values on neighboring spokes. A missing value leaves a gap, and then the shape isn't
 // filled, since any edge across that spoke would suggest a score.
-fn outline(axes: Axes, values: [Points?], kind: Str) -> List<Html> {
+pub fn outline(axes: Axes, values: [Points?], kind: Str) -> List<Html> {
   var parts = List<Html>()
   if values.size < 3 { return parts }
 
@@ -94,8 +101,8 @@ fn outline(axes: Axes, values: [Points?], kind: Str) -> List<Html> {
   parts
 }
 
-// Draws the spoke pointing up, and then turns it into place.
-fn draw_spoke(axes: Axes, at: Size, spoke: Spoke) -> Html {
+// Draws the spoke pointing up.
+fn draw_spoke(axes: Axes, spoke: Spoke) -> List<Html> {
   // A spoke has a dot just when it has a score. The dot is at the average, and shows its mark.
   claim dot.calls.size == if spoke.reading.average is none { 0 } else { 1 }
   claim before dot(y, _, shown) {
@@ -104,9 +111,7 @@ fn draw_spoke(axes: Axes, at: Size, spoke: Spoke) -> Html {
       and shown == spoke.mark()
   }
 
-  var parts = List<Html>()
-  kind = if spoke.reading.average is none { "axis unscored" } else { "axis" }
-  parts.push(stretch(axes, Points(Int(axes.scale.low)), Points(Int(axes.scale.high)), kind))
+  var parts: List<Html> = [axis(axes, is_scored: spoke.reading.average is not none)]
   if spoke.reading.average is some(average) {
     if spoke.reading.disagreement is some(spread) {
       parts.push(stretch(axes, average - spread, average + spread, "spread"))
@@ -124,10 +129,15 @@ fn draw_spoke(axes: Axes, at: Size, spoke: Spoke) -> Html {
     )
   }
 
-  "<g transform='rotate({axes.degrees(at).round_to(3)})'>{parts}</g>"
+  parts
 }
 
-fn stretch(axes: Axes, from: Points, to: Points, kind: Str) -> Html {
+pub fn axis(axes: Axes, is_scored: Bool) -> Html {
+  kind = if is_scored { "axis" } else { "axis unscored" }
+  stretch(axes, Points(Int(axes.scale.low)), Points(Int(axes.scale.high)), kind)
+}
+
+pub fn stretch(axes: Axes, from: Points, to: Points, kind: Str) -> Html {
   "<line class='{kind}' y1='{px(-axes.distance(from))}' y2='{px(-axes.distance(to))}'/>"
 }
 

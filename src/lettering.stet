@@ -14,6 +14,7 @@ pub table Style | size: F64 {
   missing       | 12.0
   too_high      | 12.0
   too_low       | 12.0
+  change        | 12.0
 }
 
 pub data Line { text: Text, style: Style }
