@@ -4,7 +4,7 @@ import unicode
 import unicode/wrapping
 import ./axes { Extent, Point }
 
-// Each case is a class in style.svg.
+// Each case is a class in style.svg or pair_style.svg.
 pub table Style | size: F64 {
   title         | 22.0
   heading       | 17.0
@@ -15,6 +15,7 @@ pub table Style | size: F64 {
   too_high      | 12.0
   too_low       | 12.0
   change        | 12.0
+  verdict       | 14.0
 }
 
 pub data Line { text: Text, style: Style }

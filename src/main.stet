@@ -97,7 +97,7 @@ fn run(options: Options) {
   }
 
   // The charts and the report show that analysis.
-  claim before poster.svg(given, shown) {
+  claim before poster.svg(given, shown, _) {
     any analysis.analyze(analyzed, _, _) returned found {
       identical(analyzed, given) and identical(found, shown)
     }
@@ -143,7 +143,7 @@ fn run(options: Options) {
   results = analysis.analyze(scores, aims, range)
   comparisons = comparison.compare_all(scores, results, options.control)
   if options.out is some(out) {
-    save_charts(out, poster.svg(scores, results), options) catch io.Error(e) {
+    save_charts(out, poster.svg(scores, results, comparisons), options) catch io.Error(e) {
       fail Failure.write_failed("the charts weren't saved: {e}")
     }
   }

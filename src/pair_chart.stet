@@ -43,7 +43,7 @@ pub fn label(quality: Str, change: Change) -> List<Line> {
 
 fn value_line(role: Str, spoke: Spoke) -> Line {
   line = chart.value_line(spoke)
-  Line { ..line, text: "{role} {line.text}" }
+  Line { ..line, text: "{role}: {line.text}" }
 }
 
 // Draws the spoke pointing up.

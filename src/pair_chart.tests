@@ -33,7 +33,7 @@ test "a chart has both shapes and the target" {
 
 test "a spoke has both counts, and its change only if that's marked" {
   expect label("salt", from_to(10, 5)).map(line => line.text)
-    == ["salt", "control 10.00 · n=3", "trial 5.00 · n=2", "-5.00 ▼ less, closer"]
+    == ["salt", "control: 10.00 · n=3", "trial: 5.00 · n=2", "-5.00 ▼ less, closer"]
   expect drawn([from_to(10, 5)]).contains("<line class='shift' y1='-160' y2='-88'/>")
   within = drawn([from_to(5, 6.41)])
   expect not within.contains("shift") and not within.contains("change")
@@ -43,7 +43,7 @@ test "a missing score leaves a gap in its own shape alone" {
   svg = drawn([from_to(10, 5), from_to(5, 5), from_to(none, 10), from_to(5, 0)])
   expect svg.count("<line class='control'") == 2 and svg.count("class='square") == 3
   expect svg.contains("<polygon class='dish'") and svg.count("class='dot") == 4
-  expect svg.contains(">control no score · n=0<")
+  expect svg.contains(">control: no score · n=0<")
 }
 
 test "a spoke whose tasters aren't linked says so, and shows no change" {

@@ -1,13 +1,18 @@
-// Lays out the SVG file: a key, and then each group's dishes on cards of one size.
+// Lays out the SVG file: a key, and then each group's dishes on cards of one size. Trials and their
+// controls follow, with a key of their own.
 import markup
 import ./analysis { Analysis }
 import ./axes { Axes, Extent, Point }
 import ./chart
+import ./comparison { Comparison, Finding }
 import ./lettering { Line, px }
+import ./pair_chart
 import ./panel { Panel }
+import ./trials { Pair }
 import ./wording
 
 const style: Html = embed "style.svg"
+const pair_style: Html = embed "pair_style.svg"
 
 const margin = 28.0
 const spacing = 16.0
@@ -17,7 +22,7 @@ const key_entry = Extent { width: 350.0, height: 22.0 }
 // The parts drawn so far, which reach down to `bottom`.
 type Page { width: F64, bottom: F64 = margin, parts: List<Html> = [] }
 
-pub fn svg(panel: Panel, analysis: Analysis) -> Text {
+pub fn svg(panel: Panel, analysis: Analysis, comparisons: [Comparison]) -> Text {
   // There's one set of axes, on the analysis's scale, and every chart is drawn on it.
   claim Axes.new.calls.size <= 1
   claim before chart.draw(used, _, _) {
@@ -31,17 +36,20 @@ pub fn svg(panel: Panel, analysis: Analysis) -> Text {
   }
 
   qualities = analysis.order.map(quality => panel.qualities[quality])
-  axes = shared_axes(analysis, qualities)
+  drawn_pairs = comparisons.filter_map(compared => (compared.pair, try compared.finding))
+  axes = shared_axes(analysis, drawn_pairs.map(((_, finding)) => finding), qualities)
   captions = List.filled_by(panel.dishes.size, dish => {
     lettering.wrap(panel.dishes[dish].name, :heading, axes.extent().width)
       + lettering.wrap(wording.standing(analysis.profiles[dish]), :note, axes.extent().width)
   })
 
-  caption = enclosing(captions.map(lines => lettering.extent(lines)))
-  card = Extent {
-    width: max(axes.extent().width, caption.width) + 2.0 * spacing,
-    height: caption.height + axes.extent().height + 2.5 * spacing,
-  }
+  pair_captions = drawn_pairs.map(((pair, finding)) => {
+    pair_caption(panel, pair, wording.verdict(finding, qualities), axes.extent().width)
+  })
+
+  pair_card = card_for(pair_captions, axes)
+  var card = card_for(captions, axes)
+  card.width = max(card.width, pair_card.width)
 
   groups = analysis.groups()
   columns = min(max_columns, groups.map(dishes => dishes.size).max() else panic("there's a dish"))
@@ -61,18 +69,44 @@ pub fn svg(panel: Panel, analysis: Analysis) -> Text {
     }
   }
 
+  if not drawn_pairs.is_empty() { page.add_trials_header() }
+  pair_cards = List.filled_by(drawn_pairs.size, at => {
+    radar = pair_chart.draw(axes, qualities, drawn_pairs[at].1.changes)
+    draw_card(pair_card, pair_captions[at], axes, radar)
+  })
+
+  for row in pair_cards.chunks(columns) { page.add_row(pair_card, row) }
   page.finish()
 }
 
-// Leaves each spoke room for the largest label that any dish has there.
-fn shared_axes(analysis: Analysis, qualities: [Text]) -> Axes {
+// Leaves each spoke room for the largest label that any dish or pair has there.
+fn shared_axes(analysis: Analysis, findings: [Finding], qualities: [Text]) -> Axes {
   Axes.new(analysis.scale, List.filled_by(qualities.size, at => {
     enclosing(
       analysis.profiles.map(
         profile => lettering.extent(chart.label(qualities[at], profile.spokes[at]))
       )
+        + findings.map(
+          finding => lettering.extent(pair_chart.label(qualities[at], finding.changes[at]))
+        )
     )
   }))
+}
+
+fn pair_caption(panel: Panel, pair: Pair, verdict: Str, width: F64) -> List<Line> {
+  lettering.wrap(wording.pair_name(panel, pair), :heading, width)
+    + lettering.wrap(verdict, :verdict, width)
+    + lettering.wrap("● Trial: {panel.dishes[pair.trial].name}", :note, width)
+    + lettering.wrap("■ Control: {panel.dishes[pair.control].name}", :note, width)
+}
+
+// Returns the size of a card that has room for a chart and any of these captions.
+fn card_for(captions: [List<Line>], axes: Axes) -> Extent {
+  caption = enclosing(captions.map(lines => lettering.extent(lines)))
+  Extent {
+    width: max(axes.extent().width, caption.width) + 2.0 * spacing,
+    height: caption.height + axes.extent().height + 2.5 * spacing,
+  }
 }
 
 fn enclosing(extents: [Extent]) -> Extent {
@@ -101,9 +135,22 @@ fn Page.add_header(edit self, analysis: Analysis, group_count: Size) {
   note.add("The mean gap is a dish's average distance from its target.")
   if group_count > 1 { note.add("\n{wording.groups_warning}") }
   @add_text(note, :note)
+  @add_key(key())
+}
 
+fn Page.add_trials_header(edit self) {
+  @parts.push(pair_style)
+  @add_text("Trials", :title)
+  var note = "A change is the trial's average less its control's. It's marked if it's larger than "
+  note.add("its margin, which combines the two disagreements. ")
+  note.add("Closer and further say that the distance from target changed by more than that too.")
+  @add_text(note, :note)
+  @add_key(pair_key())
+}
+
+fn Page.add_key(edit self, entries: [(Html, Text)]) {
   columns = (@width / key_entry.width).to_int_clamped(1, max_columns)
-  for row in key().chunks(columns) {
+  for row in entries.chunks(columns) {
     for column, (sample, meaning) in row {
       words = lettering.draw([Line { text: meaning, style: :note }], Point { x: 26.0, y: -8.0 })
       at = Point {
@@ -125,10 +172,7 @@ fn key() -> List<(Html, Text)> {
   dot = chart.dot(0.0, true, none)
   [
     ("<line class='dish' x1='-18' x2='18'/>{dot}", "The dish's adjusted average"),
-    (
-      "<line class='aim' x1='-18' x2='18'/><g transform='rotate(90)'>{chart.target_tick(0.0)}</g>",
-      "Its target",
-    ),
+    (target_sample(), "Its target"),
     ("<line class='spread' x1='-18' x2='18'/>{dot}", "The panel's disagreement, on each side"),
     (
       "<line class='gap too_high' x1='-18'/>{chart.dot(0.0, true, :too_high)}",
@@ -140,6 +184,27 @@ fn key() -> List<(Html, Text)> {
     ),
     (chart.dot(0.0, false, none), "Too few scores to measure disagreement"),
   ]
+}
+
+fn pair_key() -> List<(Html, Text)> {
+  [
+    (
+      "<line class='dish' x1='-18' x2='18'/>{chart.dot(0.0, true, none)}",
+      "The trial's adjusted average",
+    ),
+    (
+      "<line class='control' x1='-15' x2='15'/>{pair_chart.square(0.0, true)}",
+      "The control's adjusted average",
+    ),
+    (target_sample(), "Their target"),
+    ("<line class='shift' x1='-18' x2='18'/>", "▲ More or ▼ less, by more than the margin"),
+    (chart.dot(0.0, false, none), "Too few scores to measure the trial's disagreement"),
+    (pair_chart.square(0.0, false), "Too few scores to measure the control's"),
+  ]
+}
+
+fn target_sample() -> Html {
+  "<line class='aim' x1='-18' x2='18'/><g transform='rotate(90)'>{chart.target_tick(0.0)}</g>"
 }
 
 fn Page.add_text(edit self, text: Str, text_style: lettering.Style) {
