@@ -31,3 +31,11 @@ awk 'NR == 1 { print "round," $0 ",comments"; next } { print NR "," $0 ",\"flat,
 "$PROGRAM" noted.csv targets.csv -o noted.svg --skip round --skip comments > noted
 cmp report noted
 cmp charts.svg noted.svg
+
+# As 500 dishes of four trials each, they get the same numbers, and 1,500 comparisons.
+awk -F, -v OFS=, 'NR == 1 { $2 = "dish,trial" }
+  NR > 1 { n = substr($2, 2); $2 = "r" int(n / 4) ",d" n } 1' scores.csv > trials.csv
+"$PROGRAM" trials.csv targets.csv -o trials.svg --trials trial > compared
+head -n "$(wc -l < report)" compared | sed 's/^r[0-9]* (\(.*\))$/\1/' | cmp report -
+test "$(grep -c ' against ' compared)" = 1500
+test "$(grep -c "class='chart'" trials.svg)" = 3500

@@ -374,13 +374,14 @@ def check_panel(seed, scale, changes):
     assert len(layouts) == 1
 
 
-for seed in range(120):
-    check_panel(seed, (0, 10), [with_more_absent] if seed >= 60 else [])
-for seed in range(120, 240):
-    check_panel(seed, OTHER_SCALES[seed % 8], [with_more_absent] if seed >= 180 else [])
-for seed in range(240, 320):
-    changes = [in_two_teams, with_more_absent] if seed >= 280 else [in_two_teams]
-    check_panel(seed, OTHER_SCALES[seed % 8], changes)
-for seed in range(320, 400):
-    changes = [[], [with_more_absent], [in_two_teams]][seed % 3]
-    check_panel(seed, OTHER_SCALES[seed % 8], changes + [with_guests])
+if __name__ == "__main__":
+    for seed in range(120):
+        check_panel(seed, (0, 10), [with_more_absent] if seed >= 60 else [])
+    for seed in range(120, 240):
+        check_panel(seed, OTHER_SCALES[seed % 8], [with_more_absent] if seed >= 180 else [])
+    for seed in range(240, 320):
+        changes = [in_two_teams, with_more_absent] if seed >= 280 else [in_two_teams]
+        check_panel(seed, OTHER_SCALES[seed % 8], changes)
+    for seed in range(320, 400):
+        changes = [[], [with_more_absent], [in_two_teams]][seed % 3]
+        check_panel(seed, OTHER_SCALES[seed % 8], changes + [with_guests])
