@@ -206,6 +206,22 @@ spec fn is_trial_at(row: Row, position: Size, trials: [Trial]) -> Bool {
   }
 }
 
+fn list_trials(rows: [Row]) -> Lineup {
+  proved require every row in rows { row.names.size == 2 }
+  claim if succeeds {
+    result.positions.size == rows.size
+      and every at, row in rows { is_trial_at(row, result.positions[at], result.trials) }
+  } else {
+    rows.any(row => not row.label.is_empty())
+  }
+
+  recipes = Roster.of(rows, 1)
+  Lineup.of(List.filled_by(rows.size, at => Mention {
+    trial: Trial { recipe: recipes.names[recipes.positions[at]], label: rows[at].label },
+    line: rows[at].line,
+  }))
+}
+
 // Whether these are the rows, one for one, with each name turned into its position in the panel.
 spec fn are_rows(tastings: [Tasting], rows: [Row], panel: Panel) -> Bool {
   tastings.size == rows.size and every at, row in rows {
@@ -250,12 +266,7 @@ pub fn read(text: Str, scale: Scale, trial_column: Text? = none) -> Panel {
 
   scores = sheet.read(text, name_columns, scale, trial_column)
   tasters = Roster.of(scores.rows, 0)
-  recipes = Roster.of(scores.rows, 1)
-  dishes = Lineup.of(List.filled_by(scores.rows.size, at => Mention {
-    trial: Trial { recipe: recipes.names[recipes.positions[at]], label: scores.rows[at].label },
-    line: scores.rows[at].line,
-  }))
-
+  dishes = list_trials(scores.rows)
   tastings = List.filled_by(scores.rows.size, at => Tasting {
     taster: tasters.positions[at],
     dish: dishes.positions[at],

@@ -56,6 +56,7 @@ pub fn read(text: Str, name_columns: [Str], scale: Scale, label_column: Text? = 
       row.names.size == name_columns.size
         and row.scores.size == result.qualities.size
         and every score in row.scores { scale.admits(score) }
+        and (label_column is not none or row.label.is_empty())
     }
   }
 
@@ -123,7 +124,9 @@ fn next_cells(edit reader: csv.Reader) -> List<Text>? {
 }
 
 fn find_columns(header: [Text], name_columns: [Str], label_column: Text?, line: Int) -> Columns {
-  claim if succeeds { result.names.size == name_columns.size }
+  claim if succeeds {
+    result.names.size == name_columns.size and (result.label is none) == (label_column is none)
+  }
 
   keys = header.map(heading => unicode.name_key(heading))
   var columns = Columns {
@@ -159,6 +162,7 @@ fn read_row(cells: [Text], header: [Text], columns: Columns, scale: Scale, line:
   claim if succeeds {
     cells.size == header.size
       and result.names == columns.names.map(column => cells[column])
+      and result.label == (if columns.label is some(column) { cells[column] } else { "" })
       and result.scores.size == columns.qualities.size
       and every quality, column in columns.qualities {
         is_score_in(cells[column], result.scores[quality], scale)

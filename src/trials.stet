@@ -20,11 +20,67 @@ pub data Mention { trial: Trial, line: Int }
 // The different trials, as they were first typed, and each row's position among them.
 pub data Lineup { trials: List<Trial>, positions: List<Size> }
 
+pub spec fn is_same_trial(a: Trial, b: Trial) -> Bool {
+  a.recipe == b.recipe and unicode.name_key(a.label) == unicode.name_key(b.label)
+}
+
 // Refuses two trials that would have the same name, such as v2 of "Soup" and a plain "Soup (v2)".
 pub fn Lineup.of(mentions: [Mention]) -> Lineup {
+  // Each row is given its own trial, and no other.
+  claim if succeeds {
+    result.positions.size == mentions.size and every row, mention in mentions {
+      result.positions[row] < result.trials.size and every at, trial in result.trials {
+        is_same_trial(mention.trial, trial) == (at == result.positions[row])
+      }
+    }
+  }
+
+  // No trial is made up.
+  claim if succeeds {
+    every trial in result.trials {
+      any mention in mentions { mention.trial == trial }
+    }
+  }
+
+  // It fails just when it has to, to keep the names apart.
+  claim if succeeds {
+    every a, first in result.trials {
+      every b, second in result.trials {
+        a == b or unicode.name_key(first.name()) != unicode.name_key(second.name())
+      }
+    }
+  } else {
+    any first in mentions {
+      any second in mentions {
+        not is_same_trial(first.trial, second.trial)
+          and unicode.name_key(first.trial.name()) == unicode.name_key(second.trial.name())
+      }
+    }
+  }
+
   var lineup = Lineup { trials: [], positions: [] }
   var by_key = Map<(Text, Text), Size>(), by_name = Map<Text, Size>()
-  for mention in mentions {
+  for done, mention in mentions {
+    invariant lineup.positions.size == done
+    invariant every at, listed in lineup.trials {
+      by_key.get((listed.recipe, unicode.name_key(listed.label))) == at
+        and by_name.get(unicode.name_key(listed.name())) == at
+        and any earlier in mentions { earlier.trial == listed }
+    }
+
+    invariant every key, at in by_key {
+      at < lineup.trials.size
+        and key == (lineup.trials[at].recipe, unicode.name_key(lineup.trials[at].label))
+    }
+
+    invariant every key, at in by_name {
+      at < lineup.trials.size and key == unicode.name_key(lineup.trials[at].name())
+    }
+
+    invariant every row, at in lineup.positions {
+      by_key.get((mentions[row].trial.recipe, unicode.name_key(mentions[row].trial.label))) == at
+    }
+
     trial = mention.trial
     position =
       by_key.get_or_insert((trial.recipe, unicode.name_key(trial.label)), lineup.trials.size)
