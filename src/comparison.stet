@@ -2,7 +2,7 @@
 // the same whichever is the control.
 import ./analysis { Analysis }
 import ./change { Change }
-import ./links
+import ./links { are_on_one_side, is_unlinked, respects }
 import ./panel { Panel }
 import ./scale { Points }
 import ./trials { Pair }
@@ -15,7 +15,78 @@ pub data Finding { changes: List<Change>, verdict: Verdict }
 // There's no finding for a pair in different groups.
 pub data Comparison { pair: Pair, finding: Finding? }
 
+// Whether there's a finding just if the two are in one group, and it's about their own spokes.
+spec fn is_about(finding: Finding?, pair: Pair, analysis: Analysis) -> Bool {
+  control = analysis.profiles[pair.control]
+  trial = analysis.profiles[pair.trial]
+  (finding is not none) == (control.entry.group == trial.entry.group)
+    and if finding is some(found) {
+      found.changes.size == analysis.order.size
+        and (every at, change in found.changes {
+          change.control == control.spokes[at] and change.trial == trial.spokes[at]
+        })
+        and is_verdict_on(found.verdict, found.changes, control.entry.gap, trial.entry.gap)
+    }
+}
+
+// Whether no change is between a spoke that the team scored and one that others did, unless one of
+// them is absent.
+spec fn stays_on_one_side(
+  finding: Finding?,
+  pair: Pair,
+  panel: Panel,
+  analysis: Analysis,
+  team: Set<Size>,
+) -> Bool {
+  if finding is some(found) {
+    every at, quality in analysis.order {
+      found.changes[at].is_unlinked
+        or are_on_one_side(
+          panel.dishes[pair.control].cells[quality],
+          panel.dishes[pair.trial].cells[quality],
+          team,
+          analysis.scale,
+        )
+    }
+  }
+}
+
+spec fn is_verdict_on(
+  verdict: Verdict,
+  changes: [Change],
+  control_gap: Points?,
+  trial_gap: Points?,
+) -> Bool {
+  has_gain = any change in changes { change.exceeds_margin(change.gain()) }
+  has_loss = any change in changes { change.exceeds_margin(-change.gain()) }
+  if every change in changes { change.control.target is none } {
+    verdict == :no_target
+  } else if any change in changes {
+    change.control.target is not none and change.variance() is none
+  } {
+    verdict == :too_few_scores
+  } else {
+    control_gap is some(before) and trial_gap is some(after) and match verdict {
+      :better => has_gain and not has_loss and after < before
+      :worse => has_loss and not has_gain and after > before
+      :mixed => (has_gain and (has_loss or after >= before)) or (has_loss and after <= before)
+      :unclear => not has_gain and not has_loss
+      :no_target | :too_few_scores => false
+    }
+  }
+}
+
 pub fn compare_all(panel: Panel, analysis: Analysis, control_label: Text?) -> List<Comparison> {
+  claim result.map(compared => compared.pair) == trials.pairs(panel.trials, control_label)
+  claim every compared in result { is_about(compared.finding, compared.pair, analysis) }
+  claim every team: Set<Size> {
+    if is_unlinked(panel.dishes, team, analysis.scale) {
+      every compared in result {
+        stays_on_one_side(compared.finding, compared.pair, panel, analysis, team)
+      }
+    }
+  }
+
   pairs = trials.pairs(panel.trials, control_label)
   if pairs.is_empty() { return [] }
   circles = links.find_circles(panel, analysis.scale)
@@ -23,6 +94,13 @@ pub fn compare_all(panel: Panel, analysis: Analysis, control_label: Text?) -> Li
 }
 
 fn compare(panel: Panel, analysis: Analysis, circles: [Size], pair: Pair) -> Finding? {
+  claim is_about(result, pair, analysis)
+  claim every team: Set<Size> {
+    if is_unlinked(panel.dishes, team, analysis.scale) and respects(circles, team) {
+      stays_on_one_side(result, pair, panel, analysis, team)
+    }
+  }
+
   control = analysis.profiles[pair.control]
   trial = analysis.profiles[pair.trial]
   if control.entry.group != trial.entry.group { return none }
@@ -43,6 +121,8 @@ fn compare(panel: Panel, analysis: Analysis, circles: [Size], pair: Pair) -> Fin
 }
 
 fn judge(changes: [Change], control_gap: Points?, trial_gap: Points?) -> Verdict {
+  claim is_verdict_on(result, changes, control_gap, trial_gap)
+
   if changes.all(change => change.control.target is none) { return :no_target }
   if changes.any(change => change.lacks_margin()) { return :too_few_scores }
 
@@ -53,4 +133,62 @@ fn judge(changes: [Change], control_gap: Points?, trial_gap: Points?) -> Verdict
   if has_gain and not has_loss and after < before { return :better }
   if has_loss and not has_gain and after > before { return :worse }
   if has_gain or has_loss { :mixed } else { :unclear }
+}
+
+spec fn is_reverse_of(back: Verdict, there: Verdict) -> Bool {
+  back == match there {
+    :better => :worse
+    :worse => :better
+    :no_target | :too_few_scores | :mixed | :unclear => there
+  }
+}
+
+// With change.swapping_reverses_change, this says that it doesn't matter which is the control.
+pub proof fn swapping_reverses_finding(
+  panel: Panel,
+  analysis: Analysis,
+  circles: [Size],
+  a: Size,
+  b: Size,
+) {
+  claim if compare(panel, analysis, circles, Pair { control: a, trial: b }) returns one
+      and compare(panel, analysis, circles, Pair { control: b, trial: a }) returns other {
+    (one is none) == (other is none)
+      and if one is some(there) and other is some(back) {
+        (every at, change in there.changes { change.is_swap_of(back.changes[at]) })
+          and if every change in there.changes { change.control.target == change.trial.target } {
+            is_reverse_of(back.verdict, there.verdict)
+          }
+      }
+  }
+
+  if compare(panel, analysis, circles, Pair { control: a, trial: b }) returns some(there)
+      and compare(panel, analysis, circles, Pair { control: b, trial: a }) returns some(back) {
+    swapping_reverses_verdict(
+      there,
+      back,
+      analysis.profiles[a].entry.gap,
+      analysis.profiles[b].entry.gap,
+    )
+  }
+}
+
+proof fn swapping_reverses_verdict(there: Finding, back: Finding, a_gap: Points?, b_gap: Points?) {
+  require there.changes.size == back.changes.size
+  require every at, change in there.changes { change.is_swap_of(back.changes[at]) }
+  require is_verdict_on(there.verdict, there.changes, a_gap, b_gap)
+  require is_verdict_on(back.verdict, back.changes, b_gap, a_gap)
+  claim if every change in there.changes { change.control.target == change.trial.target } {
+    is_reverse_of(back.verdict, there.verdict)
+  }
+
+  prove every at, change in there.changes {
+    change.variance() == back.changes[at].variance() and change.gain() == -back.changes[at].gain()
+  }
+
+  prove every at, change in there.changes {
+    other = back.changes[at]
+    change.exceeds_margin(change.gain()) == other.exceeds_margin(-other.gain())
+      and change.exceeds_margin(-change.gain()) == other.exceeds_margin(other.gain())
+  }
 }

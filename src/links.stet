@@ -112,7 +112,7 @@ pub fn find_circles(panel: Panel, scale: Scale) -> List<Size> {
 }
 
 // Whether every circle is wholly inside the team, or wholly outside it.
-spec fn respects(circles: [Size], team: Set<Size>) -> Bool {
+pub spec fn respects(circles: [Size], team: Set<Size>) -> Bool {
   every taster in 0..circles.size { team.has(circles[taster]) == team.has(taster) }
 }
 
@@ -173,9 +173,25 @@ fn correcting_circle(cell: Cell, circles: [Size], scale: Scale) -> Size? {
   if cell.is_empty() or is_absent(cell, scale) { none } else { circles[cell.keys()[0]] }
 }
 
+// Whether the two cells' tasters are all inside the team or all outside it, or a quality is absent.
+pub spec fn are_on_one_side(a: Cell, b: Cell, team: Set<Size>, scale: Scale) -> Bool {
+  is_absent(a, scale) or is_absent(b, scale) or every first, _ in a {
+    every second, _ in b { team.has(first) == team.has(second) }
+  }
+}
+
 // Whether the two cells were corrected by different circles, so that their averages could differ
 // just because one circle is the harsher.
 pub fn are_corrected_apart(a: Cell, b: Cell, circles: [Size], scale: Scale) -> Bool {
+  claim every team: Set<Size> {
+    if not result
+        and respects(circles, team)
+        and (is_absent(a, scale) or is_on_one_side(a, team))
+        and (is_absent(b, scale) or is_on_one_side(b, team)) {
+      are_on_one_side(a, b, team, scale)
+    }
+  }
+
   correcting_circle(a, circles, scale) is some(first)
     and correcting_circle(b, circles, scale) is some(second)
     and first != second

@@ -25,6 +25,14 @@ pub fn read(text: Str, panel: Panel, scale: Scale) -> List<Target> {
     result.size == panel.trials.size and every target in result { fits(target, panel, scale) }
   }
 
+  claim if succeeds {
+    every a, first in panel.trials {
+      every b, second in panel.trials {
+        if first.recipe == second.recipe { result[a] == result[b] }
+      }
+    }
+  }
+
   targets = sheet.read(text, name_columns, scale)
   quality_keys = panel.qualities.map(name => unicode.name_key(name))
   positions = targets.qualities.map(name => {
