@@ -109,6 +109,19 @@ fn run(options: Options) {
     }
   }
 
+  // The trials that they show were compared on it.
+  claim before poster.svg(given, shown, pairs) {
+    any comparison.compare_all(compared, used, _) returned found {
+      identical(compared, given) and identical(used, shown) and found == pairs
+    }
+  }
+
+  claim before report.text(given, shown, pairs) {
+    any comparison.compare_all(compared, used, _) returned found {
+      identical(compared, given) and identical(used, shown) and found == pairs
+    }
+  }
+
   check_names(options)
 
   // A misspelled name leaves its column in, so it's reported before any mistake in that column.

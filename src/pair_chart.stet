@@ -26,6 +26,17 @@ pub fn draw(axes: Axes, qualities: [Text], changes: [Change]) -> Html {
 }
 
 pub fn label(quality: Str, change: Change) -> List<Line> {
+  // It has a line for each count of tasters, and one for the change just when that's marked.
+  claim result.any(
+    line => line.text.starts_with("control: ")
+      and line.text.ends_with(" · n={change.control.reading.tasters}")
+  )
+  claim result.any(
+    line => line.text.starts_with("trial: ")
+      and line.text.ends_with(" · n={change.trial.reading.tasters}")
+  )
+  claim result.any(line => line.style == :change) == (change.direction() is not none)
+
   var lines = chart.name_lines(quality)
   lines.push(value_line("control", change.control))
   lines.push(value_line("trial", change.trial))

@@ -35,6 +35,16 @@ pub fn svg(panel: Panel, analysis: Analysis, comparisons: [Comparison]) -> Text 
       and any profile in analysis.profiles { profile.spokes == spokes }
   }
 
+  // The same goes for the chart of a pair, which has the changes that were found for one.
+  claim before pair_chart.draw(used, names, changes) {
+    used.scale == analysis.scale
+      and (any Axes.new returned made { identical(used, made) })
+      and names == analysis.order.map(quality => panel.qualities[quality])
+      and any compared in comparisons {
+        compared.finding is some(found) and found.changes == changes
+      }
+  }
+
   qualities = analysis.order.map(quality => panel.qualities[quality])
   drawn_pairs = comparisons.filter_map(compared => (compared.pair, try compared.finding))
   axes = shared_axes(analysis, drawn_pairs.map(((_, finding)) => finding), qualities)

@@ -110,6 +110,11 @@ fn trial_section(panel: Panel, qualities: [Text], compared: Comparison) -> Text 
 }
 
 fn change_row(quality: Str, change: Change) -> List<Text> {
+  claim result[2] == "{change.control.reading.tasters}"
+    and result[4] == "{change.trial.reading.tasters}"
+  claim if change.is_unlinked { result[6] == "-" and result[7] == "-" }
+  claim result.size == if change.direction() is none { 8 } else { 9 }
+
   var row: List<Text> = [
     quality,
     or_dash(change.control.reading.average),

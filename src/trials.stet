@@ -110,17 +110,22 @@ pub data Pair { control: Size, trial: Size }
 
 // Pairs every other trial with its control, recipe by recipe, in the order of the file.
 pub fn pairs(trials: [Trial], control_label: Text?) -> List<Pair> {
-  var by_recipe = Map<Text, List<Size>>()
-  for at, trial in trials { by_recipe.get_or_insert(trial.recipe, []).push(at) }
-
-  var found = List<Pair>()
-  for _, own in by_recipe {
-    control = own.first_where(at => control_label is some(label) and trials[at].has_label(label))
-      else own[0]
-    for trial in own {
-      if trial != control { found.push(Pair { control, trial }) }
-    }
+  claim every pair in result {
+    pair.control != pair.trial and trials[pair.control].recipe == trials[pair.trial].recipe
   }
 
-  found
+  var by_recipe = Map<Text, List<Size>>()
+  for at, trial in trials {
+    invariant every recipe, own in by_recipe {
+      every listed in own { listed < at and trials[listed].recipe == recipe }
+    }
+
+    by_recipe.get_or_insert(trial.recipe, []).push(at)
+  }
+
+  by_recipe.values().flat_map(own => {
+    control = own.first_where(at => control_label is some(label) and trials[at].has_label(label))
+      else own[0]
+    own.filter(trial => trial != control).map(trial => Pair { control, trial })
+  })
 }
