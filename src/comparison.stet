@@ -181,14 +181,4 @@ proof fn swapping_reverses_verdict(there: Finding, back: Finding, a_gap: Points?
   claim if every change in there.changes { change.control.target == change.trial.target } {
     is_reverse_of(back.verdict, there.verdict)
   }
-
-  prove every at, change in there.changes {
-    change.variance() == back.changes[at].variance() and change.gain() == -back.changes[at].gain()
-  }
-
-  prove every at, change in there.changes {
-    other = back.changes[at]
-    change.exceeds_margin(change.gain()) == other.exceeds_margin(-other.gain())
-      and change.exceeds_margin(-change.gain()) == other.exceeds_margin(other.gain())
-  }
 }
