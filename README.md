@@ -23,7 +23,28 @@ The targets have a row for each dish. The row `*` is for dishes that have none, 
 
 **Any other column of numbers is taken for a quality.** A `round` column would get a spoke and shrink the biases, and a column of comments would get the file refused. Leave them out of both files with `--skip round --skip comments`.
 
-The exit code is 1 for a mistake in a file, which is reported with its line, 2 for a wrong option, such as a `--skip` that neither file has, or a file that can't be read, and 3 if the output couldn't be written.
+## Trials
+To find out whether a new trial beat the old recipe, give the scores a column of labels, and name it with `--trials trial`.
+
+    taster,dish,trial,salt,heat
+    Ana,Soup,v1,7,3
+    Ana,Soup,v2,4,4
+
+Each dish and label is then a dish of its own, such as `Soup (v2)`, with the target of `Soup`. The report ends with each trial against its control, which is the one that `--control v1` names, or else its dish's first in the file.
+
+    Soup (v2) against Soup (v1)
+    Better
+    Quality  Control  n  Trial  n  Target  Change  Margin
+    salt        7.67  3   4.98  2    5.00   -2.69    0.62  ▼ less, closer
+    heat        4.00  3   4.48  2    4.00   +0.48    0.49
+
+- The margin combines the two disagreements, and a larger change is marked. It's also *closer* or *further* if the distance from target changed by more than the margin. That isn't a significance test.
+- A trial is *Better* if something is closer, nothing is further and its mean gap is smaller, and *Worse* in the reverse case. Any other with something closer or further is *Mixed*. There's no verdict without a target, or unless each of its qualities has a margin.
+- Trials in different groups aren't compared. Nor is a spoke whose two sets of tasters aren't linked, unless the quality is absent from one.
+- Each compared pair gets a chart, after the usual ones. The trial is the thin green shape with dots, and the control is the broad tan one with squares. A purple bar joins them where the change is marked.
+
+## Exit codes
+The exit code is 1 for a mistake in a file, which is reported with its line, 2 for a wrong option, such as a `--skip` or `--trials` that names no column or a `--control` that no trial has, or a file that can't be read, and 3 if the output couldn't be written.
 
 ## Reading a chart
 - The green shape is the dish, and the dashed one is its target. `n` is the number of tasters. Where nobody gave a score, the shape has a gap.
@@ -42,10 +63,11 @@ The proofs cover every run that finishes. That a run does finish, without a pani
 
 **Proved about reading**
 - A score is missing exactly when its cell is blank, `-`, `NA` or `n/a`. Any other is the number under its quality's heading, rounded, and is on the scale. So is every target.
-- Every row counts once, for the taster and the dish that it names. A spoke's tasters are just those who gave it a score, each with the sum and the number of their scores.
+- Every row counts once, for the taster, the dish and the trial that it names. A spoke's tasters are just those who gave it a score, each with the sum and the number of their scores.
+- No two trials have the same name, and all the trials of a dish have the same target.
 - A quality is absent exactly when it has a score and every one, repeats included, is the lowest.
 
-These start from the cells. Cutting out the columns that `--skip` names, splitting the text into cells, skipping empty rows, telling the columns of names from those of qualities, and matching targets to dishes and qualities are only tested.
+These start from the cells. Cutting out the columns that `--skip` names, splitting the text into cells, skipping empty rows, telling the columns of names and labels from those of qualities, and matching targets to dishes and qualities are only tested.
 
 **Proved about the results**
 - A spoke's count is its number of tasters. A quality that nobody scored has no average and no mark, and if it has a target, the dish isn't ranked.
@@ -58,17 +80,26 @@ These start from the cells. Cutting out the columns that `--skip` names, splitti
 - The list that the report and the charts follow has every dish once, with just its own group, by place and with the unranked last. Groups are in the order of the file.
 - Every dish has the same spokes in the same order, as many as there are qualities.
 
-Unless a quality is absent, the size of its disagreement and whether it's known are only tested, and those decide the marks. Which biases are shown as unknown, that dishes which can be compared do share a group, and the choice of order are only tested too. So is that an absent quality changes no other spoke and no bias, and that a guest's single score changes no disagreement unless its quality was absent.
+Unless a quality is absent, the size of its disagreement and whether it's known are only tested, and those decide the marks. Which biases are shown as unknown, that dishes which can be compared do share a group, and the choice of order are only tested too. So is that an absent quality changes no other spoke and no bias, and that a guest's single score changes no disagreement unless its quality was absent, and no average if it joins a score from someone who isn't a guest.
+
+**Proved about trials**
+- A trial is only compared with another of its dish, just when they're in one group, and on the numbers that each has as a dish.
+- A change is the difference between the two averages. There's none if either is missing, or between spokes whose tasters aren't linked, unless one is absent.
+- A margin is the root of the sum of the squared disagreements, to the nearest hundredth. A change is more or less, and closer or further, exactly when it goes beyond that, and the verdict follows the rules above.
+- Swapping a trial and its control keeps the margins, reverses the changes and marks, and swaps Better with Worse.
+
+Which trial is the control, that every other is paired with it and in what order, and that linked spokes do get a change are only tested. So is that a trial's numbers are those of a dish that was given its own name and target row.
 
 **Proved about the output**
-- Every chart is drawn on one set of axes, on the scale that was asked for, with its spokes named in one order.
-- A spoke has a dot just when it has a score, at its average.
+- Every chart, a pair's too, is drawn on one set of axes, on the scale that was asked for, with its spokes named in one order.
+- On a dish's chart, a spoke has a dot just when it has a score, at its average.
 - A spoke's label and its row in the report have its count, and have a mark just when it does. The row has its average, or a dash.
+- For a pair, a spoke's label and its row have both counts, and have a mark just when its change does.
 
-These stop at the pieces. The outlines, turning a value into pixels, putting each piece under the right group, dish and quality, and the rest of the text and the SVG are only tested.
+These stop at the pieces. The outlines, a pair's dots and squares, the wording of its marks and verdict, turning a value into pixels, putting each piece under the right group, dish and quality, and the rest of the text and the SVG are only tested.
 
 **Checked on every run**, which ends in a panic if one fails
 - Once corrected, no taster is on average above or below those who scored the same things, and the biases of linked tasters who aren't guests average 0, or of all of them if all are guests. Finding the guests is only tested. Those two conditions make the biases the least-squares fit. The check allows each taster 0.001 for rounding on a scale of 0 to 10, which could add up along a chain of tasters.
 - No spoke is repeated.
 
-That a dish neither gains nor loses by who was served it is tested on panels whose true levels are known. test/reference.py compares the report and the SVG, to the last digit, with a separate fit in exact fractions, on nine scales, and test/large.sh runs 2,000 tasters and 2,000 dishes.
+That a dish neither gains nor loses by who was served it is tested on panels whose true levels are known. test/reference.py compares the report and the SVG, to the last digit, with a separate fit in exact fractions, on nine scales, and test/trials.py does the same for trials. test/large.sh runs 2,000 tasters and 2,000 dishes, with and without trials.
