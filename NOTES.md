@@ -1,7 +1,7 @@
 # Notes
 
 ## Open questions
-None.
+- **Is a shortlist for each group what's wanted, when several groups have mean gaps?** The ticket asks for one list of the N smallest, and none of its cases has two groups. One list would rank dishes against each other that shared tasters don't link, which SPEC.md and rules 3, 4 and 10 forbid: a dish could make the cut just because its tasters were generous. So each of those groups gets its own N, and the section can have more than N dishes in all. Having tasters in common score the same qualities in both groups joins them, and gives one list.
 
 ## Rules that must always hold
 1. A missing score never counts as zero, in an average, in a ranking or in a picture, and never makes a quality absent.
@@ -18,6 +18,8 @@ None.
 12. Swapping a trial and its control only reverses their changes and marks, and swaps Better with Worse.
 13. No change is shown between spokes whose tasters aren't linked, unless one is absent.
 14. A trial has just the numbers that it would have as a dish of its own with that target.
+15. A dish's mean gap on the shortlist is the one that the rest of the report gives it.
+16. Asking for a shortlist changes nothing else in the report, and nothing in the charts.
 
 ## Other rules
 - Names of tasters, dishes and qualities match whatever their case and spacing, and are shown as they were first typed.
@@ -53,4 +55,7 @@ None.
 - A change that's larger than its margin is marked more or less, and also closer or further if the distance from target changed by more than the margin.
 - A trial gets no verdict if it has no target, or if one of its target's qualities has no margin. It's Better if something is closer, nothing is further and its mean gap is smaller, and Worse in the reverse case. Otherwise it's Mixed if anything is closer or further, and else there's no clear gain or loss.
 - Each compared pair gets a chart after the usual ones, on the same axes. It marks changes, and leaves differences from the target to the two dishes' own charts. A spoke whose tasters aren't linked says so.
+- With `--shortlist N`, the report ends, after any trials, with each group's N smallest mean gaps as they're shown, and any that tie with the last. Equal ones keep the order of the file. A dish with no mean gap is left off, and one with a mean gap but no rival is listed.
+- If several groups have mean gaps, the shortlist repeats the warning about groups, and has a table for each, under its usual name and in the report's order. If just one has, its table stands alone, and if none has, it says `No dish has a mean gap.`
+- That N is in digits, with an optional `+`, and is 1 or more, however large. For anything else, even `2.0`, the exit code is 2 before either file is read, nothing is printed or saved, and the message gives `--shortlist` and N.
 - The report follows the charts if both go to standard output.
