@@ -9,6 +9,7 @@ import ./poster
 import ./report
 import ./scale { Scale }
 import ./sheet
+import ./shortlist
 import ./skip
 import ./targets
 
@@ -22,6 +23,7 @@ data Options {
   skip: List<Text>,   // leave out the columns with this name, which aren't qualities
   trials: Text?,      // the scores' column with this name tells a dish's trials apart
   control: Text?,     // compare a dish's trials with the one that has this label, and not its first
+  shortlist: Text?,   // end the report with each group's N dishes that are closest to target
 } where min < max, "--min has to be less than --max"
 
 Options is cli.Cli {
@@ -30,7 +32,8 @@ Options is cli.Cli {
   out as "-o --out",
   skip as "--skip NAME",
   trials as "--trials NAME",
-  control as "--control LABEL"
+  control as "--control LABEL",
+  shortlist as "--shortlist N"
 }
 
 type Failure = bad_data(Text) | bad_usage(Text) | read_failed(Text) | write_failed(Text)
@@ -84,6 +87,12 @@ fn check_names(options: Options) {
   }
 }
 
+fn shortlist_length(options: Options) -> shortlist.Length? {
+  given = try options.shortlist
+  shortlist.read_length(given)
+    else fail wrong_option("--shortlist", given, "it has to be a whole number, 1 or more")
+}
+
 fn run(options: Options) {
   // The two files are read on the scale that was asked for, and analyzed on it as they were read.
   claim before analysis.analyze(given, levels, range) {
@@ -123,6 +132,7 @@ fn run(options: Options) {
   }
 
   check_names(options)
+  wanted = shortlist_length(options)
 
   // A misspelled name leaves its column in, so it's reported before any mistake in that column.
   // Unless that takes the targets' header, they aren't opened until the scores are found sound.
@@ -161,7 +171,12 @@ fn run(options: Options) {
     }
   }
 
-  io.with_stdout(add => add(report.text(scores, results, comparisons))) catch e {
+  io.with_stdout(add => {
+    add(report.text(scores, results, comparisons))
+    if wanted is some(length) {
+      add(report.shortlist_section(scores, shortlist.choose(results, length)))
+    }
+  }) catch e {
     fail Failure.write_failed("the report is incomplete: {e}")
   }
 }

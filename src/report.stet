@@ -7,6 +7,7 @@ import ./change { Change }
 import ./comparison { Comparison }
 import ./panel { Cell, Dish, Panel, compares_tasters }
 import ./scale { Points, to_points }
+import ./shortlist { Pick }
 import ./spoke { Spoke }
 import ./wording
 
@@ -127,6 +128,29 @@ fn change_row(quality: Str, change: Change) -> List<Text> {
   ]
   if wording.change_mark(change) is some(mark) { row.push(mark) }
   row
+}
+
+// `lists` has one for each group. They only need headings if several have a dish.
+pub fn shortlist_section(panel: Panel, lists: [List<Pick>]) -> Text {
+  var out = "\n== Shortlist ==\n"
+  table_count = lists.count(picks => not picks.is_empty())
+  if table_count == 0 { out.add("\nNo dish has a mean gap.\n") }
+  if table_count > 1 { out.add("\n{line(wording.groups_warning)}") }
+
+  for position, picks in lists {
+    if picks.is_empty() { continue }
+    out.add("\n")
+    if table_count > 1 { out.add(line(wording.group_name(position))) }
+    out.add(unicode.format_table(shortlist_rows(panel, picks), [:left, :right]))
+  }
+
+  out
+}
+
+fn shortlist_rows(panel: Panel, picks: [Pick]) -> List<List<Text>> {
+  var rows: List<List<Text>> = [["Dish", "Mean gap"]]
+  for pick in picks { rows.push([panel.dishes[pick.dish].name, "{pick.gap}"]) }
+  rows
 }
 
 fn raw_average(cell: Cell) -> Points? {

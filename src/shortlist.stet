@@ -8,6 +8,11 @@ pub type Length = Int where it >= 1
 
 pub data Pick { dish: Size, gap: Points }
 
+// A number that's too large to hold is still a whole number, and lists every dish.
+pub fn read_length(text: Str) -> Length? {
+  Length.of(try text.trim_prefix("+").bytes.parse_size_clamped())
+}
+
 // Returns a list for each of `analysis.groups()`, which is empty if the group has no mean gap.
 pub fn choose(analysis: Analysis, length: Length) -> List<List<Pick>> {
   analysis.groups().map(dishes => closest(analysis, dishes, length))
