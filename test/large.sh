@@ -39,3 +39,10 @@ awk -F, -v OFS=, 'NR == 1 { $2 = "dish,trial" }
 head -n "$(wc -l < report)" compared | sed 's/^r[0-9]* (\(.*\))$/\1/' | cmp report -
 test "$(grep -c ' against ' compared)" = 1500
 test "$(grep -c "class='chart'" trials.svg)" = 3500
+
+# A shortlist of them all has the report's dishes and mean gaps, and changes nothing else.
+"$PROGRAM" trials.csv targets.csv -o short.svg --trials trial --shortlist 2000 > short
+awk '/ · mean gap / { print name, $NF } { name = $0 }' compared > gaps
+head -n "$(wc -l < compared)" short | cmp compared -
+tail -n 2000 short | tr -s ' ' | cmp gaps -
+cmp trials.svg short.svg

@@ -176,7 +176,7 @@ def as_cell(score):
     return "" if score is None else float(score)
 
 
-def run(scores, targets, scale):
+def run(scores, targets, scale, *options):
     """Returns the report and the charts."""
     with open("scores.csv", "w") as file:
         print("taster", "dish", *QUALITIES, sep=",", file=file)
@@ -185,7 +185,7 @@ def run(scores, targets, scale):
     with open("targets.csv", "w") as file:
         print("dish", *targets, sep=",", file=file)
         print("*", *map(as_cell, targets.values()), sep=",", file=file)
-    command = [os.environ["PROGRAM"], "scores.csv", "targets.csv", "-o", "charts.svg"]
+    command = [os.environ["PROGRAM"], "scores.csv", "targets.csv", "-o", "charts.svg", *options]
     if scale != (0, 10):
         command += [f"--min={scale[0]}", f"--max={scale[1]}"]
     report = subprocess.run(command, check=True, capture_output=True, encoding="utf-8").stdout
@@ -333,6 +333,22 @@ def check_group(group, scores, targets, spokes, biases):
     return listed
 
 
+def expected_shortlist(groups, in_file, length):
+    """Copies the closest dishes out of each group's standings, which have been checked."""
+    tables = {}
+    for letter, group in zip("ABCDE", groups):
+        gaps = {dish: standing.partition("mean gap ")[2] for dish, standing, _ in group}
+        dishes = sorted((dish for dish in in_file if gaps.get(dish)), key=lambda d: float(gaps[d]))
+        kept = dishes[:length]
+        kept += [dish for dish in dishes[length:] if gaps[dish] == gaps[kept[-1]]]
+        if kept:
+            tables[letter] = "Dish  Mean gap\n" + "".join(f"{d:<6}{gaps[d]:>8}\n" for d in kept)
+    if len(tables) < 2:
+        return "".join(tables.values()) or "No dish has a mean gap.\n"
+    warning = "Shared tasters don't link these groups well enough to compare them.\n"
+    return warning + "".join(f"\nGroup {letter}\n{table}" for letter, table in tables.items())
+
+
 def check_panel(seed, scale, changes):
     print("seed", seed, "scale", scale)
     rng = random.Random(seed)
@@ -372,6 +388,13 @@ def check_panel(seed, scale, changes):
         for name, spoke in zip(names, with_class(card, "spoke")):
             check_spoke(spoke, spokes.get((dish, name), UNSCORED), targets[name], rings, scale)
     assert len(layouts) == 1
+
+    # A shortlist follows the same report, with the same charts.
+    length = rng.randint(1, DISH_COUNT)
+    longer, same_svg = run(scores, targets, scale, f"--shortlist={length}")
+    shortlist = expected_shortlist(groups, dict.fromkeys(key[1] for key in sorted(scores)), length)
+    assert longer == f"{report}\n== Shortlist ==\n\n{shortlist}", (longer, shortlist)
+    assert ElementTree.tostring(same_svg) == ElementTree.tostring(svg)
 
 
 if __name__ == "__main__":
