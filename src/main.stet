@@ -131,6 +131,18 @@ fn run(options: Options) {
     }
   }
 
+  // The shortlist was chosen from it, at the length that was asked for.
+  claim before report.shortlist_section(given, lists) {
+    any analysis.analyze(analyzed, _, _) returned found {
+      identical(analyzed, given) and any shortlist.choose(used, length) returned chosen {
+        identical(used, found)
+          and chosen == lists
+          and options.shortlist is some(asked)
+          and shortlist.read_length(asked) == length
+      }
+    }
+  }
+
   check_names(options)
   wanted = shortlist_length(options)
 

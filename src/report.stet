@@ -148,6 +148,11 @@ pub fn shortlist_section(panel: Panel, lists: [List<Pick>]) -> Text {
 }
 
 fn shortlist_rows(panel: Panel, picks: [Pick]) -> List<List<Text>> {
+  claim result.size == picks.size + 1
+  claim every at, pick in picks {
+    result[at + 1][0] == panel.dishes[pick.dish].name and result[at + 1][1] == "{pick.gap}"
+  }
+
   var rows: List<List<Text>> = [["Dish", "Mean gap"]]
   for pick in picks { rows.push([panel.dishes[pick.dish].name, "{pick.gap}"]) }
   rows
