@@ -30,7 +30,7 @@ To find out whether a new trial beat the old recipe, give the scores a column of
     Ana,Soup,v1,7,3
     Ana,Soup,v2,4,4
 
-Each dish and label is then a dish of its own, such as `Soup (v2)`, with the target of `Soup`. The report ends with each trial against its control, which is the one that `--control v1` names, or else its dish's first in the file.
+Each dish and label is then a dish of its own, such as `Soup (v2)`, with the target of `Soup`. After the groups, the report has each trial against its control, which is the one that `--control v1` names, or else its dish's first in the file.
 
     Soup (v2) against Soup (v1)
     Better
@@ -43,8 +43,20 @@ Each dish and label is then a dish of its own, such as `Soup (v2)`, with the tar
 - Trials in different groups aren't compared. Nor is a spoke whose two sets of tasters aren't linked, unless the quality is absent from one.
 - Each compared pair gets a chart, after the usual ones. The trial is the thin green shape with dots, and the control is the broad tan one with squares. A purple bar joins them where the change is marked.
 
+## A shortlist
+Add `--shortlist 2`, or any whole number from 1 up, to end the report with that many of the dishes that came closest to their targets. Nothing else in the report or the charts changes.
+
+    == Shortlist ==
+
+    Dish              Mean gap
+    Pea and ham soup      0.25
+    Laksa                 0.37
+
+- The smallest mean gap comes first, and equal ones keep the order of the file. Any dish that ties with the last is listed too, and a dish with no mean gap is left off. With `--trials`, each trial counts as a dish.
+- **If several groups have mean gaps, each gets a shortlist of its own,** under its name. Shared tasters don't link them well enough to compare, so on one list a dish could win just because of who tasted it.
+
 ## Exit codes
-The exit code is 1 for a mistake in a file, which is reported with its line, 2 for a wrong option, such as a `--skip` or `--trials` that names no column or a `--control` that no trial has, or a file that can't be read, and 3 if the output couldn't be written.
+The exit code is 1 for a mistake in a file, which is reported with its line, 2 for a wrong option, such as a `--skip` or `--trials` that names no column, a `--control` that no trial has or a `--shortlist` of 0, or a file that can't be read, and 3 if the output couldn't be written.
 
 ## Reading a chart
 - The green shape is the dish, and the dashed one is its target. `n` is the number of tasters. Where nobody gave a score, the shape has a gap.
@@ -90,6 +102,13 @@ Unless a quality is absent, the size of its disagreement and whether it's known 
 
 Which trial is the control, that every other is paired with it and in what order, and that linked spokes do get a change are only tested. So is that a trial's numbers are those of a dish that was given its own name and target row.
 
+**Proved about the shortlist**
+- Each group has its own list, and no list has dishes from two groups.
+- A dish is on its group's list exactly when it has a mean gap, and fewer than N dishes in that group have a smaller one. It's there once, in order of mean gap and then of the file.
+- Its row has its name, and the mean gap that it's ranked by.
+
+Reading N, laying the rows out under the right group's name, and that asking for a shortlist changes nothing else are only tested.
+
 **Proved about the output**
 - Every chart, a pair's too, is drawn on one set of axes, on the scale that was asked for, with its spokes named in one order.
 - On a dish's chart, a spoke has a dot just when it has a score, at its average.
@@ -102,4 +121,4 @@ These stop at the pieces. The outlines, a pair's dots and squares, the wording o
 - Once corrected, no taster is on average above or below those who scored the same things, and the biases of linked tasters who aren't guests average 0, or of all of them if all are guests. Finding the guests is only tested. Those two conditions make the biases the least-squares fit. The check allows each taster 0.001 for rounding on a scale of 0 to 10, which could add up along a chain of tasters.
 - No spoke is repeated.
 
-That a dish neither gains nor loses by who was served it is tested on panels whose true levels are known. test/reference.py compares the report and the SVG, to the last digit, with a separate fit in exact fractions, on nine scales, and test/trials.py does the same for trials. test/large.sh runs 2,000 tasters and 2,000 dishes, with and without trials.
+That a dish neither gains nor loses by who was served it is tested on panels whose true levels are known. test/reference.py compares the report and the SVG, to the last digit, with a separate fit in exact fractions, on nine scales, and test/trials.py does the same for trials. test/large.sh runs 2,000 tasters and 2,000 dishes, with and without trials, and with a shortlist.
