@@ -73,6 +73,8 @@ The exit code is 1 for a mistake in a file, which is reported with its line, 2 f
 ## What's proved, and what's tested
 The proofs cover every run that finishes. That a run does finish, without a panic, is only tested, and so is the rounding of scores, averages and biases to the hundredth.
 
+Two tasters are *linked* if they scored the same quality of the same dish and it isn't absent, or if a chain of such pairs joins them. Only then can their biases be compared.
+
 **Proved about reading**
 - A score is missing exactly when its cell is blank, `-`, `NA` or `n/a`. Any other is the number under its quality's heading, rounded, and is on the scale. So is every target.
 - Every row counts once, for the taster, the dish and the trial that it names. A spoke's tasters are just those who gave it a score, each with the sum and the number of their scores.
@@ -83,21 +85,28 @@ These start from the cells. Cutting out the columns that `--skip` names, splitti
 
 **Proved about the results**
 - A spoke's count is its number of tasters. A quality that nobody scored has no average and no mark, and if it has a target, the dish isn't ranked.
-- Every average is on the scale. An absent quality's is the lowest score, with a disagreement of 0.00 from two or more tasters, and it's never marked too high. Any other is the mean of each taster's score less their own bias, rounded and held at the scale's ends. A bias that's shown is that one, rounded.
+- Every average is on the scale. An absent quality's is the lowest score, with a disagreement of 0.00 from two or more tasters, and it's never marked too high. Any other average is the mean of each taster's score less their own bias, rounded and held at the scale's ends. The biases that go to the report are those same ones, rounded.
 - A spoke is marked exactly when its disagreement is known, and its average differs from its target by more than that.
 - A mean gap is the mean distance from the target, to the nearest hundredth. A dish's place depends only on the mean gaps in its own group, and is better than that of any rival with a larger gap.
 - A group never has two scored dishes with no chain of shared tasters between them.
 - Two dishes are ranked together only if the same sets of linked tasters scored the qualities that they have targets for.
-- Wherever a quality counts and isn't absent, all who scored it in a group are linked, so their biases can be compared. It counts for a dish that has a target for it, or that has no score for any quality with a target.
-- The list that the report and the charts follow has every dish once, with just its own group, by place and with the unranked last. Groups are in the order of the file.
+- If two dishes in a group both have a target for a quality, and it's absent from neither, all who scored it in them are linked. For a dish with no score for any quality with a target, that goes for all of its qualities.
+- The report and the charts work from a list that has every dish once, in its own group, by place and with the unranked last. Groups are in the order of the file.
 - Every dish has the same spokes in the same order, as many as there are qualities.
 
-Unless a quality is absent, the size of its disagreement and whether it's known are only tested, and those decide the marks. Which biases are shown as unknown, that dishes which can be compared do share a group, and the choice of order are only tested too. So is that an absent quality changes no other spoke and no bias, and that a guest's single score changes no disagreement unless its quality was absent, and no average if it joins a score from someone who isn't a guest.
+**That doesn't prove that a ranking is fair.** Finding a quality absent counts as scoring the dish. So two dishes can be ranked together though their gaps come from tasters who aren't linked, and then who tasted which can decide the winner and the shortlist. [REVIEWS.md](REVIEWS.md) has a case.
+
+These are only tested:
+- The size of a disagreement and whether it's known, unless its quality is absent. The marks, and the trials' margins and verdicts, all rest on it.
+- Finding the guests, finding every link, and which biases are shown as unknown.
+- That dishes which can be compared do share a group, and that related spokes sit together.
+- That an absent quality changes no other spoke and no bias.
+- That a guest's single score changes no disagreement, unless its quality was absent. Nor does it change an average, if someone who isn't a guest scored the same thing.
 
 **Proved about trials**
-- A trial is only compared with another of its dish, just when they're in one group, and on the numbers that each has as a dish.
+- A trial's control is another trial of the same dish. The two are compared exactly when they're in one group, on the numbers that each has as a dish.
 - A change is the difference between the two averages. There's none if either is missing, or between spokes whose tasters aren't linked, unless one is absent.
-- A margin is the root of the sum of the squared disagreements, to the nearest hundredth. A change is more or less, and closer or further, exactly when it goes beyond that, and the verdict follows the rules above.
+- A margin is the root of the sum of the squared disagreements, to the nearest hundredth. A change is marked more or less exactly when it's larger than its margin, and closer or further exactly when the distance from target changed by more than that. The verdict follows the rules under [Trials](#trials).
 - Swapping a trial and its control keeps the margins, reverses the changes and marks, and swaps Better with Worse.
 
 Which trial is the control, that every other is paired with it and in what order, and that linked spokes do get a change are only tested. So is that a trial's numbers are those of a dish that was given its own name and target row.
@@ -107,7 +116,7 @@ Which trial is the control, that every other is paired with it and in what order
 - A dish is on its group's list exactly when it has a mean gap, and fewer than N dishes in that group have a smaller one. It's there once, in order of mean gap and then of the file.
 - Its row has its name, and the mean gap that it's ranked by.
 
-Reading N, laying the rows out under the right group's name, and that asking for a shortlist changes nothing else are only tested.
+Reading N, and printing each list as a table of its own under the right group's name, are only tested. So is that the rest of the report prints the same mean gap, and that asking for a shortlist changes nothing else.
 
 **Proved about the output**
 - Every chart, a pair's too, is drawn on one set of axes, on the scale that was asked for, with its spokes named in one order.
@@ -115,10 +124,12 @@ Reading N, laying the rows out under the right group's name, and that asking for
 - A spoke's label and its row in the report have its count, and have a mark just when it does. The row has its average, or a dash.
 - For a pair, a spoke's label and its row have both counts, and have a mark just when its change does.
 
-These stop at the pieces. The outlines, a pair's dots and squares, the wording of its marks and verdict, turning a value into pixels, putting each piece under the right group, dish and quality, and the rest of the text and the SVG are only tested.
+The dots, labels and rows are proved one at a time. Putting each under the right group, dish and quality is only tested, and so is all the rest of the report and the SVG. That includes the other printed numbers, such as places, biases and changes, the outlines, a pair's dots and squares, the wording of its marks and verdict, and turning a value into pixels.
 
 **Checked on every run**, which ends in a panic if one fails
-- Once corrected, no taster is on average above or below those who scored the same things, and the biases of linked tasters who aren't guests average 0, or of all of them if all are guests. Finding the guests is only tested. Those two conditions make the biases the least-squares fit. The check allows each taster 0.001 for rounding on a scale of 0 to 10, which could add up along a chain of tasters.
+- The biases are the least-squares fit: once corrected, no taster is on average above or below those who scored the same things. Linked tasters' biases also average 0, leaving out guests unless all are guests. The check allows each taster 0.001 for rounding on a scale of 0 to 10, which could add up along a chain of tasters.
 - No spoke is repeated.
 
-That a dish neither gains nor loses by who was served it is tested on panels whose true levels are known. test/reference.py compares the report and the SVG, to the last digit, with a separate fit in exact fractions, on nine scales, and test/trials.py does the same for trials. test/large.sh runs 2,000 tasters and 2,000 dishes, with and without trials, and with a shortlist.
+Tests on panels whose true levels are known check that, in a quality that they have targets for, a group's dishes differ by just their true levels, whoever was served them. The panel's overall harshness isn't corrected, so it still moves the gaps from target, and can change the ranking.
+
+test/reference.py compares the report and the SVG, to the last digit, with a separate fit in exact fractions, on nine scales, and test/trials.py does the same for trials. test/large.sh runs 2,000 tasters and 2,000 dishes, with and without trials, and with a shortlist.
