@@ -225,3 +225,33 @@ fn disagreements_of(panel: Panel) -> List<List<Spread?>> {
 fn averages_of(panel: Panel) -> List<List<Points?>> {
   readings_of(panel).map(dish => dish.map(reading => reading.average))
 }
+
+// One taster's salt and heat for each of three dishes.
+type Card = [[Score; 2]; 3]
+type Cards = List<Card> where 1 <= it.size <= 4
+
+test "if everyone else scored everything, a visitor moves no dish that they didn't taste" (
+  cards: Cards,
+  is_lacking: [[Bool; 2]; 3],
+  visits: List<(Score?, Score?)>,
+) {
+  var rows = List<Tasting>()
+  for taster, card in cards {
+    for dish, scores in card {
+      salt: Score = if is_lacking[dish][0] { 0 } else { scores[0] }
+      heat: Score = if is_lacking[dish][1] { 0 } else { scores[1] }
+      rows.push(Tasting { taster, dish, salt, heat })
+    }
+  }
+
+  before = averages_of(panel_from(rows))
+  for (salt, heat) in visits { rows.push(Tasting { taster: 4, dish: 0, salt, heat }) }
+  expect averages_of(panel_from(rows))[1..] == before[1..]
+
+  // Agreeing that another dish has no heat leaves them a visitor.
+  if is_lacking[1][1] {
+    rows.push(Tasting { taster: 4, dish: 1, salt: none, heat: 0 })
+  }
+
+  expect averages_of(panel_from(rows))[1..] == before[1..]
+}
