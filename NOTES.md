@@ -20,6 +20,7 @@
 14. A trial has just the numbers that it would have as a dish of its own with that target.
 15. A dish's mean gap on the shortlist is the one that the rest of the report gives it.
 16. Asking for a shortlist changes nothing else in the report, and nothing in the charts.
+17. If everyone else scored everything, one visitor changes no average of a dish that they didn't taste.
 
 ## Other rules
 - Names of tasters, dishes and qualities match whatever their case and spacing, and are shown as they were first typed.
@@ -28,7 +29,8 @@
 - A taster has one bias, for all qualities. Someone who only underrates heat shows up as disagreement about heat.
 - A spoke's disagreement is one standard deviation of its corrected scores, and never less than is usual for that quality, unless it's absent. It isn't a significance test.
 - A taster shares a score when someone else scored the same quality of the same dish, and it isn't absent. Repeats are one score. A guest is a taster who shares just one, or is left with just one once other guests are left out. Unless a quality is absent, disagreements are worked out as if guests weren't on the panel. Their scores count for everything else, but for where the biases average 0.
-- Biases average 0 among the linked tasters who aren't guests, or among all of them if all are guests. A taster who shared nothing isn't corrected.
+- A visitor is a taster who scored just one dish, leaving aside absent qualities. Each trial is a dish. Visitors count for everything, but for where the biases average 0.
+- Biases average 0 among the linked tasters who aren't guests, or among all of them if all are guests. The visitors among those are left out too, if there's just one or they're fewer than the rest. A taster who shared nothing isn't corrected.
 - An adjusted average that would leave the scale is held at its end.
 - Tasters are only linked by scoring the same quality of the same dish, where it isn't absent. Links come from all scores.
 - When dishes are grouped, a dish counts only its scores for the qualities that it has a target for. If it has no such scores, it counts all of them. A group still lists everyone who scored its dishes.

@@ -66,6 +66,7 @@ The exit code is 1 for a mistake in a file, which is reported with its line, 2 f
 - Every other spoke is corrected, even if just one score is above the lowest, or all are full marks. So a trace of heat can come out higher than anyone scored it, and full marks from generous tasters come out below the top. The report has the raw average beside it.
 - The pale bar is the panel's disagreement, on each side of the average. A target beyond it is marked ▲ if the dish has too much, or ▼ if it has too little. A hollow dot has too few scores to tell.
 - A guest who shares just one score with the others counts in `n` and the average, but not in the disagreement, since their bias would explain whatever they said. The biases average 0 without the guests, unless there's nobody else, so a guest doesn't move everyone's averages.
+- A *visitor*, who scored just one dish or trial apart from absent qualities, is left out of the biases' average too, and counts for everything else. Several are left out only if they're fewer than the rest of those in that average. **Someone who tastes two dishes can still move every average.**
 - Dishes are ranked by their mean gap from target, but only within a group that shared tasters link. A dish is grouped by who scored the qualities that it has a target for, so its other spokes may not be comparable with its rivals'.
 
 [NOTES.md](NOTES.md) has the finer rules.
@@ -98,10 +99,11 @@ These start from the cells. Cutting out the columns that `--skip` names, splitti
 
 These are only tested:
 - The size of a disagreement and whether it's known, unless its quality is absent. The marks, and the trials' margins and verdicts, all rest on it.
-- Finding the guests, finding every link, and which biases are shown as unknown.
+- Finding the guests and the visitors, finding every link, and which biases are shown as unknown.
 - That dishes which can be compared do share a group, and that related spokes sit together.
 - That an absent quality changes no other spoke and no bias.
 - That a guest's single score changes no disagreement, unless its quality was absent. Nor does it change an average, if someone who isn't a guest scored the same thing.
+- That if everyone else scored everything, one visitor changes no average of a dish that they didn't taste.
 
 **Proved about trials**
 - A trial's control is another trial of the same dish. The two are compared exactly when they're in one group, on the numbers that each has as a dish.
@@ -127,7 +129,7 @@ Reading N, and printing each list as a table of its own under the right group's 
 The dots, labels and rows are proved one at a time. Putting each under the right group, dish and quality is only tested, and so is all the rest of the report and the SVG. That includes the other printed numbers, such as places, biases and changes, the outlines, a pair's dots and squares, the wording of its marks and verdict, and turning a value into pixels.
 
 **Checked on every run**, which ends in a panic if one fails
-- The biases are the least-squares fit: once corrected, no taster is on average above or below those who scored the same things. Linked tasters' biases also average 0, leaving out guests unless all are guests. The check allows each taster 0.001 for rounding on a scale of 0 to 10, which could add up along a chain of tasters.
+- The biases are the least-squares fit: once corrected, no taster is on average above or below those who scored the same things. Linked tasters' biases also average 0, leaving out guests and visitors as described above. The check allows each taster 0.001 for rounding on a scale of 0 to 10, which could add up along a chain of tasters.
 - No spoke is repeated.
 
 Tests on panels whose true levels are known check that, in a quality that they have targets for, a group's dishes differ by just their true levels, whoever was served them. The panel's overall harshness isn't corrected, so it still moves the gaps from target, and can change the ranking.

@@ -3,8 +3,9 @@
 // A score is taken to be the dish's true level of that quality, plus the taster's bias, plus noise.
 // The biases are the least-squares fit, so someone who only tasted the salty dishes doesn't look
 // generous. Scores only reveal differences between biases, so each circle's are set to average 0.
-// Guests are left out of that average, or one guest's score would move everyone's results.
+// Guests and visitors are left out of that average, or they'd move dishes that they never tasted.
 import math
+import ./guests
 import ./panel { Panel, compares_tasters }
 import ./scale { Scale }
 
@@ -24,15 +25,16 @@ pub fn estimate(panel: Panel, circles: [Size], is_guest: [Bool], scale: Scale) -
     add_deviations(edit excess, comparison.tasters, comparison.scores)
   }
 
-  biases = centered(solve(comparisons, circles, excess), circles, is_guest)
+  is_visitor = guests.find_visitors(panel, scale)
+  biases = centered(solve(comparisons, circles, excess), circles, is_guest, is_visitor)
   if not is_fair(biases, panel, circles, is_guest, scale) { panic("the biases fit the scores") }
   biases
 }
 
 // Whether, once these biases are taken off, no taster scores above or below the others who scored
-// the same things, and each circle's biases average 0, leaving out its guests unless that's all of
-// it. Only the least-squares fit does both. This checks the solver, so it shares none of its
-// arithmetic.
+// the same things, and each circle's biases average 0. That leaves out its guests unless that's all
+// of it, and then its visitors if there's one or they're a minority. Only the least-squares fit
+// does both. This checks the solver, so it shares none of its arithmetic.
 pub fn is_fair(
   biases: [F64],
   panel: Panel,
@@ -42,7 +44,7 @@ pub fn is_fair(
 ) -> Bool {
   if biases.size != panel.tasters.size { return false }
 
-  var leanings = List.filled(biases.size, Drift {}), by_circle = List.filled(biases.size, Drift {})
+  var leanings = List.filled(biases.size, Drift {})
   for dish in panel.dishes {
     for cell in dish.cells {
       if not compares_tasters(cell, scale) { continue }
@@ -54,13 +56,22 @@ pub fn is_fair(
     }
   }
 
-  for taster, bias in biases {
-    if not is_guest[taster] { by_circle[circles[taster]].add(bias) }
+  var has_regulars = List.filled(biases.size, false)
+  for taster, circle in circles {
+    if not is_guest[taster] { has_regulars[circle] = true }
   }
 
-  has_only_guests = by_circle.map(drift => drift.count == 0)
+  is_visitor = guests.find_visitors(panel, scale)
+  var by_circle = List.filled(biases.size, Drift {}), staying = List.filled(biases.size, Drift {})
   for taster, bias in biases {
-    if has_only_guests[circles[taster]] { by_circle[circles[taster]].add(bias) }
+    if is_guest[taster] and has_regulars[circles[taster]] { continue }
+    by_circle[circles[taster]].add(bias)
+    if not is_visitor[taster] { staying[circles[taster]].add(bias) }
+  }
+
+  for circle, rest in staying {
+    visitors = by_circle[circle].count - rest.count
+    if rest.count > 0 and (visitors == 1 or visitors < rest.count) { by_circle[circle] = rest }
   }
 
   // Rounding errors grow with the scores. On a scale of 0 to 10, this allows 0.001.
@@ -155,20 +166,26 @@ fn weighted_square(values: [F64], weights: [F64]) -> F64 {
   math.sum_of_pairs(values, weights, (value, weight) => weight * value * value)
 }
 
-fn centered(biases: [F64], circles: [Size], is_guest: [Bool]) -> List<F64> {
-  var has_regulars = List.filled(circles.size, false)
-  for taster, circle in circles {
-    if not is_guest[taster] { has_regulars[circle] = true }
+fn centered(biases: [F64], circles: [Size], is_guest: [Bool], is_visitor: [Bool]) -> List<F64> {
+  var by_circle = Map<Size, List<Size>>()
+  for taster, circle in circles { by_circle.get_or_insert(circle, []).push(taster) }
+
+  var shifted = copy biases
+  for _, members in by_circle {
+    core = core_of(members, is_guest, is_visitor)
+    middle = math.sum(core.map(taster => biases[taster])) / F64(core.size)
+    for taster in members { shifted[taster] -= middle }
   }
 
-  var totals = List.filled(circles.size, 0.0), sizes = List.filled(circles.size, 0.0)
-  for taster, circle in circles {
-    if is_guest[taster] and has_regulars[circle] { continue }
-    totals[circle] += biases[taster]
-    sizes[circle] += 1.0
-  }
+  shifted
+}
 
-  List.filled_by(biases.size, taster => {
-    biases[taster] - totals[circles[taster]] / sizes[circles[taster]]
-  })
+// Returns those of a circle's members whose biases average 0.
+fn core_of(members: [Size], is_guest: [Bool], is_visitor: [Bool]) -> List<Size> {
+  has_only_guests = members.all(taster => is_guest[taster])
+  candidates = members.filter(taster => has_only_guests or not is_guest[taster])
+  rest = candidates.filter(taster => not is_visitor[taster])
+  visitors = candidates.size - rest.size
+  are_few = visitors == 1 or visitors < rest.size
+  if are_few and not rest.is_empty() { rest } else { candidates }
 }

@@ -1,6 +1,6 @@
 import ./guests
 import ./links
-import ./samples { Tastings, panel_from, panel_of, ten, without_absent }
+import ./samples { Tastings, averaging_zero, panel_from, panel_of, ten, without_absent }
 
 fn biases_of(panel: Panel) -> List<F64> {
   estimate(panel, links.find_circles(panel, ten), guests.find(panel, ten), ten)
@@ -29,6 +29,12 @@ test "a guest's bias takes up their score, and leaves the others' alone" {
   expect rounded_biases(["Ann,A,6,4", "Bo,A,7,6", "Cy,A,,2"]) == [-0.75, 0.75, -3.0]
 }
 
+test "two visitors are left out of the average by three others, but not by two" {
+  rows: List<Str> = ["Ann,A,2,2", "Bo,A,2,2", "Cy,A,6,6", "Di,A,6,6", "Ann,B,1,", "Bo,B,1,"]
+  expect rounded_biases(rows) == [-2.0, -2.0, 2.0, 2.0]
+  expect rounded_biases(rows + ["Ed,A,2,2", "Ed,B,1,"]) == [0.0, 0.0, 4.0, 4.0, 0.0]
+}
+
 test "a blank doesn't make a taster look harsh" {
   expect rounded_biases(["Ann,A,8,8", "Bo,A,8,"]) == [0.0, 0.0]
 }
@@ -46,7 +52,7 @@ test "finds the biases along a chain of 300 tasters" {
 }
 
 // These two conditions have only one solution, which is the least-squares fit.
-test "no corrected taster is above or below the others, and each circle's regulars average 0" (
+test "no corrected taster is above or below the others, and each circle's core averages 0" (
   tastings: Tastings,
 ) {
   panel = panel_from(tastings)
@@ -65,12 +71,7 @@ test "no corrected taster is above or below the others, and each circle's regula
     }
 
     members = List<Size>.filled_by(circles.size, at => at).filter(at => circles[at] == circle)
-    for other in members {
-      if not is_guest[other] or members.all(member => is_guest[member]) {
-        circle_total += biases[other]
-      }
-    }
-
+    for other in averaging_zero(members, panel, ten) { circle_total += biases[other] }
     expect above_others.abs() < 1e-8 and circle_total.abs() < 1e-8
   }
 }
@@ -99,6 +100,14 @@ test "the check refuses biases that only average 0 with a guest's" {
   is_guest = guests.find(panel, ten)
   expect is_fair([-0.75, 0.75, -3.0], panel, circles, is_guest, ten)
   expect not is_fair([0.25, 1.75, -2.0], panel, circles, is_guest, ten)
+}
+
+test "the check refuses biases that only average 0 with a visitor's" {
+  panel = panel_of(["Ann,A,5,5", "Ann,B,3,3", "Cy,A,9,9"])
+  circles = links.find_circles(panel, ten)
+  is_guest = guests.find(panel, ten)
+  expect is_fair([0.0, 4.0], panel, circles, is_guest, ten)
+  expect not is_fair([-2.0, 2.0], panel, circles, is_guest, ten)
 }
 
 // A failed check would end the program, so it has to allow for rounding on any scale.

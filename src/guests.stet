@@ -2,7 +2,10 @@
 //
 // A guest is a taster who doesn't share two scores with others who aren't guests. Their bias takes
 // up all of the one score that they may share, so once corrected it agrees, whatever it was.
-import ./panel { Panel, compares_tasters }
+//
+// A visitor is a taster who scored just one dish, leaving aside absent qualities. They can disagree
+// about that dish, but say nothing about the others.
+import ./panel { Panel, compares_tasters, is_absent }
 import ./scale { Scale }
 
 // Returns whether each taster is a guest.
@@ -36,4 +39,19 @@ pub fn find(panel: Panel, scale: Scale) -> List<Bool> {
   }
 
   is_guest
+}
+
+// Returns whether each taster is a visitor.
+pub fn find_visitors(panel: Panel, scale: Scale) -> List<Bool> {
+  var dishes_scored = List.filled(panel.tasters.size, 0)
+  for dish in panel.dishes {
+    var tasters = Set<Size>()
+    for cell in dish.cells {
+      if not is_absent(cell, scale) { tasters.extend(cell.keys()) }
+    }
+
+    for taster in tasters { dishes_scored[taster] += 1 }
+  }
+
+  dishes_scored.map(count => count == 1)
 }

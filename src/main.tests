@@ -281,21 +281,21 @@ test "the lowest score needn't be 0" with scenarios {
     == Group A ==
 
     Taster  Dishes  Shared   Bias
-    Ana          2       2  -1.58
-    Ben          2       2  -0.92
-    Cy           1       1  +2.50
+    Ana          2       2  -0.33
+    Ben          2       2  +0.33
+    Cy           1       1  +3.75
 
     Tart
-    No. 1 of 2 in its group · mean gap 0.12
+    No. 1 of 2 in its group · mean gap 0.75
     Quality  Tasters   Raw  Adjusted  Target    Gap  Disagreement
-    salt           2  2.50      3.75    4.00  -0.25          0.30
+    salt           2  2.50      2.50    4.00  -1.50          0.30  ▼ too low
     heat           2  1.00      1.00    1.00   0.00          0.00
 
     Laksa
-    No. 2 of 2 in its group · mean gap 0.33
+    No. 2 of 2 in its group · mean gap 1.25
     Quality  Tasters   Raw  Adjusted  Target    Gap  Disagreement
-    salt           3  4.67      4.67    5.00  -0.33          0.29  ▼ too low
-    heat           3  5.33      5.33    5.00  +0.33          0.47
+    salt           3  4.67      3.42    5.00  -1.58          0.29  ▼ too low
+    heat           3  5.33      4.08    5.00  -0.92          0.47  ▼ too low
 
     """
   expect_report(rows, "dish,salt,heat\nLaksa,5,5\nTart,4,1\n", expected, "--min 1 --max 9")
@@ -517,30 +517,30 @@ test "a repeat is one shared score, and leaving out one guest can make another" 
     == Group A ==
 
     Taster  Dishes  Shared   Bias
-    Ana          2       2  -0.62
-    Ben          2       2  +0.12
-    Cy           1       1  +0.50
-    Dev          1       1  -1.75
-    Eve          2       2  +3.25
-    Fay          1       1  +2.25
+    Ana          2       2  -0.38
+    Ben          2       2  +0.38
+    Cy           1       1  +0.75
+    Dev          1       1  -1.50
+    Eve          2       2  +3.50
+    Fay          1       1  +2.50
 
     Stew
-    No. 1 of 2 in its group · mean gap 0.25
+    No. 1 of 2 in its group · mean gap 0.50
     Quality  Tasters   Raw  Adjusted  Target    Gap  Disagreement
-    salt           3  4.00      4.75    5.00  -0.25          1.52
-    heat           3  4.67      3.75    4.00  -0.25          0.77
+    salt           3  4.00      4.50    5.00  -0.50          1.52
+    heat           3  4.67      3.50    4.00  -0.50          0.77
     Repeated scores were averaged for: Dev
 
     Soup
-    No. 2 of 2 in its group · mean gap 1.50
+    No. 2 of 2 in its group · mean gap 1.25
     Quality  Tasters   Raw  Adjusted  Target    Gap  Disagreement
-    salt           3  7.00      7.00    5.00  +2.00          0.98  ▲ too high
-    heat           3  5.00      5.00    4.00  +1.00          0.93  ▲ too high
+    salt           3  7.00      6.75    5.00  +1.75          0.98  ▲ too high
+    heat           3  5.00      4.75    4.00  +0.75          0.93
 
     Rice
     Not ranked: no score for 1 target quality
     Quality  Tasters   Raw  Adjusted  Target    Gap  Disagreement
-    salt           2  8.50      5.75    5.00  +0.75             -
+    salt           2  8.50      5.50    5.00  +0.50             -
     heat           0     -         -    4.00      -             -
 
     """

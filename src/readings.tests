@@ -2,7 +2,7 @@ import ./bias
 import ./guests
 import ./links
 import ./panel { Opinion }
-import ./samples { Few, Score, Tasting, Tastings, panel_from, panel_of, ten }
+import ./samples { Few, Score, Tasting, Tastings, averaging_zero, panel_from, panel_of, ten }
 
 fn readings_of(panel: Panel, scale: Scale = ten) -> List<List<Reading>> {
   circles = links.find_circles(panel, scale)
@@ -34,7 +34,8 @@ test "an average stays on the scale" {
 }
 
 test "one score above the lowest, even a repeat, means that the quality is corrected" {
-  shared: List<Str> = ["Ann,A,4,", "Bo,A,8,"]
+  // Bo scores both dishes, and so isn't a visitor.
+  shared: List<Str> = ["Ann,A,4,", "Bo,A,8,", "Bo,B,,5"]
   expect salt_of(shared + ["Ann,B,0,", "Ann,B,0,"])[1].average == 0
   expect salt_of(shared + ["Ann,B,0,", "Ann,B,0.01,", "Ann,B,0,"])[1].average == 2
 }
@@ -76,16 +77,14 @@ test "if everyone tasted everything, an average is the plain mean, with a half r
   }
 }
 
-test "a taster who turns generous lifts their circle's averages alike, unless they're its guest" (
+test "a taster who turns generous lifts their circle's averages alike, if they're in its core" (
   tastings: Tastings,
 ) {
   panel = panel_from(tastings)
   wide = Scale { low: -100, high: 100 }
   circles = links.find_circles(panel, wide)
-  is_guest = guests.find(panel, wide)
   linked = List<Size>.filled_by(circles.size, at => at).filter(at => circles[at] == circles[0])
-  regulars = linked.filter(taster => not is_guest[taster])
-  members = if regulars.is_empty() { linked } else { regulars }
+  members = averaging_zero(linked, panel, wide)
   var kinder = copy panel
   for edit dish in kinder.dishes {
     for edit cell in dish.cells {

@@ -1,4 +1,5 @@
 // Panels for tests.
+import ./guests
 import ./panel { Panel }
 import ./scale { Scale }
 
@@ -61,4 +62,18 @@ pub fn panel_from(tastings: [Tasting], low: i8 = 0) -> Panel {
   })
 
   panel_of(rows.map(row => row[..]), ten_from(low))
+}
+
+// Returns those of some linked tasters whose biases should average 0.
+pub fn averaging_zero(linked: [Size], panel: Panel, scale: Scale) -> List<Size> {
+  is_guest = guests.find(panel, scale)
+  is_visitor = guests.find_visitors(panel, scale)
+  var kept = copy linked
+  if kept.any(taster => not is_guest[taster]) { kept.retain(taster => not is_guest[taster]) }
+  visitors = kept.count(taster => is_visitor[taster])
+  if kept.size > 1 and (visitors == 1 or 2 * visitors < kept.size) {
+    kept.retain(taster => not is_visitor[taster])
+  }
+
+  kept
 }

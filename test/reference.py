@@ -132,6 +132,9 @@ def expected_spokes(scores, scale):
         biases = fit_biases(linked)
         left = by_spoke(without_guests(linked)).values()
         regulars = {taster for cell in left if len(cell) > 1 for taster in cell} or set(biases)
+        visitors = {t for t in regulars if len({key[1] for key in present if key[0] == t}) == 1}
+        if len(visitors) == 1 or len(visitors) < len(regulars - visitors):
+            regulars = regulars - visitors or regulars
         middle = sum(biases[taster] for taster in regulars) / len(regulars)
         biases = {taster: bias - middle for taster, bias in biases.items()}
         for spoke, cell in by_spoke(linked).items():
