@@ -1545,3 +1545,31 @@ test "one visitor is left out of the biases' average, but not two against two" w
     """
   expect_report(rows, "dish,salt,heat\n*,5,5\n", expected)
 }
+
+fn expect_mistake(rows: Str, aims: Str, message: Str, options: Str = "") {
+  with_tool(() => {
+    write_file("scores", rows)
+    write_file("targets", aims)
+    expect run_command("scores targets -o out.svg {options}")
+      == CommandResult { exit_code: 1, stderr: "radar: {message}\n" }
+    expect read_file("out.svg") is none
+  })
+}
+
+const fives = "dish,salt,heat\n*,5,5\n"
+const runaway = "a quote in this row runs on into later lines, and may hide a row"
+
+test "two ditto marks in a skipped column are refused" with scenarios {
+  rows = "taster,dish,salt,heat,note\nAna,Soup,5,3,fine\nBen,Soup,6,4,\"\nCy,Soup,9,8,\"\n"
+  expect_mistake(rows, fives, "scores:3: {runaway}", "--skip note")
+}
+
+test "two ditto marks for the taster are refused" with scenarios {
+  rows = "taster,dish,salt,heat\nAna,Soup,5,5\n\",Stew,3,3\n\",Pie,4,4\n"
+  expect_mistake(rows, fives, "scores:3: {runaway}")
+}
+
+test "a row that was pasted in with semicolons is refused" with scenarios {
+  rows = "round,taster,dish,salt,heat\n1,Ana,Soup,5,3\n2;Ben;Soup;9;8\n"
+  expect_mistake(rows, fives, "scores:3: this row has 1 cell, but the header has 5", "--skip round")
+}
