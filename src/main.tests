@@ -1573,3 +1573,29 @@ test "a row that was pasted in with semicolons is refused" with scenarios {
   rows = "round,taster,dish,salt,heat\n1,Ana,Soup,5,3\n2;Ben;Soup;9;8\n"
   expect_mistake(rows, fives, "scores:3: this row has 1 cell, but the header has 5", "--skip round")
 }
+
+type Column = Int where 0 <= it <= 5
+type Slip = ditto(Column) | lone_ditto(Column) | semicolons | cut_after(Column)
+type Slips = List<Slip?> where it.size <= 4
+
+test "every row of scores is counted, or the file is refused" (slips: Slips) with scenarios {
+  var file = "round,taster,dish,salt,note,note\n1,Ana,Soup,5,a,b\n", count = 1
+  for taster, slip in slips {
+    var cells: List<Text> = ["1", "t{taster}", "Soup", "5", "a", "b"]
+    if slip is some(:lone_ditto(_)) { cells = List.filled(6, "") } else { count += 1 }
+    if slip is some(:ditto(column) | :lone_ditto(column)) { cells[column] = "\"" }
+    if slip is some(:cut_after(column)) { cells.truncate(column + 1) }
+    file.add("{cells.join(if slip == :semicolons { ";" } else { "," })}\n")
+  }
+
+  with_tool(() => {
+    write_file("scores", file)
+    write_file("targets", "dish,salt\n*,5\n")
+    result = run_command("scores targets --skip round --skip note")
+    if result.stdout.lines().first_where(line => line.starts_with("salt")) is some(salt) {
+      expect result.exit_code == 0 and salt.words().get(1) == "{count}"
+    } else {
+      expect result.exit_code == 1 and slips.any(slip => slip is not none)
+    }
+  })
+}
