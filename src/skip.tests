@@ -1,3 +1,4 @@
+import csv
 import ./samples { ten }
 import ./sheet { Sheet }
 
