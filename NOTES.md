@@ -1,7 +1,8 @@
 # Notes
 
 ## Open questions
-- **Is a shortlist for each group what's wanted, when several groups have mean gaps?** The ticket asks for one list of the N smallest, and none of its cases has two groups. One list would rank dishes against each other that shared tasters don't link, which SPEC.md and rules 3, 4 and 10 forbid: a dish could make the cut just because its tasters were generous. So each of those groups gets its own N, and the section can have more than N dishes in all. Having tasters in common score the same qualities in both groups joins them, and gives one list.
+- **Should a row that looks like a comment be refused, if it might be scores?** Rule 18 wants every row of scores counted, but rule 11 allows just two exceptions. So scores are still taken for a comment if they're wholly in a skipped cell of a full row, as in `2;Ben;Soup;9;8,,,,`, or if a ditto mark ends a row that's also short or has another separator, and closes a quote from the row above.
+- **Is it right to refuse ditto marks in different skipped columns?** With `taster,dish,salt,note,note`, the rows `,,,,"` and `Cy,Soup,9,",` make a quoted cell with one separator too few to be a mistake by the ticket's words, in an empty row that's one cell too long. That would lose Cy against rule 18, so a row's extra cells count toward its quoted cell's separators.
 
 ## Rules that must always hold
 1. A missing score never counts as zero, in an average, in a ranking or in a picture, and never makes a quality absent.
@@ -14,13 +15,14 @@
 8. Adding a quality that's absent from every dish, scored by those who already scored each dish, changes no bias and no other spoke's numbers.
 9. A new taster's single score never changes a disagreement, unless its quality was absent from that dish.
 10. Two dishes are ranked together only if the same sets of linked tasters scored the qualities that they have targets for.
-11. Nothing in a skipped column changes the report or the charts.
+11. Nothing in a skipped column changes the report or the charts, except that a short row or a quote that may hide a row is refused.
 12. Swapping a trial and its control only reverses their changes and marks, and swaps Better with Worse.
 13. No change is shown between spokes whose tasters aren't linked, unless one is absent.
 14. A trial has just the numbers that it would have as a dish of its own with that target.
 15. A dish's mean gap on the shortlist is the one that the rest of the report gives it.
 16. Asking for a shortlist changes nothing else in the report, and nothing in the charts.
 17. If everyone else scored everything, one visitor changes no average of a dish that they didn't taste.
+18. Every row of scores is counted, or the file is refused.
 
 ## Other rules
 - Names of tasters, dishes and qualities match whatever their case and spacing, and are shown as they were first typed.
@@ -43,9 +45,10 @@
 - With one or two qualities, a chart has dots but no outline.
 - A target for a dish or a quality that the scores don't have is refused, and so is a second target for a dish.
 - Cells may be separated by commas, semicolons, tabs or bars, and names may hold the other three. A decimal comma is accepted, except before exactly three digits.
-- With `--skip NAME`, both files are read as if every column called NAME weren't there, whatever it holds, so a row with nothing but a comment is an empty row. NAME matches whatever its case and spacing.
+- With `--skip NAME`, both files are read as if every column called NAME weren't there, whatever it holds, so a row with all of its cells and nothing but a comment is an empty row. NAME matches whatever its case and spacing.
 - If that NAME is blank, `taster` or `dish`, or neither file has such a column, the exit code is 2, nothing is printed or saved, and the message gives `--skip` and NAME.
-- A skipped cell may hold stray quotes or bytes that aren't UTF-8, and may be left off the end of a row. A separator or a line break in it has to be quoted, as in any cell. So a cell that starts with a quote runs on to the next one, even rows later, if that ends a cell.
+- A skipped cell may hold stray quotes or bytes that aren't UTF-8. A separator or a line break in it has to be quoted, as in any cell. So a cell that starts with a quote runs on to the next one, even rows later, if that ends a cell.
+- In either file, a quoted cell may hide a row if it holds a line break, even a lone CR, and at least as many separators as there are between the header's cells. A row is short if it's below the header, and has anything in it and fewer cells than the header. Both counts include skipped columns. Either is a mistake on the line where its row starts, and is reported unless an earlier line has one.
 - A file that has no header is refused for that, even if `--skip` or `--trials` names a column that isn't there.
 - With `--trials NAME`, each dish and label is a dish of its own, called `Soup (v2)`, or `Soup` if the label is blank. `-` and `NA` are labels like any other. NAME and labels match whatever their case and spacing, and a label is shown as first typed for its dish.
 - Two trials that would share a name, whatever its case and spacing, are a mistake in the file, on the line where the second first appears.

@@ -23,6 +23,12 @@ The targets have a row for each dish. The row `*` is for dishes that have none, 
 
 **Any other column of numbers is taken for a quality.** A `round` column would get a spoke and shrink the biases, and a column of comments would get the file refused. Leave them out of both files with `--skip round --skip comments`.
 
+So that no row goes missing, two things get a file refused, even in a skipped column:
+- A row below the header with anything in it, and fewer cells than the header.
+- A quoted cell with a line break and at least as many separators as the header has, which is what two ditto marks (`"`) make.
+
+Scores that are pasted wholly into a skipped cell of a full row are still taken for a comment.
+
 ## Trials
 To find out whether a new trial beat the old recipe, give the scores a column of labels, and name it with `--trials trial`.
 
@@ -82,7 +88,7 @@ Two tasters are *linked* if they scored the same quality of the same dish and it
 - No two trials have the same name, and all the trials of a dish have the same target.
 - A quality is absent exactly when it has a score and every one, repeats included, is the lowest.
 
-These start from the cells. Cutting out the columns that `--skip` names, splitting the text into cells, skipping empty rows, telling the columns of names and labels from those of qualities, and matching targets to dishes and qualities are only tested.
+These start from the cells. Refusing short rows and quotes that may hide a row, cutting out the columns that `--skip` names, splitting the text into cells, skipping empty rows, telling the columns of names and labels from those of qualities, and matching targets to dishes and qualities are only tested.
 
 **Proved about the results**
 - A spoke's count is its number of tasters. A quality that nobody scored has no average and no mark, and if it has a target, the dish isn't ranked.

@@ -3,9 +3,48 @@
 // This works on bytes, and not through csv.Reader, since a comment may have a stray quote or may
 // not be UTF-8.
 import csv
-import ./sheet
+import ./sheet { Problem }
 
-pub data Header { separator: csv.Separator, keys: List<Text> }
+// `start` is where its line begins in the file.
+pub data Header { start: Size, separator: csv.Separator, keys: List<Text> }
+
+// Finds the first row whose shape could make scores go missing unnoticed. If the file has no
+// header, there's no telling, and it will be refused for that.
+pub fn first_mistake(file: [u8], name_columns: [Str]) -> Problem? {
+  header = try find_header(file, name_columns)
+  var at = first_line_start(file)
+  while at < file.size {
+    start = at
+    cells = next_row(file, edit at, header.separator)
+    message: Text = if may_hide_row(cells, header) {
+      "a quote in this row runs on into later lines, and may hide a row"
+    } else if start > header.start and is_short(cells, header) {
+      sheet.wrong_width(cells.size, header.keys.size)
+    } else {
+      continue
+    }
+
+    return Problem { line: 1 + file[..start].count(byte => byte == '\n'), message }
+  }
+
+  none
+}
+
+// Two ditto marks make one quoted cell of all that's between them, which is a line break and a
+// row's worth of separators. If the second is further left, some of those make the row too long
+// instead.
+fn may_hide_row(cells: [[u8]], header: Header) -> Bool {
+  surplus = max(cells.size - header.keys.size, 0)
+  cells.any(cell => {
+    cell.starts_with(`"`)
+      and cell.trim().any(byte => byte is '\n' | '\r')
+      and cell.count(byte => byte == header.separator) + surplus >= header.keys.size - 1
+  })
+}
+
+fn is_short(cells: [[u8]], header: Header) -> Bool {
+  cells.size < header.keys.size and cells.any(cell => not sheet.key_of(unquoted(cell)).is_empty())
+}
 
 // The header is the first line that has the name columns. It needn't be the first with anything in
 // it, since there may be a comment above it.
@@ -15,7 +54,9 @@ pub fn find_header(file: [u8], name_columns: [Str]) -> Header? {
     for separator in sheet.separators {
       var at = line_start
       keys = next_row(file, edit at, separator).map(cell => sheet.key_of(unquoted(cell)))
-      if name_columns.all(name => keys.has(name)) { return Header { separator, keys } }
+      if name_columns.all(name => keys.has(name)) {
+        return Header { start: line_start, separator, keys }
+      }
     }
 
     line_start += (try file[line_start..].find('\n')) + 1

@@ -4,6 +4,7 @@ import io
 import system
 import ./analysis
 import ./comparison
+import ./layout
 import ./panel
 import ./poster
 import ./report
@@ -50,11 +51,24 @@ fn load<T: Owned>(
   skipped: [Text],
   parse: fn(Str) -> T fails sheet.Problem,
 ) -> T {
+  misshapen = layout.first_mistake(contents, name_columns)
   text = skip.without_columns(contents, name_columns, skipped).into_text()
     else fail Failure.read_failed("{io.error(file.path(), :not_utf8)}")
-  parse(text) catch problem {
-    fail Failure.bad_data("{file.text()}:{problem.line}: {problem.message}")
+  parsed = parse(text) catch problem {
+    // The earlier mistake is reported, but a misshapen row may be why there seem to be no rows.
+    if misshapen is some(row) and (row.line <= problem.line or problem.message == sheet.no_rows) {
+      fail mistake_in(file, row)
+    }
+
+    fail mistake_in(file, problem)
   }
+
+  if misshapen is some(row) { fail mistake_in(file, row) }
+  parsed
+}
+
+fn mistake_in(file: cli.File, problem: sheet.Problem) -> Failure {
+  :bad_data("{file.text()}:{problem.line}: {problem.message}")
 }
 
 fn save_charts(out: cli.File, svg: Str, options: Options) {

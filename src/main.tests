@@ -1574,6 +1574,33 @@ test "a row that was pasted in with semicolons is refused" with scenarios {
   expect_mistake(rows, fives, "scores:3: this row has 1 cell, but the header has 5", "--skip round")
 }
 
+test "a row can't leave off a skipped cell, in either file" with scenarios {
+  short = "this row has 3 cells, but the header has 4"
+  expect_mistake("taster,dish,salt,note\nAna,Soup,1", fives, "scores:2: {short}", "--skip note")
+  expect_mistake(scores, "dish,salt,heat,note\n*,5,5", "targets:2: {short}", "--skip note")
+}
+
+test "ditto marks can't hide a target" with scenarios {
+  expect_mistake(scores, "dish,salt,note\n*,5,\"\nSoup,3,\"", "targets:2: {runaway}", "--skip note")
+}
+
+test "skipped columns count among the header's separators" with scenarios {
+  rows = "taster,dish,salt,note\nAna,\"Pea, ham,\nmint\",5,\n"
+  expected = "Dish            Mean gap\nPea, ham, mint      0.00\n"
+  expect_shortlist(rows, "dish,salt\n*,5\n", "1", expected, "--skip note")
+}
+
+test "the first wrong row is the one that's reported, even if it's the only row" with scenarios {
+  short = "this row has 1 cell, but the header has 4"
+  (rows, message) = each(
+    ("1;Ana;Soup;5", short),
+    ("1;Ana;Soup;5\n2,Ben,Soup,11", short),
+    ("1,Ana,Soup,11\n2;Ben;Soup;5", "salt is 11, which is off the scale of 0 to 10"),
+  )
+
+  expect_mistake("round,taster,dish,salt\n{rows}", fives, "scores:2: {message}", "--skip round")
+}
+
 type Column = Int where 0 <= it <= 5
 type Slip = ditto(Column) | lone_ditto(Column) | semicolons | cut_after(Column)
 type Slips = List<Slip?> where it.size <= 4

@@ -5,6 +5,12 @@ import ./scale { Points, Scale }
 
 pub data Problem { line: Int, message: Text }
 
+pub const no_rows = "there are no rows below the header"
+
+pub fn wrong_width(row_size: Size, header_size: Size) -> Text {
+  "this row has {row_size.with_noun("cell", "cells")}, but the header has {header_size}"
+}
+
 // `names` follows the name columns that were asked for, and `scores` follows the sheet's qualities.
 // `label` is blank unless a column of labels was asked for.
 pub data Row { line: Int, names: List<Text>, label: Text = "", scores: List<Points?> }
@@ -89,9 +95,7 @@ pub fn read(text: Str, name_columns: [Str], scale: Scale, label_column: Text? = 
     rows.push(read_row(cells, header, columns, scale, reader.line))
   }
 
-  if rows.is_empty() {
-    fail Problem { line: header_line, message: "there are no rows below the header" }
-  }
+  if rows.is_empty() { fail Problem { line: header_line, message: no_rows } }
 
   Sheet { header_line, qualities, rows }
 }
@@ -171,8 +175,7 @@ fn read_row(cells: [Text], header: [Text], columns: Columns, scale: Scale, line:
   }
 
   if cells.size != header.size {
-    found = cells.size.with_noun("cell", "cells")
-    fail Problem { line, message: "this row has {found}, but the header has {header.size}" }
+    fail Problem { line, message: wrong_width(cells.size, header.size) }
   }
 
   if columns.unnamed.first_where(column => not cells[column].is_empty()) is some(column) {

@@ -21,7 +21,7 @@ test "every column of that name goes, whatever its case, spacing and quotes" {
 }
 
 test "a row with nothing but a comment is empty, even above the header" {
-  expect outcome("Monday\nnote|dish|salt\nlunch||\n|Soup|1\ntea") == "4 Soup [1.00]"
+  expect outcome("Monday\nnote|dish|salt\nlunch||\n|Soup|1\ntea||") == "4 Soup [1.00]"
 }
 
 test "a comment may have stray quotes, or not be UTF-8" {
@@ -31,8 +31,7 @@ test "a comment may have stray quotes, or not be UTF-8" {
     == "2 Soup [1.00]; 3 Pea, ham [2.00]"
 }
 
-test "a row may leave off a skipped cell at its end, but no other" {
-  expect outcome("dish,salt,note\nSoup,1") == "2 Soup [1.00]"
+test "a row that lacks a cell is still short without its skipped ones" {
   expect outcome("dish,note,salt\nSoup,1") == "2: this row has 1 cell, but the header has 2"
 }
 
