@@ -1626,3 +1626,120 @@ test "every row of scores is counted, or the file is refused" (slips: Slips) wit
     }
   })
 }
+
+test "zeros for an absent quality neither join dishes nor part them" with scenarios {
+  rows = """
+    taster,dish,salt,acid,heat
+    Ana,Soup,5,,0
+    Ben,Soup,,,0
+    Ana,Stew,,,0
+    Ben,Stew,,7,0
+    Ana,Tart,9,,0
+    Cy,Tart,,,0
+    """
+  expected = """
+    Scale: 0 to 10
+    Spokes: salt, acid, heat
+    Shared tasters don't link these groups well enough to compare them.
+
+    == Group A ==
+
+    Taster  Dishes  Shared     Bias
+    Ana          2       0  unknown
+    Ben          1       0  unknown
+    Cy           1       0  unknown
+
+    Soup
+    No. 1 of 2 in its group · mean gap 0.00
+    Quality  Tasters   Raw  Adjusted  Target   Gap  Disagreement
+    salt           1  5.00      5.00    5.00  0.00             -
+    acid           0     -         -       -     -             -
+    heat           2  0.00      0.00    0.00  0.00          0.00
+
+    Tart
+    No. 2 of 2 in its group · mean gap 2.00
+    Quality  Tasters   Raw  Adjusted  Target    Gap  Disagreement
+    salt           1  9.00      9.00    5.00  +4.00             -
+    acid           0     -         -       -      -             -
+    heat           2  0.00      0.00    0.00   0.00          0.00
+
+    == Group B ==
+
+    Taster  Dishes  Shared     Bias
+    Ana          1       0  unknown
+    Ben          1       0  unknown
+
+    Stew
+    Not ranked: no rival in its group · mean gap 1.00
+    Quality  Tasters   Raw  Adjusted  Target    Gap  Disagreement
+    salt           0     -         -       -      -             -
+    acid           1  7.00      7.00    5.00  +2.00             -
+    heat           2  0.00      0.00    0.00   0.00          0.00
+
+    == Shortlist ==
+
+    Shared tasters don't link these groups well enough to compare them.
+
+    Group A
+    Dish  Mean gap
+    Soup      0.00
+
+    Group B
+    Dish  Mean gap
+    Stew      1.00
+
+    """
+  expect_report(rows, "dish,salt,acid,heat\n*,5,,0\nStew,,5,0\n", expected, "--shortlist 1")
+}
+
+test "a dish is listed apart if an unlinked taster has more say in it" with scenarios {
+  rows = """
+    taster,dish,salt,acid,heat
+    Ana,Soup,5,5,
+    Ben,Soup,,,8
+    Ana,Stew,5,,
+    Ben,Stew,,,8
+    Ana,Pie,7,6,
+    Ben,Pie,,,8
+    """
+  expected = """
+    Scale: 0 to 10
+    Spokes: salt, acid, heat
+    Shared tasters don't link these groups well enough to compare them.
+
+    == Group A ==
+
+    Taster  Dishes  Shared     Bias
+    Ana          2       0  unknown
+    Ben          2       0  unknown
+
+    Soup
+    No. 1 of 2 in its group · mean gap 1.00
+    Quality  Tasters   Raw  Adjusted  Target    Gap  Disagreement
+    salt           1  5.00      5.00    5.00   0.00             -
+    acid           1  5.00      5.00    5.00   0.00             -
+    heat           1  8.00      8.00    5.00  +3.00             -
+
+    Pie
+    No. 2 of 2 in its group · mean gap 2.00
+    Quality  Tasters   Raw  Adjusted  Target    Gap  Disagreement
+    salt           1  7.00      7.00    5.00  +2.00             -
+    acid           1  6.00      6.00    5.00  +1.00             -
+    heat           1  8.00      8.00    5.00  +3.00             -
+
+    == Group B ==
+
+    Taster  Dishes  Shared     Bias
+    Ana          1       0  unknown
+    Ben          1       0  unknown
+
+    Stew
+    Not ranked: no rival in its group · mean gap 1.50
+    Quality  Tasters   Raw  Adjusted  Target    Gap  Disagreement
+    salt           1  5.00      5.00    5.00   0.00             -
+    acid           0     -         -       -      -             -
+    heat           1  8.00      8.00    5.00  +3.00             -
+
+    """
+  expect_report(rows, "dish,salt,acid,heat\n*,5,5,5\nStew,5,,5\n", expected)
+}
