@@ -252,3 +252,42 @@ test "a dish joins the first group with the same circles for what counts, and fo
     expect group == (open_groups.min() else dish)
   }
 }
+
+// One of three tasters scores a spoke alone, or else they all find it absent, so none are linked.
+type Source = Int where 0 <= it <= 3
+data Plan { source: Source, has_target: Bool }
+
+// A taster's say in a dish is their share of its spokes that have a target and aren't absent.
+test "unlinked tasters never decide a ranking by having more say in one dish" (
+  usual: [Plan; 4],
+  exceptions: [(Source, Plan); 4],
+) {
+  var scores = "taster,dish,a,b,c,d\n", aims = "dish,a,b,c,d\n", says = List<List<Int>>()
+  for dish, (changed, exception) in exceptions {
+    var plans = usual
+    plans[changed] = exception
+    for taster in 0..3 {
+      cells = plans.map(plan => {
+        if plan.source == taster { "{6 + taster}" } else if plan.source == 3 { "0" } else { "" }
+      })
+
+      scores.add("{taster},{dish},{cells.join(",")}\n")
+    }
+
+    aims.add("{dish},{plans.map(plan => if plan.has_target { "5" } else { "" }).join(",")}\n")
+    says.push(
+      [0, 1, 2].map(taster => plans.count(plan => plan.has_target and plan.source == taster))
+    )
+  }
+
+  tasted = panel.read(scores, ten)
+  analysis = analyze(tasted, targets.read(aims, tasted, ten), ten)
+  for group in analysis.groups() {
+    rivals = group.filter(dish => analysis.profiles[dish].rank is not none).map(dish => says[dish])
+    for own in rivals {
+      for other in rivals {
+        expect own.map(say => say * other.sum()) == other.map(say => say * own.sum())
+      }
+    }
+  }
+}
