@@ -14,7 +14,7 @@
 7. A quality that all of its tasters found absent is never shown above the lowest score, or marked too high.
 8. Adding a quality that's absent from every dish, scored by those who already scored each dish, changes no bias and no other spoke's numbers.
 9. A new taster's single score never changes a disagreement, unless its quality was absent from that dish.
-10. Two dishes are ranked together only if the same sets of linked tasters scored the qualities that they have targets for.
+10. Two dishes are ranked together only if the same sets of linked tasters gave their scores that count. Unlinked tasters never decide a ranking by having more say in one dish than in its rival.
 11. Nothing in a skipped column changes the report or the charts, except that a short row or a quote that may hide a row is refused.
 12. Swapping a trial and its control only reverses their changes and marks, and swaps Better with Worse.
 13. No change is shown between spokes whose tasters aren't linked, unless one is absent.
@@ -35,9 +35,8 @@
 - Biases average 0 among the linked tasters who aren't guests, or among all of them if all are guests. The visitors among those are left out too, if there's just one or they're fewer than the rest. A taster who shared nothing isn't corrected.
 - An adjusted average that would leave the scale is held at its end.
 - Tasters are only linked by scoring the same quality of the same dish, where it isn't absent. Links come from all scores.
-- When dishes are grouped, a dish counts only its scores for the qualities that it has a target for. If it has no such scores, it counts all of them. A group still lists everyone who scored its dishes.
-- Dishes are in one group only if the same sets of linked tasters gave their scores that count, which can split a chain that runs through different qualities or absent ones.
-- Within a group, each quality was scored by one set of linked tasters, wherever it counts and isn't absent. So dishes stay apart if unlinked tasters swapped qualities that count, also where they meet only on absent scores. A dish that fits several groups joins the first.
+- When dishes are grouped, a dish counts only its scores for the qualities that it has a target for. If it has no such scores, it counts all of them. Its absent qualities are then dropped, unless that leaves it none. A quality that nobody scored never counts. A group still lists everyone who scored its dishes.
+- Two scored dishes share a group exactly when one set of linked tasters gave all the scores that count in both, or when the same qualities count in both, and each was scored by the same sets of linked tasters in both.
 - Groups are in the order of the file. A dish with no scores at all is a group by itself.
 - A dish isn't ranked if it has no target, if nobody scored one of its target's qualities, or if no other dish in its group can be ranked.
 - A spoke with one taster has an unknown disagreement, and is never marked. Unless its quality is absent, the same goes for one with fewer than two tasters who aren't guests, and for one whose quality's shared scores were all used up by estimating the biases.

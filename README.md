@@ -73,7 +73,8 @@ The exit code is 1 for a mistake in a file, which is reported with its line, 2 f
 - The pale bar is the panel's disagreement, on each side of the average. A target beyond it is marked ▲ if the dish has too much, or ▼ if it has too little. A hollow dot has too few scores to tell.
 - A guest who shares just one score with the others counts in `n` and the average, but not in the disagreement, since their bias would explain whatever they said. The biases average 0 without the guests, unless there's nobody else, so a guest doesn't move everyone's averages.
 - A *visitor*, who scored just one dish or trial apart from absent qualities, is left out of the biases' average too, and counts for everything else. Several are left out only if they're fewer than the rest of those in that average. **Someone who tastes two dishes can still move every average.**
-- Dishes are ranked by their mean gap from target, but only within a group that shared tasters link. A dish is grouped by who scored the qualities that it has a target for, so its other spokes may not be comparable with its rivals'.
+- Dishes are ranked by their mean gap from target, but only within a group. Two dishes share a group if one set of linked tasters gave all the scores that count in both, or if the same qualities count in both and each went to the same sets of linked tasters.
+- A dish's scores that *count* are those for the qualities that it has a target for, or all of them if there are no such scores. Its absent qualities are then dropped, unless that leaves it none. Its other spokes may not be comparable with its rivals'.
 
 [NOTES.md](NOTES.md) has the finer rules.
 
@@ -96,12 +97,12 @@ These start from the cells. Refusing short rows and quotes that may hide a row, 
 - A spoke is marked exactly when its disagreement is known, and its average differs from its target by more than that.
 - A mean gap is the mean distance from the target, to the nearest hundredth. A dish's place depends only on the mean gaps in its own group, and is better than that of any rival with a larger gap.
 - A group never has two scored dishes with no chain of shared tasters between them.
-- Two dishes are ranked together only if the same sets of linked tasters scored the qualities that they have targets for.
+- Tasters who aren't linked to the rest have the same say in any two dishes of a group. They gave none of the scores that count in either, or all of them in both, or else the same qualities count in both and they scored the same ones.
 - If two dishes in a group both have a target for a quality, and it's absent from neither, all who scored it in them are linked. For a dish with no score for any quality with a target, that goes for all of its qualities.
 - The report and the charts work from a list that has every dish once, in its own group, by place and with the unranked last. Groups are in the order of the file.
 - Every dish has the same spokes in the same order, as many as there are qualities.
 
-**That doesn't prove that a ranking is fair.** Finding a quality absent counts as scoring the dish. So two dishes can be ranked together though their gaps come from tasters who aren't linked, and then who tasted which can decide the winner and the shortlist. [REVIEWS.md](REVIEWS.md) has a case.
+**That doesn't prove that a ranking is fair.** A link may be one shared score, and how harsh a set of linked tasters is as a whole still moves the gaps from target.
 
 These are only tested:
 - The size of a disagreement and whether it's known, unless its quality is absent. The marks, and the trials' margins and verdicts, all rest on it.

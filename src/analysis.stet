@@ -1,7 +1,7 @@
 // Puts the steps together, from a panel's scores to all that's printed and drawn.
 import ./bias
 import ./guests
-import ./links { are_judged_alike, is_unlinked, keeps_apart, was_judged_by_any, was_scored_by_any }
+import ./links { are_judged_alike, has_equal_say, is_unlinked, keeps_apart, was_scored_by_any }
 import ./panel { Dish, Panel, is_absent }
 import ./ranking { Entry, Rank }
 import ./readings { Calibration, Reading, is_corrected, is_reading_of }
@@ -13,10 +13,6 @@ import ./targets { Target }
 
 // One dish's results. `spokes` is in the order of the chart.
 pub data Profile { spokes: List<Spoke>, entry: Entry, rank: Rank? }
-
-spec fn Profile.is_rival_of(self, other: Profile) -> Bool {
-  @entry.group == other.entry.group and @rank is not none and other.rank is not none
-}
 
 // `order` has each spoke's quality. `biases` follows the panel's tasters, with none for one who
 // shared nothing, and `profiles` follows its dishes.
@@ -95,14 +91,14 @@ pub fn analyze(panel: Panel, targets: [Target], scale: Scale) -> Analysis {
     }
   }
 
-  // Rivals had the same sets of linked tasters for the qualities that they have targets for.
+  // Tasters who aren't linked to the rest never have more say in one dish of a group than in
+  // another.
   claim every team: Set<Size> {
     if is_unlinked(panel.dishes, team, scale) {
       every a, first in result.profiles {
         every b, second in result.profiles {
-          if first.is_rival_of(second) {
-            was_judged_by_any(panel.dishes[a], targets[a], team)
-              == was_judged_by_any(panel.dishes[b], targets[b], team)
+          if first.entry.group == second.entry.group {
+            has_equal_say(team, panel.dishes[a], targets[a], panel.dishes[b], targets[b], scale)
           }
         }
       }

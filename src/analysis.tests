@@ -205,7 +205,7 @@ test "two dishes that got the same scores from the same eight tasters share a pl
   expect profiles.map(profile => profile.rank?.place) == [some(1), some(1)]
 }
 
-test "a dish joins the first group with the same circles for what counts, and for each quality" (
+test "dishes share a group just if one circle gave all that counts, or the same gave each quality" (
   tastings: Tastings,
   mild: List<Few>,
   aims: Aims,
@@ -230,26 +230,25 @@ test "a dish joins the first group with the same circles for what counts, and fo
   })
 
   judges = panel.dishes.map(dish => {
-    scored =
-      counted.filter(row => "{row.dish}" == dish.name and (row.salt else row.heat) is not none)
-    Set.of(scored.map(row => circles[panel.tasters.find("{row.taster}") else panic("it was read")]))
+    by_quality = [without_absent(counted), counted].map(kept => [0, 1].map(quality => {
+      scored = kept.filter(row => "{row.dish}" == dish.name and row.scores()[quality] is not none)
+      Set.of(
+        scored.map(row => circles[panel.tasters.find("{row.taster}") else panic("it was read")])
+      )
+    }))
+
+    // Absent scores only count if there are no others.
+    if by_quality[0].any(own => not own.is_empty()) { by_quality[0] } else { by_quality[1] }
   })
 
-  // Absent scores count toward the circles of a dish, but not toward those of a quality.
-  present = panel_from(without_absent(counted)).dishes
   profiles = analyze(panel, targets_from(aims, panel), ten).profiles
-  groups = profiles.map(profile => profile.entry.group)
-  for dish, group in groups {
-    earlier = List<Size>.filled_by(dish, at => at)
-    strangers = earlier.filter(other => {
-      judges[dish].is_empty() or judges[dish] != judges[other] or [0, 1].any(quality => {
-        tasters = present[dish].cells[quality].keys() + present[other].cells[quality].keys()
-        Set.of(tasters.map(taster => circles[taster])).size > 1
-      })
-    })
-
-    open_groups = groups[..dish].filter(id => strangers.all(other => groups[other] != id))
-    expect group == (open_groups.min() else dish)
+  for a, first in judges {
+    for b, second in judges {
+      both = Set.of((first + second).flat_map(own => own.keys()))
+      are_scored = [first, second].all(dish => dish.any(own => not own.is_empty()))
+      expect (profiles[a].entry.group == profiles[b].entry.group)
+        == (a == b or (are_scored and (both.size == 1 or first == second)))
+    }
   }
 }
 

@@ -2,10 +2,11 @@
 //
 // Two tasters can be compared if they scored the same quality of the same dish and it isn't absent,
 // or if a chain of such pairs joins them. Tasters who are joined form a circle. Nothing says
-// whether one circle is harsher than another, so dishes are only comparable if they were scored by
-// the same circles, and no quality went to one circle for one dish and to another for the other.
-// That goes by the scores that count, which are those that a dish would be ranked on.
-import ./panel { Cell, Dish, Panel, compares_tasters, is_absent }
+// whether one circle is harsher than another, so dishes are only comparable if one circle scored
+// them both, or if each quality went to the same circles in both. That goes by the scores that
+// count, which are those that a dish would be ranked on, and that a harsh taster could have
+// lowered.
+import ./panel { Cell, Dish, Panel, compares_tasters, has_least_totals, is_absent }
 import ./scale { Scale }
 import ./targets { Target }
 
@@ -31,32 +32,74 @@ pub spec fn was_scored_by_any(dish: Dish, team: Set<Size>) -> Bool {
 
 pub spec fn has_level(target: Target, quality: Int) -> Bool { target.get(quality) is some(some(_)) }
 
-// Whether anyone in `team` scored a quality that the dish has a target for.
-pub spec fn was_judged_by_any(dish: Dish, target: Target, team: Set<Size>) -> Bool {
-  any quality, cell in dish.cells {
-    has_level(target, quality) and any taster, _ in cell { team.has(taster) }
-  }
+// Whether the quality has scores and a target. If none has both, scores are enough.
+pub spec fn is_judged_on(dish: Dish, target: Target, quality: Int) -> Bool {
+  dish.cells.get(quality) is some(own)
+    and not own.is_empty()
+    and (has_level(target, quality)
+      or every other, cell in dish.cells { cell.is_empty() or not has_level(target, other) })
 }
 
-// Whether this quality's scores count when the dish is grouped. They do if it has a target, or if
-// no quality has both a target and a score.
-pub spec fn counts(dish: Dish, target: Target, quality: Int) -> Bool {
-  has_level(target, quality)
-    or every other, cell in dish.cells { cell.is_empty() or not has_level(target, other) }
+// Whether this quality's scores count when the dish is grouped. Of those that it's judged on, the
+// absent ones only count if there are no others.
+pub spec fn counts(dish: Dish, target: Target, quality: Int, scale: Scale) -> Bool {
+  is_judged_on(dish, target, quality)
+    and (not has_least_totals(dish.cells[quality], scale) or every other, cell in dish.cells {
+      has_least_totals(cell, scale) or not is_judged_on(dish, target, other)
+    })
+}
+
+// Whether the quality counts, and someone in `team` scored it.
+pub spec fn has_say(
+  team: Set<Size>,
+  dish: Dish,
+  target: Target,
+  quality: Int,
+  scale: Scale,
+) -> Bool {
+  counts(dish, target, quality, scale) and any taster, _ in dish.cells[quality] { team.has(taster) }
 }
 
 // Whether anyone in `team` gave the dish a score that counts.
-pub spec fn was_counted_for_any(dish: Dish, target: Target, team: Set<Size>) -> Bool {
-  any quality, cell in dish.cells {
-    counts(dish, target, quality) and any taster, _ in cell { team.has(taster) }
+pub spec fn was_counted_for_any(dish: Dish, target: Target, team: Set<Size>, scale: Scale) -> Bool {
+  any quality in 0..dish.cells.size { has_say(team, dish, target, quality, scale) }
+}
+
+// Whether nobody outside `team` gave the dish a score that counts.
+pub spec fn has_whole_say(team: Set<Size>, dish: Dish, target: Target, scale: Scale) -> Bool {
+  every quality, cell in dish.cells {
+    if counts(dish, target, quality, scale) {
+      every taster, _ in cell { team.has(taster) }
+    }
   }
+}
+
+// Whether the team has no say in either dish, or the whole say in both, or else a say in the same
+// qualities, out of the same ones that count.
+pub spec fn has_equal_say(
+  team: Set<Size>,
+  a: Dish,
+  a_target: Target,
+  b: Dish,
+  b_target: Target,
+  scale: Scale,
+) -> Bool {
+  has_some = was_counted_for_any(a, a_target, team, scale)
+  has_some == was_counted_for_any(b, b_target, team, scale)
+    and (not has_some
+      or (has_whole_say(team, a, a_target, scale) and has_whole_say(team, b, b_target, scale))
+      or every quality: Size {
+        counts(a, a_target, quality, scale) == counts(b, b_target, quality, scale)
+          and has_say(team, a, a_target, quality, scale)
+            == has_say(team, b, b_target, quality, scale)
+      })
 }
 
 // Whether nobody in `team` shares a score with anyone outside it, except for an absent quality.
 // Then nothing shows whether the team is harsher than the rest.
 pub spec fn is_unlinked(dishes: [Dish], team: Set<Size>, scale: Scale) -> Bool {
   every dish in dishes {
-    every cell in dish.cells { is_absent(cell, scale) or is_on_one_side(cell, team) }
+    every cell in dish.cells { has_least_totals(cell, scale) or is_on_one_side(cell, team) }
   }
 }
 
@@ -71,10 +114,10 @@ pub spec fn are_judged_alike(
   scale: Scale,
 ) -> Bool {
   every quality in 0..min(a.cells.size, b.cells.size) {
-    if counts(a, a_target, quality)
-        and counts(b, b_target, quality)
-        and not is_absent(a.cells[quality], scale)
-        and not is_absent(b.cells[quality], scale) {
+    if is_judged_on(a, a_target, quality)
+        and is_judged_on(b, b_target, quality)
+        and not has_least_totals(a.cells[quality], scale)
+        and not has_least_totals(b.cells[quality], scale) {
       every first, _ in a.cells[quality] {
         every second, _ in b.cells[quality] { team.has(first) == team.has(second) }
       }
@@ -139,35 +182,6 @@ fn join_tasters(edit circles: List<Size>, cell: Cell) {
   }
 }
 
-// Returns the dish with just the scores that count.
-fn counted_part(dish: Dish, target: Target) -> Dish {
-  claim result.cells.size == dish.cells.size
-  claim every quality, cell in result.cells {
-    if counts(dish, target, quality) {
-      identical(cell, dish.cells[quality])
-    } else {
-      cell.is_empty()
-    }
-  }
-
-  aimed = List<Cell>.filled_by(dish.cells.size, quality => {
-    if target[quality] is none { Map() } else { dish.cells[quality] }
-  })
-
-  if aimed.all(cell => cell.is_empty()) { dish } else { Dish { name: dish.name, cells: aimed } }
-}
-
-// Returns the circles whose tasters scored the dish, even if only for a quality that's absent.
-fn circles_of(dish: Dish, circles: [Size]) -> Set<Size> {
-  claim every team: Set<Size> {
-    if respects(circles, team) {
-      was_scored_by_any(dish, team) == any circle in result { team.has(circle) }
-    }
-  }
-
-  Set.of(dish.cells.flat_map(cell => cell.keys()).map(taster => circles[taster]))
-}
-
 // Returns the circle whose biases correct the cell, or none if it's empty or its quality is absent.
 fn correcting_circle(cell: Cell, circles: [Size], scale: Scale) -> Size? {
   if cell.is_empty() or is_absent(cell, scale) { none } else { circles[cell.keys()[0]] }
@@ -197,76 +211,73 @@ pub fn are_corrected_apart(a: Cell, b: Cell, circles: [Size], scale: Scale) -> B
     and first != second
 }
 
-// Who gave the scores that count, for a dish or for all the dishes of a group. `by_quality` has
-// each quality's correcting circle.
-data Judges { circles: Set<Size>, by_quality: List<Size?> }
+// Returns whether each quality's scores count.
+fn find_counted(dish: Dish, target: Target, scale: Scale) -> List<Bool> {
+  claim result.size == dish.cells.size
+  claim every quality, is_counted in result { is_counted == counts(dish, target, quality, scale) }
 
-spec fn Judges.reach(self, team: Set<Size>) -> Bool {
-  any circle in @circles { team.has(circle) }
+  size = dish.cells.size
+  scored = dish.cells.map(cell => not cell.is_empty())
+  aimed = List.filled_by(size, quality => scored[quality] and target[quality] is not none)
+  judged = if aimed.has(true) { aimed } else { scored }
+  present =
+    List.filled_by(size, quality => judged[quality] and not is_absent(dish.cells[quality], scale))
+  if present.has(true) { present } else { judged }
 }
 
-// Whether each quality that counts and was corrected was corrected by the circle given here.
-spec fn Judges.covers(self, dish: Dish, target: Target, circles: [Size], scale: Scale) -> Bool {
-  every quality, cell in dish.cells {
-    if counts(dish, target, quality) and not cell.is_empty() and not is_absent(cell, scale) {
-      @by_quality.get(quality) is some(some(circle)) and circles.get(cell.keys()[0]) == circle
+// Who gave a dish's scores that count. Two dishes can be compared just when these are equal.
+type Judges = one_circle(Size) | by_quality(List<List<Size>>)
+
+spec fn Judges.are_of(self, dish: Dish, target: Target, circles: [Size], scale: Scale) -> Bool {
+  match self {
+    :one_circle(circle) => (any quality in 0..dish.cells.size {
+      counts(dish, target, quality, scale)
+    })
+      and every quality, cell in dish.cells {
+        if counts(dish, target, quality, scale) {
+          every taster, _ in cell { circles.get(taster) == circle }
+        }
+      }
+    :by_quality(lists) => lists.size == dish.cells.size and every quality, cell in dish.cells {
+      if counts(dish, target, quality, scale) {
+        are_circles_of(lists[quality], cell, circles)
+      } else {
+        lists[quality].is_empty()
+      }
     }
   }
 }
 
-spec fn Judges.agrees_with(self, other: Judges) -> Bool {
-  other.by_quality.size == @by_quality.size and every quality, circle in @by_quality {
-    circle is none or other.by_quality[quality] is none or circle == other.by_quality[quality]
-  }
-}
-
-fn Judges.of(dish: Dish, target: Target, circles: [Size], scale: Scale) -> Judges {
-  claim result.covers(dish, target, circles, scale)
-  claim every team: Set<Size> {
-    if respects(circles, team) {
-      result.reach(team) == was_counted_for_any(dish, target, team)
+spec fn are_circles_of(listed: [Size], cell: Cell, circles: [Size]) -> Bool {
+  (every taster, _ in cell { circles.get(taster) is some(circle) and listed.has(circle) })
+    and every circle in listed {
+      any taster, _ in cell { circles.get(taster) == circle }
     }
-  }
-
-  counted = counted_part(dish, target)
-  Judges {
-    circles: circles_of(counted, circles),
-    by_quality: counted.cells.map(cell => correcting_circle(cell, circles, scale)),
-  }
 }
 
-fn Judges.is_comparable_to(self, other: Judges) -> Bool {
-  require other.by_quality.size == @by_quality.size
-  claim if result { @agrees_with(other) }
-  claim if result {
-    every team: Set<Size> { @reach(team) == other.reach(team) }
-  }
+// Returns none for a dish with no scores.
+fn judges_of(dish: Dish, target: Target, circles: [Size], scale: Scale) -> Judges? {
+  claim if result is some(judges) { judges.are_of(dish, target, circles, scale) }
 
-  if @circles.is_empty() or @circles != other.circles { return false }
-  for quality, circle in @by_quality {
-    if circle is some(own) and other.by_quality[quality] is some(theirs) and own != theirs {
-      return false
-    }
-  }
-
-  true
-}
-
-fn Judges.include(edit self, other: Judges) {
-  claim identical(@circles, old @circles)
-  claim every quality, circle in old @by_quality {
-    @by_quality.get(quality) == some(circle else other.by_quality[quality])
-  }
-
-  @by_quality = List.filled_by(@by_quality.size, quality => {
-    @by_quality[quality] else other.by_quality[quality]
+  is_counted = find_counted(dish, target, scale)
+  by_quality = List<List<Size>>.filled_by(dish.cells.size, quality => {
+    if is_counted[quality] { circles_of(dish.cells[quality], circles) } else { [] }
   })
+
+  all = by_quality.flat_map(own => own)
+  first = try all.first()
+  if all.all(circle => circle == first) { :one_circle(first) } else { :by_quality(by_quality) }
 }
 
-data Group { first_dish: Size, judges: Judges }
+// Returns the circles of the cell's tasters, in order. Only an absent quality can have several.
+fn circles_of(cell: Cell, circles: [Size]) -> List<Size> {
+  claim are_circles_of(result, cell, circles)
 
-// Returns each dish's group, which is known by its first dish. A dish joins the first group with
-// all of whose dishes it can be compared. One that has no scores at all is in a group of its own.
+  Set.of(cell.keys().map(taster => circles[taster])).keys().sorted()
+}
+
+// Returns each dish's group, which is known by its first dish. One that has no scores at all is in
+// a group of its own.
 pub fn find_groups(panel: Panel, targets: [Target], scale: Scale) -> List<Size> {
   require targets.size == panel.dishes.size
   claim result.size == panel.dishes.size
@@ -294,103 +305,98 @@ pub fn find_groups(panel: Panel, targets: [Target], scale: Scale) -> List<Size> 
 
   claim every team: Set<Size> {
     if is_unlinked(panel.dishes, team, scale) {
-      every dish, first in result {
-        was_counted_for_any(panel.dishes[dish], targets[dish], team)
-          == was_counted_for_any(panel.dishes[first], targets[first], team)
-      }
-    }
-  }
-
-  circles = find_circles(panel, scale)
-  var groups = List<Group>(), firsts = List<Size>()
-  for at, dish in panel.dishes {
-    invariant firsts.size == at
-    invariant every group in groups { group.first_dish < at }
-    invariant every done, first in firsts { first <= done }
-    invariant every team: Set<Size> {
-      if is_unlinked(panel.dishes, team, scale) {
-        every group in groups {
-          was_counted_for_any(panel.dishes[group.first_dish], targets[group.first_dish], team)
-            == group.judges.reach(team)
-        }
-      }
-    }
-
-    invariant every team: Set<Size> {
-      if is_unlinked(panel.dishes, team, scale) {
-        every done, first in firsts {
-          was_counted_for_any(panel.dishes[done], targets[done], team)
-            == was_counted_for_any(panel.dishes[first], targets[first], team)
-        }
-      }
-    }
-
-    invariant every a, first in groups {
-      every b, second in groups { a == b or first.first_dish != second.first_dish }
-    }
-
-    invariant every first in firsts {
-      any group in groups { group.first_dish == first }
-    }
-
-    invariant every group in groups {
-      every done, first in firsts {
-        if first == group.first_dish {
-          group.judges.covers(panel.dishes[done], targets[done], circles, scale)
-        }
-      }
-    }
-
-    judges = Judges.of(dish, targets[at], circles, scale)
-    if groups.find_where(group => group.judges.is_comparable_to(judges)) is some(found) {
-      groups[found].judges.include(judges)
-      firsts.push(groups[found].first_dish)
-    } else {
-      groups.push(Group { first_dish: at, judges })
-      firsts.push(at)
-    }
-  }
-
-  // A cell's tasters are all on the same side as the circle that corrects it.
-  prove every team: Set<Size> {
-    if is_unlinked(panel.dishes, team, scale) {
-      every dish in panel.dishes {
-        every cell in dish.cells {
-          if not is_absent(cell, scale) {
-            every taster, _ in cell {
-              if circles.get(cell.keys()[0]) is some(circle) {
-                team.has(taster) == team.has(circle)
-              }
-            }
+      every a, first in result {
+        every b, second in result {
+          if first == second {
+            has_equal_say(team, panel.dishes[a], targets[a], panel.dishes[b], targets[b], scale)
           }
         }
       }
     }
   }
 
-  // Two dishes of a group were corrected by the same circles, which are the group's.
-  prove every a, first in firsts {
-    every b, second in firsts {
-      if first == second {
-        any group in groups {
-          group.judges.covers(panel.dishes[a], targets[a], circles, scale)
-            and group.judges.covers(panel.dishes[b], targets[b], circles, scale)
+  circles = find_circles(panel, scale)
+  judges = List.filled_by(
+    panel.dishes.size,
+    at => judges_of(panel.dishes[at], targets[at], circles, scale),
+  )
+
+  prove every a, first in panel.dishes {
+    every b, second in panel.dishes {
+      if judges[a] is some(own) and judges[b] == own {
+        every team: Set<Size> {
+          if respects(circles, team) {
+            has_equal_say(team, first, targets[a], second, targets[b], scale)
+          }
+        }
+      }
+    }
+  } by {
+    if judges[a] is some(own) {
+      same_judges_have_equal_say(own, first, targets[a], second, targets[b], circles, scale)
+    }
+  }
+
+  proof equal_say_judges_alike(panel.dishes, targets, scale)
+  proof some_score_counts(panel.dishes, targets, scale)
+  first_with_same(judges)
+}
+
+// Returns the first dish that has the same judges as each, or else the dish itself.
+fn first_with_same(judges: [Judges?]) -> List<Size> {
+  claim result.size == judges.size
+  claim every at, first in result {
+    first == at or (first < at and judges[at] is not none and judges[first] == judges[at])
+  }
+
+  var by_judges = Map<Judges, Size>(), firsts = List<Size>()
+  for at, own in judges {
+    invariant every known, first in by_judges { first < at and judges[first] == known }
+
+    firsts.push(if own is some(known) { by_judges.get_or_insert(known, at) } else { at })
+  }
+
+  firsts
+}
+
+proof fn same_judges_have_equal_say(
+  judges: Judges,
+  a: Dish,
+  a_target: Target,
+  b: Dish,
+  b_target: Target,
+  circles: [Size],
+  scale: Scale,
+) {
+  require judges.are_of(a, a_target, circles, scale), judges.are_of(b, b_target, circles, scale)
+  claim every team: Set<Size> {
+    if respects(circles, team) { has_equal_say(team, a, a_target, b, b_target, scale) }
+  }
+}
+
+// If a quality isn't absent, an unlinked team has either all of its tasters or none.
+proof fn equal_say_judges_alike(dishes: [Dish], targets: [Target], scale: Scale) {
+  require targets.size == dishes.size
+  claim every team: Set<Size> {
+    if is_unlinked(dishes, team, scale) {
+      every a, first in dishes {
+        every b, second in dishes {
+          if has_equal_say(team, first, targets[a], second, targets[b], scale) {
+            are_judged_alike(first, targets[a], second, targets[b], team, scale)
+          }
         }
       }
     }
   }
-
-  proof some_score_counts(panel.dishes, targets)
-  firsts
 }
 
 // A dish that has a score has one that counts, so grouping by those never bridges a broken chain.
-proof fn some_score_counts(dishes: [Dish], targets: [Target]) {
+proof fn some_score_counts(dishes: [Dish], targets: [Target], scale: Scale) {
   require targets.size == dishes.size
   claim every team: Set<Size> {
     if keeps_apart(dishes, team) {
       every at, dish in dishes {
-        was_counted_for_any(dish, targets[at], team) == was_scored_by_any(dish, team)
+        was_counted_for_any(dish, targets[at], team, scale) == was_scored_by_any(dish, team)
       }
     }
   }

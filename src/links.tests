@@ -28,11 +28,16 @@ test "specialists who swap qualities don't make their dishes comparable" {
   expect groups_of(panel_of(["Ann,A,1,", "Bo,A,,1", "Bo,B,1,", "Ann,B,,1"])) == [0, 1]
 }
 
-test "a dish has to be comparable to all of its group, and not just to the first" {
+test "an absent quality only counts for a dish that has no other" {
   // Ann and Bo are both judges of every dish, but only of heat that isn't there.
   no_heat = ["A", "B", "C", "D"].flat_map(dish => ["Ann,{dish},,0", "Bo,{dish},,0"])
   rows = no_heat + ["Ann,B,1,", "Bo,C,1,", "Bo,D,2,"]
-  expect groups_of(panel_of(rows.map(row => row[..]))) == [0, 0, 2, 2]
+  expect groups_of(panel_of(rows.map(row => row[..]))) == [0, 1, 2, 2]
+}
+
+test "dishes with nothing but an absent quality need the same circles, in any order" {
+  expect groups_of(panel_of(["Ann,A,,0", "Bo,A,,0", "Bo,B,,0", "Ann,B,,0", "Ann,C,,0", "Ann,D,1,"]))
+    == [0, 0, 2, 2]
 }
 
 test "tasters are in one circle exactly when a search leads from one to the other" (
