@@ -1743,3 +1743,16 @@ test "a dish is listed apart if an unlinked taster has more say in it" with scen
     """
   expect_report(rows, "dish,salt,acid,heat\n*,5,5,5\nStew,5,,5\n", expected)
 }
+
+test "unsigned cards are refused, and so link nobody" with scenarios {
+  rows = """
+    taster,dish,salt,heat
+    Ana,Soup,5,5
+    Ben,Soup,5,4
+    Cy,Stew,5,5
+    Di,Stew,5,4
+    NA,Soup,2,2
+    NA,Stew,8,8
+    """
+  expect_mistake(rows, fives, "scores:6: the taster has no name")
+}
