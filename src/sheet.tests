@@ -87,3 +87,20 @@ test "a column of labels isn't a quality, and may have blanks" {
     message: `two columns are called "Batch"`,
   }
 }
+
+test "a name is refused just when it would be missing as a score, and a label never is" {
+  cell = each("", " ", "-", "--", "n", "N") + each("", "/") + each("", " ", "a", "A", "an")
+  is_missing = (read("dish,salt\nSoup,{cell}", ["dish"], ten).rows[0].scores[0] is none) catch _ {
+    false
+  }
+
+  (row, column) =
+    each(("{cell},Soup,,1", "taster"), ("Ana,{cell},,1", "dish"), ("Ana,Soup,{cell},1", "trial"))
+  text = "taster,dish,trial,salt\n{row}"
+  outcome = ("{read(text, ["taster", "dish"], ten, "trial").rows.size} row") catch problem {
+    problem.message
+  }
+
+  expect outcome
+    == if is_missing and column != "trial" { "the {column} has no name" } else { "1 row" }
+}
