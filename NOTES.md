@@ -26,6 +26,7 @@
 
 ## Other rules
 - Names of tasters, dishes and qualities match whatever their case and spacing, and are shown as they were first typed.
+- A taster or a dish whose name is blank, `-`, `NA` or `n/a`, whatever its case, is a mistake in the file.
 - Scores, targets and results are rounded to the hundredth, and what's halfway, to nine decimal places, goes to the even one. Marks and ranks are decided on the hundredths that are shown, and equal gaps share a place.
 - A taster who scores the same thing twice counts once, with the mean of their scores, and the report points it out.
 - A taster has one bias, for all qualities. Someone who only underrates heat shows up as disagreement about heat.

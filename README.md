@@ -8,7 +8,7 @@ Corrects tasting scores for harsh and generous tasters, and draws each dish agai
 That prints each taster's bias and each dish's numbers, and saves all the charts in one SVG file. Leave out `-o` for the report alone. The scale is 0 to 10, unless you add something like `--min 1 --max 9`.
 
 ## The two files
-Both are UTF-8 CSV. The scores have a row for each tasting, and a column for each quality. A blank, `-`, `NA` or `n/a` is a missing score.
+Both are UTF-8 CSV. The scores have a row for each tasting, and a column for each quality. A blank, `-`, `NA` or `n/a` is a missing score, and is refused as the name of a taster or a dish.
 
     taster,dish,salt,acid,heat
     Ana,Ramen,7,2,

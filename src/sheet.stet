@@ -182,7 +182,8 @@ fn read_row(cells: [Text], header: [Text], columns: Columns, scale: Scale, line:
     fail Problem { line, message: "\"{cells[column]}\" is in a column with no heading" }
   }
 
-  if columns.names.first_where(column => cells[column].is_empty()) is some(column) {
+  nameless = columns.names.first_where(column => missing_marks.has(key_of(cells[column])))
+  if nameless is some(column) {
     fail Problem { line, message: "the {header[column]} has no name" }
   }
 
