@@ -1756,3 +1756,38 @@ test "unsigned cards are refused, and so link nobody" with scenarios {
     """
   expect_mistake(rows, fives, "scores:6: the taster has no name")
 }
+
+test "a curly apostrophe or an invisible character makes no second name" with scenarios {
+  rows = """
+    taster,dish,salt,heat,note
+    Ana,Shepherd's pie,5,4,"rich, warm
+    a bit dry"
+    Ben,Shepherd’s pie,6,6,
+    Ana,Soup,3,3,
+    Ben\u{200e},Soup\u{200b},4,5,
+    """
+  expected = """
+    Scale: 0 to 10
+    Spokes: salt, heat
+
+    == Group A ==
+
+    Taster  Dishes  Shared   Bias
+    Ana          2       2  -0.75
+    Ben          2       2  +0.75
+
+    Shepherd's pie
+    No. 1 of 2 in its group · mean gap 0.25
+    Quality  Tasters   Raw  Adjusted  Target    Gap  Disagreement
+    salt           2  5.50      5.50    5.00  +0.50          0.41  ▲ too high
+    heat           2  5.00      5.00    5.00   0.00          0.41
+
+    Soup
+    No. 2 of 2 in its group · mean gap 0.75
+    Quality  Tasters   Raw  Adjusted  Target    Gap  Disagreement
+    salt           2  3.50      3.50    3.00  +0.50          0.41  ▲ too high
+    heat           2  4.00      4.00    3.00  +1.00          0.41  ▲ too high
+
+    """
+  expect_report(rows, "dish,salt,heat\n*,3,3\nShepherd’s pie,5,5\n", expected, "--skip note")
+}
