@@ -1,4 +1,5 @@
 // These tests run the real main on a simulated machine.
+import random
 import server/scenarios { CommandResult, check_all_or_nothing, read_file, run_command, write_file }
 
 const scores = """
@@ -1790,4 +1791,52 @@ test "a curly apostrophe or an invisible character makes no second name" with sc
 
     """
   expect_report(rows, "dish,salt,heat\n*,3,3\nShepherd’s pie,5,5\n", expected, "--skip note")
+}
+
+const invisibles = "\u{ad}\u{200b}\u{200c}\u{200d}\u{200e}\u{200f}\u{202a}\u{202b}\u{202c}\u{202d}"
+  + "\u{202e}\u{2060}\u{2061}\u{2062}\u{2063}\u{2064}\u{2065}\u{2066}\u{2067}\u{2068}\u{2069}\u{feff}"
+
+// Drops each < and >. Given a seed, it also retypes what's between them so that it looks the same.
+fn retyped(text: Str, seed: u32?) -> Text {
+  var out = "", is_inside = false, rng = random.new(seed else 0)
+  for letter in text.chars {
+    if is_inside and rng.below(3) == 0 {
+      out.push_char(rng.choice(invisibles.char_list()) else panic("there are some"))
+    }
+
+    match letter {
+      '<' => is_inside = seed is not none
+      '>' => is_inside = false
+      '’' if is_inside => out.add(["'", "‘", "’"][rng.below(3)])
+      '”' if is_inside => out.add(["“", "”"][rng.below(2)])
+      else => out.push_char(letter)
+    }
+  }
+
+  out
+}
+
+test "a name matches wherever it's used, however it's retyped" (seed: u32) with scenarios {
+  rows = """
+    <taster>,<dish>,<cook’s try>,salt,”pep’s”,<cook’s note>
+    D’Arcy,Zoë’s pie,"6"" tin",7,3,dry
+    <D’Arcy>,<Zoë’s pie>,Jo’s,4,4,
+    Ben,<Zoe\u{308}’s pie>,<6” tin>,8,5,
+    < Ben >,<Zoë’s  pie>,<Jo’s>,6,5,
+    <Ben>,Soup,< >,2,2,
+    <D’Arcy>,<Soup>,,3,1,
+    < >,< >,< >,,,
+    """
+  aims = "<dish>,<salt>,<”pep’s”>,<cook’s note>\n<Zoë’s pie>,5,4,\n<*>,3,3,\n"
+  options = `--trials "<cook’s try>" --control "<Jo’s>" --skip "<cook’s note>"`
+  with_tool(() => {
+    results = [none, some(seed)].map(way => {
+      write_file("scores", retyped(rows, way))
+      write_file("targets", retyped(aims, way))
+      run_command("scores targets {retyped(options, way)}")
+    })
+
+    expect results[1] == results[0]
+    expect results[0].stdout.count(" of 3 in its group") == 3
+  })
 }
