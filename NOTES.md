@@ -26,6 +26,7 @@
 
 ## Other rules
 - Names of tasters, dishes and qualities match whatever their case and spacing, and are shown as they were first typed.
+- Wherever names or labels are matched, options included, `‘` and `’` match `'`, and `“` and `”` match `"`. U+00AD, U+200B to U+200F, U+202A to U+202E, U+2060 to U+2069 and U+FEFF are ignored, so a name, a heading or a label with nothing else is blank, and a row with nothing else is empty. They aren't ignored in a score.
 - A taster or a dish whose name is blank, `-`, `NA` or `n/a`, whatever its case, is a mistake in the file.
 - Scores, targets and results are rounded to the hundredth, and what's halfway, to nine decimal places, goes to the even one. Marks and ranks are decided on the hundredths that are shown, and equal gaps share a place.
 - A taster who scores the same thing twice counts once, with the mean of their scores, and the report points it out.

@@ -21,6 +21,8 @@ The targets have a row for each dish. The row `*` is for dishes that have none, 
     *,6,4,5
     Laksa,6,,7
 
+Names and labels match whatever their case, extra spaces, curly or straight quotes and the usual invisible characters, and are shown as first typed. But `v 1` isn't `v1`, and a row signed `Average` counts as a taster.
+
 **Any other column of numbers is taken for a quality.** A `round` column would get a spoke and shrink the biases, and a column of comments would get the file refused. Leave them out of both files with `--skip round --skip comments`.
 
 So that no row goes missing, two things get a file refused, even in a skipped column:
@@ -89,7 +91,7 @@ Two tasters are *linked* if they scored the same quality of the same dish and it
 - No two trials have the same name, and all the trials of a dish have the same target.
 - A quality is absent exactly when it has a score and every one, repeats included, is the lowest.
 
-These start from the cells. Refusing short rows and quotes that may hide a row, cutting out the columns that `--skip` names, splitting the text into cells, skipping empty rows, telling the columns of names and labels from those of qualities, and matching targets to dishes and qualities are only tested.
+These start from the cells. Refusing short rows and quotes that may hide a row, cutting out the columns that `--skip` names, splitting the text into cells, skipping empty rows, telling which spellings are one name, telling the columns of names and labels from those of qualities, and matching targets to dishes and qualities are only tested.
 
 **Proved about the results**
 - A spoke's count is its number of tasters. A quality that nobody scored has no average and no mark, and if it has a target, the dish isn't ranked.

@@ -4,6 +4,7 @@
 // not be UTF-8.
 import csv
 import ./sheet { Problem }
+import ./spelling { is_blank, key_of }
 
 // `start` is where its line begins in the file.
 pub data Header { start: Size, separator: csv.Separator, keys: List<Text> }
@@ -43,7 +44,7 @@ fn may_hide_row(cells: [[u8]], header: Header) -> Bool {
 }
 
 fn is_short(cells: [[u8]], header: Header) -> Bool {
-  cells.size < header.keys.size and cells.any(cell => not sheet.key_of(unquoted(cell)).is_empty())
+  cells.size < header.keys.size and cells.any(cell => not is_blank(unquoted(cell)))
 }
 
 // The header is the first line that has the name columns. It needn't be the first with anything in
@@ -53,7 +54,7 @@ pub fn find_header(file: [u8], name_columns: [Str]) -> Header? {
   loop {
     for separator in sheet.separators {
       var at = line_start
-      keys = next_row(file, edit at, separator).map(cell => sheet.key_of(unquoted(cell)))
+      keys = next_row(file, edit at, separator).map(cell => key_of(unquoted(cell)))
       if name_columns.all(name => keys.has(name)) {
         return Header { start: line_start, separator, keys }
       }

@@ -12,6 +12,7 @@ import ./scale { Scale }
 import ./sheet
 import ./shortlist
 import ./skip
+import ./spelling { key_of }
 import ./targets
 
 // Corrects tasting scores for harsh and generous tasters, and compares each dish with its target.
@@ -93,7 +94,7 @@ fn check_names(options: Options) {
 
   if options.trials is some(name) {
     if skip.is_reserved(name, panel.name_columns) { fail wrong_option("--trials", name, reserved) }
-    if options.skip.any(skipped => sheet.key_of(skipped) == sheet.key_of(name)) {
+    if options.skip.any(skipped => key_of(skipped) == key_of(name)) {
       fail wrong_option("--trials", name, "that column is skipped")
     }
   } else if options.control is some(label) {

@@ -1,9 +1,9 @@
 // The scores that a panel gave. Tasters, dishes and qualities are known by their positions.
 part lemmas/panel
 
-import unicode
 import ./scale { Points, Scale }
 import ./sheet { Row }
+import ./spelling { key_of }
 import ./trials { Lineup, Mention, Trial }
 
 // One taster's scores for one quality of one dish. There are several if they tasted it again.
@@ -162,7 +162,7 @@ fn tally(names: [Text], quality_count: Size, tastings: [Tasting]) -> List<Dish> 
 // The different names in a column, as they were first typed, and each row's position among them.
 data Roster { names: List<Text>, positions: List<Size> }
 
-spec fn is_same_name(a: Str, b: Str) -> Bool { unicode.name_key(a) == unicode.name_key(b) }
+spec fn is_same_name(a: Str, b: Str) -> Bool { key_of(a) == key_of(b) }
 
 // Whether `name` is the one at this position, and no other.
 spec fn is_listed_at(name: Str, position: Size, names: [Text]) -> Bool {
@@ -179,18 +179,15 @@ fn Roster.of(rows: [Row], column: Size) -> Roster {
   var roster = Roster { names: [], positions: [] }, by_key = Map<Text, Size>()
   for done, row in rows {
     invariant roster.positions.size == done
-    invariant every at, listed in roster.names { by_key.get(unicode.name_key(listed)) == at }
-    invariant every key, at in by_key {
-      at < roster.names.size and unicode.name_key(roster.names[at]) == key
-    }
+    invariant every at, listed in roster.names { by_key.get(key_of(listed)) == at }
+    invariant every key, at in by_key { at < roster.names.size and key_of(roster.names[at]) == key }
 
     invariant every at, position in roster.positions {
-      column < rows[at].names.size
-        and by_key.get(unicode.name_key(rows[at].names[column])) == position
+      column < rows[at].names.size and by_key.get(key_of(rows[at].names[column])) == position
     }
 
     name = row.names[column]
-    position = by_key.get_or_insert(unicode.name_key(name), roster.names.size)
+    position = by_key.get_or_insert(key_of(name), roster.names.size)
     if position == roster.names.size { roster.names.push(name) }
     roster.positions.push(position)
   }
@@ -245,7 +242,7 @@ spec fn is_made_of(panel: Panel, tastings: [Tasting], scale: Scale) -> Bool {
 
 pub const name_columns: [Str] = ["taster", "dish"]
 
-// Reads a sheet with a row for each tasting. Names that differ only in case are the same name.
+// Reads a sheet with a row for each tasting. Names that have the same key are the same name.
 pub fn read(text: Str, scale: Scale, trial_column: Text? = none) -> Panel {
   claim if sheet.read(text, ["taster", "dish"], scale, trial_column) returns given {
     if succeeds {

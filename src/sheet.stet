@@ -2,6 +2,7 @@
 import csv
 import unicode
 import ./scale { Points, Scale }
+import ./spelling { is_blank, key_of }
 
 pub data Problem { line: Int, message: Text }
 
@@ -50,9 +51,6 @@ pub spec fn is_read_from(
       }
     }
 }
-
-// Names match whatever their case and spacing.
-pub fn key_of(name: Str) -> Text { unicode.name_key(unicode.words(name).join(" ")) }
 
 // Every column that isn't one of `name_columns` or `label_column` is a quality. Unlike a name, a
 // label may be blank. Empty rows and columns are skipped.
@@ -110,7 +108,7 @@ fn find_separator(text: Str, name_columns: [Str]) -> csv.Separator {
 fn has_headings(text: Str, separator: csv.Separator, headings: [Str]) -> Bool {
   var reader = csv.reader(text, separator)
   while reader.next() catch _ { return false } {
-    keys = reader.row.map(cell => unicode.name_key(cell))
+    keys = reader.row.map(cell => key_of(cell))
     if keys.any(key => not key.is_empty()) { return headings.all(heading => keys.has(heading)) }
   }
 
@@ -121,7 +119,7 @@ fn has_headings(text: Str, separator: csv.Separator, headings: [Str]) -> Bool {
 fn next_cells(edit reader: csv.Reader) -> List<Text>? {
   while reader.next() catch e { fail Problem { line: e.line, message: "{e.kind.message()}" } } {
     cells = reader.row.map(cell => unicode.words(cell).join(" "))
-    if cells.any(cell => not cell.is_empty()) { return cells }
+    if cells.any(cell => not is_blank(cell)) { return cells }
   }
 
   none
@@ -132,7 +130,7 @@ fn find_columns(header: [Text], name_columns: [Str], label_column: Text?, line: 
     result.names.size == name_columns.size and (result.label is none) == (label_column is none)
   }
 
-  keys = header.map(heading => unicode.name_key(heading))
+  keys = header.map(heading => key_of(heading))
   var columns = Columns {
     names: name_columns.map(name => find_column(keys, name, line)),
     label: label_column.map(name => find_column(keys, key_of(name), line)),
@@ -166,7 +164,12 @@ fn read_row(cells: [Text], header: [Text], columns: Columns, scale: Scale, line:
   claim if succeeds {
     cells.size == header.size
       and result.names == columns.names.map(column => cells[column])
-      and result.label == (if columns.label is some(column) { cells[column] } else { "" })
+      and result.label
+        == (if columns.label is some(column) and not is_blank(cells[column]) {
+          cells[column]
+        } else {
+          ""
+        })
       and result.scores.size == columns.qualities.size
       and every quality, column in columns.qualities {
         is_score_in(cells[column], result.scores[quality], scale)
@@ -188,7 +191,8 @@ fn read_row(cells: [Text], header: [Text], columns: Columns, scale: Scale, line:
   }
 
   scores = columns.qualities.map(column => read_score(cells[column], header[column], scale, line))
-  label = columns.label.map(column => cells[column]) else ""
+  typed_label = columns.label.map(column => cells[column]) else ""
+  label = if is_blank(typed_label) { "" } else { typed_label }
   Row { line, names: columns.names.map(column => cells[column]), label, scores }
 }
 

@@ -104,3 +104,10 @@ test "a name is refused just when it would be missing as a score, and a label ne
   expect outcome
     == if is_missing and column != "trial" { "the {column} has no name" } else { "1 row" }
 }
+
+test "invisible characters don't make a name, or tell two headings apart" {
+  expect refusal("dish,salt\n{each("\u{200b} \u{feff}", "N\u{ad}A")},1")
+    == "2: the dish has no name"
+  expect refusal("dish,salt,\u{200b}\nSoup,1,2") == `2: "2" is in a column with no heading`
+  expect refusal("dish,salt,salt\u{200e}\nSoup,1,2") == "1: two columns are called \"salt\u{200e}\""
+}

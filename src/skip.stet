@@ -1,7 +1,7 @@
 // Cuts columns out of a CSV file before it's read, so that nothing else ever sees what they hold.
 // The other cells are passed on as they were written, to be read as strictly as ever.
 import ./layout
-import ./sheet { key_of }
+import ./spelling { key_of }
 
 // Whether the name is blank, or is that of one of the name columns.
 pub fn is_reserved(name: Str, name_columns: [Str]) -> Bool {

@@ -1,8 +1,8 @@
 // Reads the profiles that the dishes are aiming for.
-import unicode
 import ./panel { Panel }
 import ./scale { Points, Scale }
 import ./sheet { Problem }
+import ./spelling { key_of }
 
 // A level for each of the panel's qualities, or none where the chef doesn't mind.
 pub type Target = List<Points?>
@@ -34,15 +34,15 @@ pub fn read(text: Str, panel: Panel, scale: Scale) -> List<Target> {
   }
 
   targets = sheet.read(text, name_columns, scale)
-  quality_keys = panel.qualities.map(name => unicode.name_key(name))
+  quality_keys = panel.qualities.map(name => key_of(name))
   positions = targets.qualities.map(name => {
-    quality_keys.find(unicode.name_key(name)) else fail Problem {
+    quality_keys.find(key_of(name)) else fail Problem {
       line: targets.header_line,
       message: "the scores have no quality called \"{name}\"",
     }
   })
 
-  dish_keys = panel.trials.map(trial => unicode.name_key(trial.recipe))
+  dish_keys = panel.trials.map(trial => key_of(trial.recipe))
   known_dishes = Set.of(dish_keys)
   no_target = List<Points?>.filled(panel.qualities.size, none)
   var by_dish = Map<Text, Target>()
@@ -50,7 +50,7 @@ pub fn read(text: Str, panel: Panel, scale: Scale) -> List<Target> {
     invariant every _, known in by_dish { fits(known, panel, scale) }
 
     name = row.names[0]
-    key = unicode.name_key(name)
+    key = key_of(name)
     if key != other_dishes and not known_dishes.has(key) {
       fail Problem { line: row.line, message: "the scores have no dish called \"{name}\"" }
     }

@@ -1,7 +1,7 @@
 // Tells the trials of a dish apart. Each is a dish of its own to the rest of the program, so the
 // name in the dish column is called its recipe here.
-import unicode
-import ./sheet { Problem, key_of }
+import ./sheet { Problem }
+import ./spelling { key_of }
 
 // `label` may be blank, and always is without --trials.
 pub data Trial { recipe: Text, label: Text }
@@ -21,7 +21,7 @@ pub data Mention { trial: Trial, line: Int }
 pub data Lineup { trials: List<Trial>, positions: List<Size> }
 
 pub spec fn is_same_trial(a: Trial, b: Trial) -> Bool {
-  a.recipe == b.recipe and unicode.name_key(a.label) == unicode.name_key(b.label)
+  a.recipe == b.recipe and key_of(a.label) == key_of(b.label)
 }
 
 // Refuses two trials that would have the same name, such as v2 of "Soup" and a plain "Soup (v2)".
@@ -45,15 +45,13 @@ pub fn Lineup.of(mentions: [Mention]) -> Lineup {
   // It fails just when it has to, to keep the names apart.
   claim if succeeds {
     every a, first in result.trials {
-      every b, second in result.trials {
-        a == b or unicode.name_key(first.name()) != unicode.name_key(second.name())
-      }
+      every b, second in result.trials { a == b or key_of(first.name()) != key_of(second.name()) }
     }
   } else {
     any first in mentions {
       any second in mentions {
         not is_same_trial(first.trial, second.trial)
-          and unicode.name_key(first.trial.name()) == unicode.name_key(second.trial.name())
+          and key_of(first.trial.name()) == key_of(second.trial.name())
       }
     }
   }
@@ -63,29 +61,27 @@ pub fn Lineup.of(mentions: [Mention]) -> Lineup {
   for done, mention in mentions {
     invariant lineup.positions.size == done
     invariant every at, listed in lineup.trials {
-      by_key.get((listed.recipe, unicode.name_key(listed.label))) == at
-        and by_name.get(unicode.name_key(listed.name())) == at
+      by_key.get((listed.recipe, key_of(listed.label))) == at
+        and by_name.get(key_of(listed.name())) == at
         and any earlier in mentions { earlier.trial == listed }
     }
 
     invariant every key, at in by_key {
-      at < lineup.trials.size
-        and key == (lineup.trials[at].recipe, unicode.name_key(lineup.trials[at].label))
+      at < lineup.trials.size and key == (lineup.trials[at].recipe, key_of(lineup.trials[at].label))
     }
 
     invariant every key, at in by_name {
-      at < lineup.trials.size and key == unicode.name_key(lineup.trials[at].name())
+      at < lineup.trials.size and key == key_of(lineup.trials[at].name())
     }
 
     invariant every row, at in lineup.positions {
-      by_key.get((mentions[row].trial.recipe, unicode.name_key(mentions[row].trial.label))) == at
+      by_key.get((mentions[row].trial.recipe, key_of(mentions[row].trial.label))) == at
     }
 
     trial = mention.trial
-    position =
-      by_key.get_or_insert((trial.recipe, unicode.name_key(trial.label)), lineup.trials.size)
+    position = by_key.get_or_insert((trial.recipe, key_of(trial.label)), lineup.trials.size)
     if position == lineup.trials.size {
-      namesake = by_name.get_or_insert(unicode.name_key(trial.name()), position)
+      namesake = by_name.get_or_insert(key_of(trial.name()), position)
       if namesake != position {
         both = "{lineup.trials[namesake].description()} and {trial.description()}"
         fail Problem {

@@ -25,6 +25,7 @@ test "two trials that would share a name are refused where the second first appe
   }
 
   expect names_of(["Ann,Soup (v2),,1,", "Ann,Soup,v2,1,"]) fails Problem { line: 3, .. }
+  expect names_of(["Ann,Soup (Jo's),,1,", "Ann,Soup,Jo’s,1,"]) fails Problem { line: 3, .. }
   expect names_of(["Ann,Soup (a),b,1,", "Ann,Soup,a) (b,1,"]) fails Problem { line: 3, .. }
 }
 
