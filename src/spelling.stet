@@ -3,6 +3,11 @@ import unicode
 
 // Names match whatever their case, spacing, style of quotes and invisible characters.
 pub fn key_of(name: Str) -> Text {
+  // This runs several times for each row, and most names have nothing to replace or drop.
+  if name.bytes.all(byte => byte is ' '..='~') and not name.contains("  ") {
+    return unicode.name_key(name)
+  }
+
   var plain = ""
   for letter in name.chars {
     match letter {
@@ -33,4 +38,9 @@ test "other characters still tell names apart" {
 test "a name is blank just when it matches the empty one" (name: Text) {
   padded = each("", " \u{200b}\u{a0}") + name
   expect is_blank(padded) == key_of(padded).is_empty()
+}
+
+test "a plain name has the same key with an invisible character" (name: Text) {
+  padded = each("", " A ", "a  B", "a\tb") + name
+  expect key_of(padded) == key_of("\u{200b}{padded}")
 }
