@@ -49,6 +49,7 @@ Each dish and label is then a dish of its own, such as `Soup (v2)`, with the tar
 - The margin combines the two disagreements, and a larger change is marked. It's also *closer* or *further* if the distance from target changed by more than the margin. That isn't a significance test.
 - A trial is *Better* if something is closer, nothing is further and its mean gap is smaller, and *Worse* in the reverse case. Any other with something closer or further is *Mixed*. There's no verdict without a target, or unless each of its qualities has a margin.
 - Trials in different groups aren't compared. Nor is a spoke whose two sets of tasters aren't linked, unless the quality is absent from one.
+- **A ranking or a verdict may rest on one shared score,** so it's best that the same people taste a trial and its control.
 - Each compared pair gets a chart, after the usual ones. The trial is the thin green shape with dots, and the control is the broad tan one with squares. A purple bar joins them where the change is marked.
 
 ## A shortlist
