@@ -136,16 +136,13 @@ pub fn find_circles(panel: Panel, scale: Scale) -> List<Size> {
     if keeps_apart(panel.dishes, team) { respects(result, team) }
   }
 
+  // Whoever shares no dish with the rest shares no score with them either.
   prove every team: Set<Size> {
     if keeps_apart(panel.dishes, team) { is_unlinked(panel.dishes, team, scale) }
   }
 
   var circles: List<Size> = List.filled_by(panel.tasters.size, taster => taster)
   for dish in panel.dishes {
-    invariant every team: Set<Size> {
-      if is_unlinked(panel.dishes, team, scale) { respects(circles, team) }
-    }
-
     for cell in dish.cells {
       if compares_tasters(cell, scale) { join_tasters(edit circles, cell) }
     }

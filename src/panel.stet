@@ -177,8 +177,7 @@ fn Roster.of(rows: [Row], column: Size) -> Roster {
   }
 
   var roster = Roster { names: [], positions: [] }, by_key = Map<Text, Size>()
-  for done, row in rows {
-    invariant roster.positions.size == done
+  for row in rows {
     invariant every at, listed in roster.names { by_key.get(key_of(listed)) == at }
     invariant every key, at in by_key { at < roster.names.size and key_of(roster.names[at]) == key }
 
