@@ -1,7 +1,7 @@
 # Notes
 
 ## Open questions
-- **Should a row that looks like a comment be refused, if it might be scores?** Rule 18 wants every row of scores counted, but rule 11 allows just two exceptions. So scores are still taken for a comment if they're wholly in a skipped cell of a full row, as in `2;Ben;Soup;9;8,,,,`, or if a ditto mark ends a row that's also short or has another separator, and closes a quote from the row above.
+- **Should a row that looks like a comment be refused, if it might be scores?** Rule 18 wants every row of scores counted, but rule 11 allows just two exceptions. So scores are still taken for a comment if they're wholly in a skipped cell of a full row, as in `2;Ben;Soup;9;8,,,,`, or of a row above the header. The same goes if a ditto mark ends a row that's also short or has another separator, and closes a quote from the row above.
 - **Is it right to refuse ditto marks in different skipped columns?** With `taster,dish,salt,note,note`, the rows `,,,,"` and `Cy,Soup,9,",` make a quoted cell with one separator too few to be a mistake by the ticket's words, in an empty row that's one cell too long. That would lose Cy against rule 18, so a row's extra cells count toward its quoted cell's separators.
 
 ## Rules that must always hold
