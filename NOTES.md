@@ -1,9 +1,5 @@
 # Notes
 
-## Open questions
-- **Should a row that looks like a comment be refused, if it might be scores?** Rule 18 wants every row of scores counted, but rule 11 allows just two exceptions. So scores are still taken for a comment if they're wholly in a skipped cell of a full row, as in `2;Ben;Soup;9;8,,,,`, or of a row above the header. The same goes if a ditto mark ends a row that's also short or has another separator, and closes a quote from the row above.
-- **Is it right to refuse ditto marks in different skipped columns?** With `taster,dish,salt,note,note`, the rows `,,,,"` and `Cy,Soup,9,",` make a quoted cell with one separator too few to be a mistake by the ticket's words, in an empty row that's one cell too long. That would lose Cy against rule 18, so a row's extra cells count toward its quoted cell's separators.
-
 ## Rules that must always hold
 1. A missing score never counts as zero, in an average, in a ranking or in a picture, and never makes a quality absent.
 2. Each spoke shows exactly how many tasters scored it.
@@ -22,7 +18,7 @@
 15. A dish's mean gap on the shortlist is the one that the rest of the report gives it.
 16. Asking for a shortlist changes nothing else in the report, and nothing in the charts.
 17. If everyone else scored everything, one visitor changes no average of a dish that they didn't taste.
-18. Every row of scores is counted, or the file is refused.
+18. Every row of scores is counted, or the file is refused, unless the scores pass for a comment. They do if they're wholly in a skipped cell of a full row, as in `2;Ben;Soup;9;8,,,,`, or of a row above the header. They also do if a ditto mark ends their row and closes a quote in a skipped cell of the row above, and their row is also short or has another separator.
 
 ## Other rules
 - Names of tasters, dishes and qualities match whatever their case and spacing, and are shown as they were first typed.
@@ -49,7 +45,7 @@
 - With `--skip NAME`, both files are read as if every column called NAME weren't there, whatever it holds, so a row with all of its cells and nothing but a comment is an empty row. NAME matches whatever its case and spacing.
 - If that NAME is blank, `taster` or `dish`, or neither file has such a column, the exit code is 2, nothing is printed or saved, and the message gives `--skip` and NAME.
 - A skipped cell may hold stray quotes or bytes that aren't UTF-8. A separator or a line break in it has to be quoted, as in any cell. So a cell that starts with a quote runs on to the next one, even rows later, if that ends a cell.
-- In either file, a quoted cell may hide a row if it holds a line break, even a lone CR, and at least as many separators as there are between the header's cells. A row is short if it's below the header, and has anything in it and fewer cells than the header. Both counts include skipped columns. Either is a mistake on the line where its row starts, and is reported unless an earlier line has one.
+- In either file, a quoted cell may hide a row if it holds a line break, even a lone CR, and at least as many separators as there are between the header's cells. If its row has more cells than the header, each extra one counts as one of those separators. A row is short if it's below the header, and has anything in it and fewer cells than the header. Both counts include skipped columns. Either is a mistake on the line where its row starts, and is reported unless an earlier line has one.
 - A file that has no header is refused for that, even if `--skip` or `--trials` names a column that isn't there.
 - With `--trials NAME`, each dish and label is a dish of its own, called `Soup (v2)`, or `Soup` if the label is blank. `-` and `NA` are labels like any other. NAME and labels match whatever their case and spacing, and a label is shown as first typed for its dish.
 - Two trials that would share a name, whatever its case and spacing, are a mistake in the file, on the line where the second first appears.

@@ -29,7 +29,7 @@ So that no row goes missing, two things get a file refused, even in a skipped co
 - A row below the header with anything in it, and fewer cells than the header.
 - A quoted cell with a line break and at least as many separators as the header has, which is what two ditto marks (`"`) make.
 
-Scores that are pasted wholly into a skipped cell of a full row are still taken for a comment.
+Scores can still pass for a comment, and then they aren't counted. That happens if they're wholly in a skipped cell of a full row or of a row above the header. It also happens if a ditto mark ends their row and closes a quote from the row above, and their row is also short or has another separator.
 
 ## Trials
 To find out whether a new trial beat the old recipe, give the scores a column of labels, and name it with `--trials trial`.
