@@ -2,7 +2,7 @@
 import random
 import server/scenarios { CommandResult, check_all_or_nothing, read_file, run_command, write_file }
 
-const scores = """
+pub const scores = """
   taster,dish,salt,heat
   Ann,Soup,4,2
   Bo,Soup,6,4
@@ -13,9 +13,41 @@ const scores = """
   Cy,Tart,2,
   """
 
-fn with_tool(scene: fn()) {
+pub const fives = "dish,salt,heat\n*,5,5\n"
+
+pub fn with_tool(scene: fn()) {
   files = [("scores", scores), ("targets", "dish,salt,heat\n*,5,5\nCurry,5,6\n")]
   scenarios.run(main, autostart: false, files: files.map(x => (x.0, x.1.bytes)), scene)
+}
+
+pub fn expect_report(rows: Str, aims: Str, expected: Str, options: Str = "") {
+  with_tool(() => {
+    write_file("scores", rows)
+    write_file("targets", aims)
+    expect run_command("scores targets {options}") == CommandResult { stdout: expected }
+  })
+}
+
+// The shortlist has to follow the report that's printed without it, and leave the charts alone.
+pub fn expect_shortlist(rows: Str, aims: Str, length: Str, expected: Str, options: Str = "") {
+  with_tool(() => {
+    write_file("scores", rows)
+    write_file("targets", aims)
+    usual = run_command("scores targets -o usual.svg {options}").stdout
+    expect run_command("scores targets -o short.svg {options} --shortlist {length}")
+      == CommandResult { stdout: "{usual}\n== Shortlist ==\n\n{expected}" }
+    expect read_file("short.svg") == read_file("usual.svg")
+  })
+}
+
+pub fn expect_mistake(rows: Str, aims: Str, message: Str, options: Str = "") {
+  with_tool(() => {
+    write_file("scores", rows)
+    write_file("targets", aims)
+    expect run_command("scores targets -o out.svg {options}")
+      == CommandResult { exit_code: 1, stderr: "radar: {message}\n" }
+    expect read_file("out.svg") is none
+  })
 }
 
 test "prints the whole report" with scenarios {
@@ -122,14 +154,6 @@ test "whatever fails, the file has the old charts or the new ones" with scenario
   with_tool(() => {
     write_file("out.svg", "the old charts")
     check_all_or_nothing("scores targets -o out.svg")
-  })
-}
-
-fn expect_report(rows: Str, aims: Str, expected: Str, options: Str = "") {
-  with_tool(() => {
-    write_file("scores", rows)
-    write_file("targets", aims)
-    expect run_command("scores targets {options}") == CommandResult { stdout: expected }
   })
 }
 
@@ -836,6 +860,7 @@ const soups = """
   Ana,Stew,v1,5,6
   Cy,Stew,v1,5,7
   """
+
 const soup_targets = "dish,salt,heat\nSoup,5,4\n*,5,7\n"
 
 test "a wrong option about trials is refused, and nothing is printed or saved" with scenarios {
@@ -1260,18 +1285,6 @@ test "a trial has just the numbers that it would have as a dish of its own" with
   })
 }
 
-// The shortlist has to follow the report that's printed without it, and leave the charts alone.
-fn expect_shortlist(rows: Str, aims: Str, length: Str, expected: Str, options: Str = "") {
-  with_tool(() => {
-    write_file("scores", rows)
-    write_file("targets", aims)
-    usual = run_command("scores targets -o usual.svg {options}").stdout
-    expect run_command("scores targets -o short.svg {options} --shortlist {length}")
-      == CommandResult { stdout: "{usual}\n== Shortlist ==\n\n{expected}" }
-    expect read_file("short.svg") == read_file("usual.svg")
-  })
-}
-
 test "the report ends with the dishes that came closest to their targets" with scenarios {
   rows = """
     taster,dish,salt,heat
@@ -1547,17 +1560,6 @@ test "one visitor is left out of the biases' average, but not two against two" w
   expect_report(rows, "dish,salt,heat\n*,5,5\n", expected)
 }
 
-fn expect_mistake(rows: Str, aims: Str, message: Str, options: Str = "") {
-  with_tool(() => {
-    write_file("scores", rows)
-    write_file("targets", aims)
-    expect run_command("scores targets -o out.svg {options}")
-      == CommandResult { exit_code: 1, stderr: "radar: {message}\n" }
-    expect read_file("out.svg") is none
-  })
-}
-
-const fives = "dish,salt,heat\n*,5,5\n"
 const runaway = "a quote in this row runs on into later lines, and may hide a row"
 
 test "two ditto marks in a skipped column are refused" with scenarios {
