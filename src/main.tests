@@ -1,4 +1,5 @@
-// These tests run the real main on a simulated machine.
+// Helpers that run the real main on a simulated machine, and tests of the command as a whole. Each
+// other subject has a file in end_to_end/.
 import server/scenarios { CommandResult, check_all_or_nothing, read_file, run_command, write_file }
 
 pub const scores = """
@@ -97,6 +98,85 @@ test "prints the whole report" with scenarios {
   })
 }
 
+test "reads the files that a spreadsheet saves, each with its own separator" with scenarios {
+  rows = "\u{feff}Taster;Dish;salt;heat\r\nAna;Soup;5,5;4\r\nBen;Soup;6,25;6\r\n"
+    + ";;;\r\nAna;Stew;3;n/a\r\nBen;Stew;4,5;4\r\n"
+  expected = """
+    Scale: 0 to 10
+    Spokes: salt, heat
+
+    == Group A ==
+
+    Taster  Dishes  Shared   Bias
+    Ana          2       2  -0.71
+    Ben          2       2  +0.71
+
+    Soup
+    No. 1 of 2 in its group · mean gap 0.19
+    Quality  Tasters   Raw  Adjusted  Target    Gap  Disagreement
+    salt           2  5.88      5.88    5.50  +0.38          0.58
+    heat           2  5.00      5.00    5.00   0.00          0.51
+
+    Stew
+    No. 2 of 2 in its group · mean gap 1.73
+    Quality  Tasters   Raw  Adjusted  Target    Gap  Disagreement
+    salt           2  3.75      3.75    5.50  -1.75          0.41  ▼ too low
+    heat           1  4.00      3.29    5.00  -1.71             -
+
+    """
+  expect_report(rows, "Heat\tdish\tSALT\n5\t*\t5,5\n", expected)
+}
+
+test "a scale may go below 0, and an average is held at its ends" with scenarios {
+  rows = """
+    taster,dish,salt,heat
+    Ana,Soup,-2,-1
+    Ben,Soup,1,1
+    Ana,Ham,3,0
+    Ben,Rice,-2,0
+    Ana,Pie,,
+    """
+  expected = """
+    Scale: -3 to 3
+    Spokes: salt, heat
+    Shared tasters don't link these groups well enough to compare them.
+
+    == Group A ==
+
+    Taster  Dishes  Shared   Bias
+    Ana          2       1  -1.25
+    Ben          2       1  +1.25
+
+    Soup
+    No. 1 of 3 in its group · mean gap 0.25
+    Quality  Tasters    Raw  Adjusted  Target    Gap  Disagreement
+    salt           2  -0.50     -0.50    0.00  -0.50          0.50
+    heat           2   0.00      0.00    0.00   0.00          0.50
+
+    Ham
+    No. 2 of 3 in its group · mean gap 2.12
+    Quality  Tasters   Raw  Adjusted  Target    Gap  Disagreement
+    salt           1  3.00      3.00    0.00  +3.00             -
+    heat           1  0.00      1.25    0.00  +1.25             -
+
+    Rice
+    No. 2 of 3 in its group · mean gap 2.12
+    Quality  Tasters    Raw  Adjusted  Target    Gap  Disagreement
+    salt           1  -2.00     -3.00    0.00  -3.00             -
+    heat           1   0.00     -1.25    0.00  -1.25             -
+
+    == Group B ==
+
+    Pie
+    Not ranked: no score for 2 target qualities
+    Quality  Tasters  Raw  Adjusted  Target  Gap  Disagreement
+    salt           0    -         -    0.00    -             -
+    heat           0    -         -    0.00    -             -
+
+    """
+  expect_report(rows, "dish,salt,heat\n*,0,0\n", expected, "--min -3 --max 3")
+}
+
 test "a mistake is reported with its file, and nothing is printed" with scenarios {
   with_tool(() => {
     expect run_command("scores targets --max 5") == CommandResult {
@@ -113,6 +193,11 @@ test "a mistake is reported with its file, and nothing is printed" with scenario
       == CommandResult { exit_code: 2, stderr: "radar: \"x\": no such file or folder\n" }
     expect run_command("scores targets --min 10").exit_code == 2
   })
+}
+
+test "a target for a misspelled dish is a mistake in the targets" with scenarios {
+  rows = "taster,dish,salt,heat\nAna,Soup,5,3\n"
+  expect_mistake(rows, "{fives}Suop,4,4\n", `targets:3: the scores have no dish called "Suop"`)
 }
 
 test "saves a chart for each dish, and still prints the report" with scenarios {

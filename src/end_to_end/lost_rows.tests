@@ -1,6 +1,6 @@
 // Short rows and stray quotes, which could make scores go missing.
 import server/scenarios { run_command, write_file }
-import ../main { expect_mistake, expect_shortlist, fives, scores, with_tool }
+import ../main { expect_mistake, expect_report, expect_shortlist, fives, scores, with_tool }
 
 const runaway = "a quote in this row runs on into later lines, and may hide a row"
 
@@ -24,15 +24,53 @@ test "skipped columns count among the header's separators" with scenarios {
   expect_shortlist(rows, "dish,salt\n*,5\n", "1", expected, "--skip note")
 }
 
+test "a row's extra cells count toward its quoted cell's separators" with scenarios {
+  rows = "taster,dish,salt,note,note\nAna,Soup,5,,\n,,,,\"\nCy,Soup,9,\",\n"
+  expect_mistake(rows, "dish,salt\n*,5\n", "scores:3: {runaway}", "--skip note")
+}
+
 test "a row that was pasted in with semicolons is refused" with scenarios {
   rows = "round,taster,dish,salt,heat\n1,Ana,Soup,5,3\n2;Ben;Soup;9;8\n"
   expect_mistake(rows, fives, "scores:3: this row has 1 cell, but the header has 5", "--skip round")
+}
+
+test "a pasted row is reported, and not the lack of rows that it leaves" with scenarios {
+  rows = "round,taster,dish,salt,heat\n1;Ana;Soup;5;3\n"
+  expect_mistake(rows, fives, "scores:2: this row has 1 cell, but the header has 5", "--skip round")
 }
 
 test "a row can't leave off a skipped cell, in either file" with scenarios {
   short = "this row has 3 cells, but the header has 4"
   expect_mistake("taster,dish,salt,note\nAna,Soup,1", fives, "scores:2: {short}", "--skip note")
   expect_mistake(scores, "dish,salt,heat,note\n*,5,5", "targets:2: {short}", "--skip note")
+}
+
+test "scores that are wholly in a skipped cell of a full row stay a comment" with scenarios {
+  rows = """
+    Monday
+    round,taster,dish,salt,heat
+    1,Ana,Soup,5,3
+    2;Ben;Soup;9;8,,,,
+    1,Cy,Soup,6,6
+    """
+  expected = """
+    Scale: 0 to 10
+    Spokes: salt, heat
+
+    == Group A ==
+
+    Taster  Dishes  Shared   Bias
+    Ana          1       1  -1.00
+    Cy           1       1  +1.00
+
+    Soup
+    Not ranked: no rival in its group · mean gap 0.50
+    Quality  Tasters   Raw  Adjusted  Target    Gap  Disagreement
+    salt           2  5.50      5.50    5.00  +0.50          1.00
+    heat           2  4.50      4.50    5.00  -0.50          1.00
+
+    """
+  expect_report(rows, "dish,salt,heat\n*,5,5\n", expected, "--skip round")
 }
 
 test "the first wrong row is the one that's reported, even if it's the only row" with scenarios {

@@ -1,6 +1,6 @@
 // Columns that --skip leaves out.
 import server/scenarios { CommandResult, read_file, run_command, write_file }
-import ../main { expect_report, scores, with_tool }
+import ../main { expect_report, fives, scores, with_tool }
 
 test "skipped columns aren't qualities, in either file" with scenarios {
   rows = """
@@ -76,6 +76,17 @@ test "a name that can't be skipped is refused, and nothing is printed or saved" 
     expect run_command("scores targets -o out.svg --skip '{name}'")
       == CommandResult { exit_code: 2, stderr: "radar: --skip \"{name}\": {reason}\n" }
     expect read_file("out.svg") is none
+  })
+}
+
+test "a misspelled name is reported, and not the comments that it leaves in" with scenarios {
+  with_tool(() => {
+    write_file("scores", "taster,dish,salt,heat,note\nAna,Soup,5,3,fine\n")
+    write_file("targets", fives)
+    expect run_command("scores targets --skip notes") == CommandResult {
+      exit_code: 2,
+      stderr: "radar: --skip \"notes\": neither file has such a column\n",
+    }
   })
 }
 

@@ -155,6 +155,84 @@ test "a trial has just the numbers that it would have as a dish of its own" with
   })
 }
 
+test "the spokes are in one order for the dishes and for their trials" with scenarios {
+  rows = """
+    taster,dish,trial,salt,acid,heat,umami,zest
+    Ana,Ramen,v1,8,2,5,8,1
+    Ben,Ramen,v1,9,3,7,9,3
+    Ana,Ramen,v2,6,3,6,7,2
+    Ben,Ramen,v2,7,5,7,8,3
+    Ana,Slaw,,3,8,1,1,7
+    Ben,Slaw,,4,9,3,3,8
+    Ana,Laksa,,3,4,8,5,6
+    Ben,Laksa,,5,5,9,6,8
+    """
+  expected = """
+    Scale: 0 to 10
+    Spokes: salt, acid, zest, heat, umami
+
+    == Group A ==
+
+    Taster  Dishes  Shared   Bias
+    Ana          4       4  -0.68
+    Ben          4       4  +0.68
+
+    Ramen (v2)
+    No. 1 of 4 in its group · mean gap 0.38
+    Quality  Tasters   Raw  Adjusted  Target    Gap  Disagreement
+    salt           2  6.50      6.50    6.00  +0.50          0.32  ▲ too high
+    acid           2  4.00      4.00    4.00   0.00          0.47
+    zest           2  2.50      2.50       -      -          0.38
+    heat           2  6.50      6.50    6.00  +0.50          0.38  ▲ too high
+    umami          2  7.50      7.50    8.00  -0.50          0.32  ▼ too low
+
+    Ramen (v1)
+    No. 2 of 4 in its group · mean gap 1.12
+    Quality  Tasters   Raw  Adjusted  Target    Gap  Disagreement
+    salt           2  8.50      8.50    6.00  +2.50          0.32  ▲ too high
+    acid           2  2.50      2.50    4.00  -1.50          0.32  ▼ too low
+    zest           2  2.00      2.00       -      -          0.47
+    heat           2  6.00      6.00    6.00   0.00          0.47
+    umami          2  8.50      8.50    8.00  +0.50          0.32  ▲ too high
+
+    Laksa
+    No. 3 of 4 in its group · mean gap 1.38
+    Quality  Tasters   Raw  Adjusted  Target    Gap  Disagreement
+    salt           2  4.00      4.00    5.00  -1.00          0.47  ▼ too low
+    acid           2  4.50      4.50    5.00  -0.50          0.32  ▼ too low
+    zest           2  7.00      7.00       -      -          0.47
+    heat           2  8.50      8.50    5.00  +3.50          0.38  ▲ too high
+    umami          2  5.50      5.50    5.00  +0.50          0.32  ▲ too high
+
+    Slaw
+    No. 4 of 4 in its group · mean gap 2.75
+    Quality  Tasters   Raw  Adjusted  Target    Gap  Disagreement
+    salt           2  3.50      3.50    5.00  -1.50          0.32  ▼ too low
+    acid           2  8.50      8.50    5.00  +3.50          0.32  ▲ too high
+    zest           2  7.50      7.50       -      -          0.38
+    heat           2  2.00      2.00    5.00  -3.00          0.47  ▼ too low
+    umami          2  2.00      2.00    5.00  -3.00          0.47  ▼ too low
+
+    == Trials ==
+
+    Ramen (v2) against Ramen (v1)
+    Better
+    Quality  Control  n  Trial  n  Target  Change  Margin
+    salt        8.50  2   6.50  2    6.00   -2.00    0.45  ▼ less, closer
+    acid        2.50  2   4.00  2    4.00   +1.50    0.57  ▲ more, closer
+    zest        2.00  2   2.50  2       -   +0.50    0.60
+    heat        6.00  2   6.50  2    6.00   +0.50    0.60
+    umami       8.50  2   7.50  2    8.00   -1.00    0.45  ▼ less
+
+    """
+  expect_report(
+    rows,
+    "dish,salt,acid,heat,umami\n*,5,5,5,5\nRamen,6,4,6,8\n",
+    expected,
+    "--trials trial",
+  )
+}
+
 test "an overshoot is no gain, and a gain with a larger mean gap is mixed" with scenarios {
   rows = """
     taster,dish,trial,salt,acid,heat
