@@ -1,11 +1,6 @@
 import ./samples {
-  Few, Tastings, has_only_zeros, panel_from, panel_of, ten, ten_from, with_no_heat,
+  Few, Tastings, analysis_of, has_only_zeros, panel_from, panel_of, ten, ten_from, with_no_heat,
   with_specialists, without_absent,
-}
-
-// Every dish aims for a salt level that's 5 above the lowest.
-fn analysis_of(panel: Panel, scale: Scale = ten) -> Analysis {
-  analyze(panel, targets.read("dish,salt\n*,{scale.low + 5}", panel, scale), scale)
 }
 
 test "the correction can change the winner" {
@@ -71,8 +66,7 @@ test "a tart with no heat isn't too hot, though its tasters are harsh" {
     Ben,Tart,3,4,0
     """
   tasted = panel.read(scores, ten)
-  aims = targets.read("dish,salt,acid,heat\nLaksa,5,5,4\nTart,5,5,0", tasted, ten)
-  profiles = analyze(tasted, aims, ten).profiles
+  profiles = analysis_of(tasted, "dish,salt,acid,heat\nLaksa,5,5,4\nTart,5,5,0").profiles
   heat = profiles[1].spokes[2]
   expect heat.reading == Reading { tasters: 2, average: 0, disagreement: 0 }
   expect heat.mark() is none
@@ -87,8 +81,7 @@ test "a quality is absent when all of its scores are the lowest, and then it sta
   rows = with_no_heat(tastings, mild)
   panel = panel_from(rows, low)
   scale = ten_from(low)
-  aims = targets.read("dish,salt,heat\n*,{low},{low}", panel, scale)
-  analysis = analyze(panel, aims, scale)
+  analysis = analysis_of(panel, "dish,salt,heat\n*,{low},{low}", scale)
   for at, dish in panel.dishes {
     for position, quality in analysis.order {
       expect is_absent(dish.cells[quality], scale) == has_only_zeros(rows, dish.name, quality)
@@ -121,8 +114,9 @@ test "the biases and the other spokes are what they'd be if absent scores were b
 ) {
   rows = with_no_heat(tastings, mild)
   panel = panel_from(rows, low)
-  scored = analysis_of(panel, ten_from(low))
-  blank = analysis_of(panel_from(without_absent(rows), low), ten_from(low))
+  aims = "dish,salt\n*,{Int(low) + 5}"
+  scored = analysis_of(panel, aims, ten_from(low))
+  blank = analysis_of(panel_from(without_absent(rows), low), aims, ten_from(low))
   expect scored.biases == blank.biases
   for at, dish in panel.dishes {
     for position, quality in scored.order {
@@ -279,8 +273,7 @@ test "unlinked tasters never decide a ranking by having more say in one dish" (
     )
   }
 
-  tasted = panel.read(scores, ten)
-  analysis = analyze(tasted, targets.read(aims, tasted, ten), ten)
+  analysis = analysis_of(panel.read(scores, ten), aims)
   for group in analysis.groups() {
     rivals = group.filter(dish => analysis.profiles[dish].rank is not none).map(dish => says[dish])
     for own in rivals {

@@ -1,11 +1,12 @@
-import ./samples { Few, Tastings, panel_from, ten, trials_of, with_no_heat, without_absent }
-import ./targets
+import ./samples {
+  Few, Tastings, analysis_of, panel_from, ten, trials_of, with_no_heat, without_absent,
+}
 
 // Ann and Bo agree exactly, so every margin is 0. Each recipe aims for 5 and 5.
 fn verdict_on(control: Str, trial: Str, aims: Str = "5,5") -> Verdict? {
   rows = ["Ann", "Bo"].flat_map(taster => ["{taster},A,1,{control}", "{taster},A,2,{trial}"])
   panel = trials_of(rows.map(row => row[..]))
-  results = analysis.analyze(panel, targets.read("dish,salt,heat\nA,{aims}", panel, ten), ten)
+  results = analysis_of(panel, "dish,salt,heat\nA,{aims}")
   compare_all(panel, results, none)[0].finding?.verdict
 }
 
@@ -40,7 +41,7 @@ fn as_trials(tastings: [samples.Tasting]) -> Panel {
 }
 
 fn findings(panel: Panel, aims: Str) -> Map<(Size, Size), Finding?> {
-  results = analysis.analyze(panel, targets.read("dish,salt,heat\nA,{aims}", panel, ten), ten)
+  results = analysis_of(panel, "dish,salt,heat\nA,{aims}")
   all = panel.trials.flat_map(control => compare_all(panel, results, control.label))
   Map.of(all, found => ((found.pair.control, found.pair.trial), found.finding))
 }

@@ -1,11 +1,6 @@
 import ./report
-import ./samples { Tastings, panel_from, panel_of, ten, trials_of }
+import ./samples { Tastings, analysis_of, panel_from, panel_of, ten, trials_of }
 import ./sheet
-import ./targets
-
-fn analysis_of(panel: Panel) -> Analysis {
-  analysis.analyze(panel, targets.read("dish,salt\n*,5", panel, ten), ten)
-}
 
 // Returns what lies between each `open` and the next `close`.
 fn pieces(svg: Str, open: Str, close: Str) -> List<Text> {

@@ -1,9 +1,4 @@
-import ./samples { Tastings, panel_from, ten }
-import ./targets
-
-fn report_of(panel: Panel) -> Text {
-  text(panel, analysis.analyze(panel, targets.read("dish,salt\n*,5", panel, ten), ten), [])
-}
+import ./samples { Tastings, analysis_of, panel_from }
 
 test "a quality that's absent from every dish adds its own lines, and changes nothing else" (
   tastings: Tastings,
@@ -17,13 +12,14 @@ test "a quality that's absent from every dish adds its own lines, and changes no
     for taster in tasters { dish.record(taster, [none, none, some(0)]) }
   }
 
-  others = report_of(fizzless).lines().filter(row => not row.starts_with("fizz "))
-  expect others.map(row => row.replace(", fizz", "")).join("\n") + "\n" == report_of(plain)
+  before = text(plain, analysis_of(plain), [])
+  after = text(fizzless, analysis_of(fizzless), [])
+  others = after.lines().filter(row => not row.starts_with("fizz "))
+  expect others.map(row => row.replace(", fizz", "")).join("\n") + "\n" == before
 }
 
 test "a dish with no target says so, and doesn't blame a missing score" {
   panel = samples.panel_of(["Ann,A,1,", "Ann,B,2,"])
-  aims = targets.read("dish,salt\nB,5", panel, ten)
-  expect text(panel, analysis.analyze(panel, aims, ten), [])
+  expect text(panel, analysis_of(panel, "dish,salt\nB,5"), [])
     .contains("\nA\nNot ranked: it has no target\n")
 }

@@ -1,7 +1,9 @@
-// Panels for tests.
+// Panels for tests, and their analyses.
+import ./analysis { Analysis }
 import ./guests
 import ./panel { Panel }
 import ./scale { Scale }
+import ./targets
 
 pub const ten = Scale { low: 0, high: 10 }
 
@@ -13,6 +15,11 @@ pub fn panel_of(rows: [Str], scale: Scale = ten) -> Panel {
 // Each row is a taster, a dish, a label, and scores for salt and heat.
 pub fn trials_of(rows: [Str]) -> Panel {
   panel.read("taster,dish,trial,salt,heat\n{rows.join("\n")}", ten, "trial")
+}
+
+// `aims` is the file of targets. Without one, every dish aims for 5 in salt.
+pub fn analysis_of(panel: Panel, aims: Str = "dish,salt\n*,5", scale: Scale = ten) -> Analysis {
+  analysis.analyze(panel, targets.read(aims, panel, scale), scale)
 }
 
 // Generated tastings have few tasters and dishes, so that they often overlap.

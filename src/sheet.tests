@@ -1,4 +1,4 @@
-const ten = Scale { low: 0, high: 10 }
+import ./samples { ten }
 
 fn refusal(text: Str) -> Text {
   _ = read(text, ["dish"], ten) catch problem { return "{problem.line}: {problem.message}" }

@@ -1,15 +1,9 @@
-import ./panel { Panel }
-import ./samples { Tastings, panel_from, panel_of, ten, with_specialists }
-import ./targets
-
-fn analyzed(panel: Panel, aims: Str) -> Analysis {
-  analysis.analyze(panel, targets.read("dish,salt,heat\n*,{aims}", panel, ten), ten)
-}
+import ./samples { Tastings, analysis_of, panel_from, panel_of, with_specialists }
 
 // Every dish aims for 5 in salt.
 fn listed(rows: [Str], length: Length) -> List<Text> {
   panel = panel_of(rows)
-  choose(analyzed(panel, "5,"), length)
+  choose(analysis_of(panel), length)
     .map(picks => picks.map(pick => "{panel.dishes[pick.dish].name} {pick.gap}").join(", "))
 }
 
@@ -23,7 +17,7 @@ test "a tie with the last dish is listed too, in the order of the file" {
 test "gaps that are shown alike are a tie" {
   // 0.015 and 0.025 are both shown as 0.02.
   panel = panel_of(["Ann,A,5.05,5", "Ann,B,5.03,5", "Ann,C,5.06,5"])
-  expect choose(analyzed(panel, "5,5"), 1)
+  expect choose(analysis_of(panel, "dish,salt,heat\n*,5,5"), 1)
     == [[Pick { dish: 0, gap: 0.02 }, Pick { dish: 1, gap: 0.02 }]]
 }
 
@@ -39,7 +33,8 @@ test "however harsh another group's taster is, a group keeps its list and its po
 }
 
 test "each group's list is the one that a chef would copy out by hand" (tastings: Tastings) {
-  results = analyzed(panel_from(each(tastings, with_specialists(tastings))), each("5,", "5,4"))
+  panel = panel_from(each(tastings, with_specialists(tastings)))
+  results = analysis_of(panel, "dish,salt,heat\n*,{each("5,", "5,4")}")
   length = each(1..=3)
   by_hand = results.groups().map(dishes => {
     all = dishes.filter_map(dish => results.profiles[dish].entry.gap.map(gap => Pick { dish, gap }))
