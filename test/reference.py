@@ -179,18 +179,22 @@ def as_cell(score):
     return "" if score is None else float(score)
 
 
-def run(scores, targets, scale, *options):
-    """Returns the report and the charts."""
-    with open("scores.csv", "w") as file:
-        print("taster", "dish", *QUALITIES, sep=",", file=file)
-        for pair in sorted({key[:2] for key in scores}):
-            print(*pair, *(as_cell(scores.get((*pair, q))) for q in QUALITIES), sep=",", file=file)
-    with open("targets.csv", "w") as file:
-        print("dish", *targets, sep=",", file=file)
-        print("*", *map(as_cell, targets.values()), sep=",", file=file)
+def score_cells(scores, taster, dish):
+    return [as_cell(scores.get((taster, dish, quality))) for quality in QUALITIES]
+
+
+def scale_options(scale):
+    return [f"--min={scale[0]}", f"--max={scale[1]}"]
+
+
+def run(sheet, targets, options):
+    """Returns the report and the charts. The sheet is the scores' rows, with their header."""
+    aims = [["dish", *targets], ["*", *map(as_cell, targets.values())]]
+    for name, rows in ("scores.csv", sheet), ("targets.csv", aims):
+        with open(name, "w") as file:
+            for row in rows:
+                print(*row, sep=",", file=file)
     command = [os.environ["PROGRAM"], "scores.csv", "targets.csv", "-o", "charts.svg", *options]
-    if scale != (0, 10):
-        command += [f"--min={scale[0]}", f"--max={scale[1]}"]
     report = subprocess.run(command, check=True, capture_output=True, encoding="utf-8").stdout
     return report, ElementTree.parse("charts.svg").getroot()
 
@@ -362,7 +366,10 @@ def check_panel(seed, scale, changes):
     shuffled = rng.sample(QUALITIES, len(QUALITIES))
     targets = {quality: on_scale(rng.randint(0, 10), scale) for quality in shuffled}
     spokes, biases = expected_spokes(scores, scale)
-    report, svg = run(scores, targets, scale)
+    sheet = [["taster", "dish", *QUALITIES]]
+    sheet += [[*row, *score_cells(scores, *row)] for row in sorted({key[:2] for key in scores})]
+    options = [] if scale == (0, 10) else scale_options(scale)
+    report, svg = run(sheet, targets, options)
 
     top, *parts = re.split(r"^== Group \w+ ==$", report, flags=re.MULTILINE)
     groups = [check_group(part, scores, targets, spokes, biases) for part in parts]
@@ -394,7 +401,7 @@ def check_panel(seed, scale, changes):
 
     # A shortlist follows the same report, with the same charts.
     length = rng.randint(1, DISH_COUNT)
-    longer, same_svg = run(scores, targets, scale, f"--shortlist={length}")
+    longer, same_svg = run(sheet, targets, [f"--shortlist={length}", *options])
     shortlist = expected_shortlist(groups, dict.fromkeys(key[1] for key in sorted(scores)), length)
     assert longer == f"{report}\n== Shortlist ==\n\n{shortlist}", (longer, shortlist)
     assert ElementTree.tostring(same_svg) == ElementTree.tostring(svg)

@@ -1,16 +1,13 @@
 #!/usr/bin/env python3
 """Checks the built program's comparisons of trials against reference.py's fit, on random panels."""
-import os
 import random
 import re
-import subprocess
 import sys
 from collections import Counter
-from xml.etree import ElementTree
 
 sys.dont_write_bytecode = True
 import reference
-from reference import QUALITIES, UNSCORED, as_cell, is_drawn_at, rounded_root, with_class
+from reference import QUALITIES, UNSCORED, is_drawn_at, rounded_root, score_cells, with_class
 
 # The recipe and the label of each of the reference's dishes.
 TRIALS = [("Soup", "a"), ("Stew", ""), ("Soup", ""), ("Stew", "b"), ("Soup", "b")]
@@ -20,22 +17,6 @@ NAMES = [f"{recipe} ({label})" if label else recipe for recipe, label in TRIALS]
 def with_strangers(scores, rng):
     """Has tasters that nobody else is linked to score the umami of the later dishes."""
     return {(t + 20 * (d >= 2 and q == "umami"), d, q): x for (t, d, q), x in scores.items()}
-
-
-def run(rows, scores, targets, scale, control):
-    with open("scores.csv", "w") as file:
-        print("taster", "dish", "trial", *QUALITIES, sep=",", file=file)
-        for taster, dish in rows:
-            cells = (as_cell(scores.get((taster, dish, q))) for q in QUALITIES)
-            print(taster, *TRIALS[dish], *cells, sep=",", file=file)
-    with open("targets.csv", "w") as file:
-        print("dish", *QUALITIES, sep=",", file=file)
-        print("*", *(as_cell(targets.get(q)) for q in QUALITIES), sep=",", file=file)
-    command = [os.environ["PROGRAM"], "scores.csv", "targets.csv", "-o", "charts.svg"]
-    command += ["--trials", "trial", f"--min={scale[0]}", f"--max={scale[1]}"]
-    command += [] if control is None else ["--control", control.upper()]
-    report = subprocess.run(command, check=True, capture_output=True, encoding="utf-8").stdout
-    return report, ElementTree.parse("charts.svg").getroot()
 
 
 def expected_pairs(rows, label):
@@ -115,7 +96,11 @@ def check_panel(seed, scale, changes, seen):
     rows = sorted({key[:2] for key in scores})
     rng.shuffle(rows)
     label = rng.choice([None, TRIALS[rng.choice(rows)[1]][1]])
-    report, svg = run(rows, scores, targets, scale, label)
+    sheet = [["taster", "dish", "trial", *QUALITIES]]
+    sheet += [[taster, *TRIALS[dish], *score_cells(scores, taster, dish)] for taster, dish in rows]
+    options = ["--trials", "trial", *reference.scale_options(scale)]
+    options += [] if label is None else ["--control", label.upper()]
+    report, svg = reference.run(sheet, {q: targets.get(q) for q in QUALITIES}, options)
 
     exact, _ = reference.expected_spokes(scores, scale)
     spokes = {key: (n, round(mean, 2), spread) for key, (n, mean, spread) in exact.items()}
