@@ -1,4 +1,4 @@
-// Splits a CSV file into rows and cells as they were written, with every column still in it.
+// Looks at a CSV file as it was written, with every column still in it, and cuts columns out.
 //
 // This works on bytes, and not through csv.Reader, since a comment may have a stray quote or may
 // not be UTF-8.
@@ -6,17 +6,29 @@ import csv
 import ./sheet { Problem }
 import ./spelling { is_blank, key_of }
 
-// `start` is where its line begins in the file.
-pub data Header { start: Size, separator: csv.Separator, keys: List<Text> }
+// A file and its header. With no header there's no telling its columns or the shape of its rows, so
+// nothing is found wrong here, and sheet.read will refuse it.
+pub type Layout { file: List<u8>, header: Header? }
 
-// Finds the first row whose shape could make scores go missing unnoticed. If the file has no
-// header, there's no telling, and it will be refused for that.
-pub fn first_mistake(file: [u8], name_columns: [Str]) -> Problem? {
-  header = try find_header(file, name_columns)
-  var at = first_line_start(file)
-  while at < file.size {
+// `start` is where its line begins in the file.
+data Header { start: Size, separator: csv.Separator, keys: List<Text> }
+
+pub fn Layout.of(take file: List<u8>, name_columns: [Str]) -> Layout {
+  header = find_header(file, name_columns)
+  Layout { file, header }
+}
+
+pub fn Layout.lacks_column(self, name: Str) -> Bool {
+  @header is some(header) and not header.keys.has(key_of(name))
+}
+
+// Finds the first row whose shape could make scores go missing unnoticed.
+pub fn Layout.first_misshapen_row(self) -> Problem? {
+  header = try @header
+  var at = first_line_start(@file)
+  while at < @file.size {
     start = at
-    cells = next_row(file, edit at, header.separator)
+    cells = next_row(@file, edit at, header.separator)
     message: Text = if may_hide_row(cells, header) {
       "a quote in this row runs on into later lines, and may hide a row"
     } else if start > header.start and is_short(cells, header) {
@@ -25,7 +37,7 @@ pub fn first_mistake(file: [u8], name_columns: [Str]) -> Problem? {
       continue
     }
 
-    return Problem { line: 1 + file[..start].count(byte => byte == '\n'), message }
+    return Problem { line: 1 + @file[..start].count(byte => byte == '\n'), message }
   }
 
   none
@@ -47,9 +59,38 @@ fn is_short(cells: [[u8]], header: Header) -> Bool {
   cells.size < header.keys.size and cells.any(cell => not is_blank(unquoted(cell)))
 }
 
-// The header is the first line that has the name columns. It needn't be the first with anything in
-// it, since there may be a comment above it.
-pub fn find_header(file: [u8], name_columns: [Str]) -> Header? {
+// Returns the file without the columns that have these names, so that nothing else ever sees what
+// they hold. The other cells are passed on as they were written, each row on its own line.
+pub fn Layout.without_columns(take self, names: [Text]) -> List<u8> {
+  if names.is_empty() { return @file }
+  header = @header else return @file
+  keys = names.map(name => key_of(name))
+  is_skipped = header.keys.map(key => keys.has(key))
+
+  var kept = List<u8>(), at = first_line_start(@file)
+  while at < @file.size {
+    var line_breaks = 1, is_first = true
+    for column, cell in next_row(@file, edit at, header.separator) {
+      if is_skipped.get(column) == true {
+        line_breaks += cell.count(byte => byte == '\n')
+        continue
+      }
+
+      if not is_first { kept.push(header.separator) }
+      kept.extend(cell)
+      is_first = false
+    }
+
+    kept.grow_by(line_breaks, '\n')
+  }
+
+  kept
+}
+
+// The header is the first line that has the name columns. Rows above it are passed over, since they
+// may hold a comment that's about to be cut out. sheet.find_separator looks at what's left after
+// that, and so only at its first row that has anything in it.
+fn find_header(file: [u8], name_columns: [Str]) -> Header? {
   var line_start = first_line_start(file)
   loop {
     for separator in sheet.separators {
@@ -64,7 +105,7 @@ pub fn find_header(file: [u8], name_columns: [Str]) -> Header? {
   }
 }
 
-pub fn first_line_start(file: [u8]) -> Size {
+fn first_line_start(file: [u8]) -> Size {
   byte_order_mark = "\u{feff}"
   if file.starts_with(byte_order_mark) { byte_order_mark.size } else { 0 }
 }
@@ -75,7 +116,7 @@ fn unquoted(cell: [u8]) -> Text {
 }
 
 // Returns the cells of the row that starts at `at`, as they were written, and moves past it.
-pub fn next_row(file: [u8], edit at: Size, separator: csv.Separator) -> List<[u8]> {
+fn next_row(file: [u8], edit at: Size, separator: csv.Separator) -> List<[u8]> {
   var cells = List<[u8]>()
   loop {
     var end = end_of_quotes(file, at, separator) else at

@@ -4,14 +4,13 @@ import io
 import system
 import ./analysis
 import ./comparison
-import ./layout
+import ./layout { Layout }
 import ./panel
 import ./poster
 import ./report
 import ./scale { Scale }
 import ./sheet
 import ./shortlist
-import ./skip
 import ./spelling { key_of }
 import ./targets
 
@@ -40,20 +39,20 @@ Options is cli.Cli {
 
 type Failure = bad_data(Text) | bad_usage(Text) | read_failed(Text) | write_failed(Text)
 
-fn read_bytes(file: cli.File) -> List<u8> {
-  io.read(file.path()) catch e { fail Failure.read_failed("{e}") }
+fn open(file: cli.File, name_columns: [Str]) -> Layout {
+  bytes = io.read(file.path()) catch e { fail Failure.read_failed("{e}") }
+  Layout.of(bytes, name_columns)
 }
 
 // Parses a file's contents without the skipped columns, and adds the file's name to any problem.
 fn load<T: Owned>(
   file: cli.File,
-  take contents: List<u8>,
-  name_columns: [Str],
+  take contents: Layout,
   skipped: [Text],
   parse: fn(Str) -> T fails sheet.Problem,
 ) -> T {
-  misshapen = layout.first_mistake(contents, name_columns)
-  text = skip.without_columns(contents, name_columns, skipped).into_text()
+  misshapen = contents.first_misshapen_row()
+  text = contents.without_columns(skipped).into_text()
     else fail Failure.read_failed("{io.error(file.path(), :not_utf8)}")
   parsed = parse(text) catch problem {
     // The earlier mistake is reported, but a misshapen row may be why there seem to be no rows.
@@ -89,17 +88,22 @@ fn wrong_option(option: Str, value: Str, reason: Str) -> Failure {
 fn check_names(options: Options) {
   reserved = "the name can't be blank, taster or dish"
   for name in options.skip {
-    if skip.is_reserved(name, panel.name_columns) { fail wrong_option("--skip", name, reserved) }
+    if is_reserved(name) { fail wrong_option("--skip", name, reserved) }
   }
 
   if options.trials is some(name) {
-    if skip.is_reserved(name, panel.name_columns) { fail wrong_option("--trials", name, reserved) }
+    if is_reserved(name) { fail wrong_option("--trials", name, reserved) }
     if options.skip.any(skipped => key_of(skipped) == key_of(name)) {
       fail wrong_option("--trials", name, "that column is skipped")
     }
   } else if options.control is some(label) {
     fail wrong_option("--control", label, "it needs --trials")
   }
+}
+
+fn is_reserved(name: Str) -> Bool {
+  key = key_of(name)
+  key.is_empty() or panel.name_columns.has(key)
 }
 
 fn shortlist_length(options: Options) -> shortlist.Length? {
@@ -163,21 +167,25 @@ fn run(options: Options) {
 
   // A misspelled name leaves its column in, so it's reported before any mistake in that column.
   // Unless that takes the targets' header, they aren't opened until the scores are found sound.
-  scores_file = read_bytes(options.scores)
-  if options.trials is some(name)
-      and not skip.unmatched(scores_file, panel.name_columns, [name]).is_empty() {
+  scores_file = open(options.scores, panel.name_columns)
+  if options.trials is some(name) and scores_file.lacks_column(name) {
     fail wrong_option("--trials", name, "the scores have no such column")
   }
 
-  elsewhere = skip.unmatched(scores_file, panel.name_columns, options.skip)
-  read_early = if elsewhere.is_empty() { none } else { some(read_bytes(options.targets)) }
+  elsewhere = options.skip.filter(name => scores_file.lacks_column(name))
+  read_early = if elsewhere.is_empty() {
+    none
+  } else {
+    some(open(options.targets, targets.name_columns))
+  }
+
   if read_early is some(file)
-      and skip.unmatched(file, targets.name_columns, elsewhere).first() is some(name) {
+      and elsewhere.first_where(skipped => file.lacks_column(skipped)) is some(name) {
     fail wrong_option("--skip", name, "neither file has such a column")
   }
 
   range = Scale { low: options.min, high: options.max }
-  scores = load(options.scores, scores_file, panel.name_columns, options.skip, text => {
+  scores = load(options.scores, scores_file, options.skip, text => {
     panel.read(text, range, options.trials)
   })
 
@@ -185,10 +193,9 @@ fn run(options: Options) {
     fail wrong_option("--control", label, "no trial has that label")
   }
 
-  targets_file = read_early else read_bytes(options.targets)
-  aims = load(options.targets, targets_file, targets.name_columns, options.skip, text => {
-    targets.read(text, scores, range)
-  })
+  targets_file = read_early else open(options.targets, targets.name_columns)
+  aims =
+    load(options.targets, targets_file, options.skip, text => { targets.read(text, scores, range) })
 
   results = analysis.analyze(scores, aims, range)
   comparisons = comparison.compare_all(scores, results, options.control)

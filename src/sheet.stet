@@ -100,6 +100,9 @@ pub fn read(text: Str, name_columns: [Str], scale: Scale, label_column: Text? = 
 
 // Names may hold the other separators, so the right one is the one that sets the name columns
 // apart. If none does, the file will be refused, and a guess serves to say why.
+//
+// Unlike layout.find_header, this doesn't search for the header. Any comments have been cut out by
+// now, so the header has to be the first row that has anything in it.
 fn find_separator(text: Str, name_columns: [Str]) -> csv.Separator {
   separators.first_where(separator => has_headings(text, separator, name_columns))
     else csv.guess_separator(text)
