@@ -4,40 +4,16 @@ import io
 import system
 import ./analysis
 import ./comparison
+import ./failure { Failure, wrong_option }
 import ./layout { Layout }
+import ./options { Options }
 import ./panel
 import ./poster
 import ./report
 import ./scale { Scale }
 import ./sheet
 import ./shortlist
-import ./spelling { key_of }
 import ./targets
-
-// Corrects tasting scores for harsh and generous tasters, and compares each dish with its target.
-data Options {
-  scores: cli.File,   // a CSV file with the columns taster and dish, and one for each quality
-  targets: cli.File,  // a CSV file with the column dish and some qualities; dish * means the rest
-  out: cli.File?,     // save the radar charts in this SVG file
-  min: i32 = 0,       // the lowest score on the scale
-  max: i32 = 10,      // the highest score on the scale
-  skip: List<Text>,   // leave out the columns with this name, which aren't qualities
-  trials: Text?,      // the scores' column with this name tells a dish's trials apart
-  control: Text?,     // compare a dish's trials with the one that has this label, and not its first
-  shortlist: Text?,   // end the report with each group's N dishes that are closest to target
-} where min < max, "--min has to be less than --max"
-
-Options is cli.Cli {
-  scores as "SCORES",
-  targets as "TARGETS",
-  out as "-o --out",
-  skip as "--skip NAME",
-  trials as "--trials NAME",
-  control as "--control LABEL",
-  shortlist as "--shortlist N"
-}
-
-type Failure = bad_data(Text) | bad_usage(Text) | read_failed(Text) | write_failed(Text)
 
 fn open(file: cli.File, name_columns: [Str]) -> Layout {
   bytes = io.read(file.path()) catch e { fail Failure.read_failed("{e}") }
@@ -78,38 +54,6 @@ fn save_charts(out: cli.File, svg: Str, options: Options) {
   }
 
   io.save_or_print(out.path(), add => add(svg))
-}
-
-fn wrong_option(option: Str, value: Str, reason: Str) -> Failure {
-  :bad_usage("{option} \"{value}\": {reason}")
-}
-
-// Refuses the names that are wrong whatever the files hold.
-fn check_names(options: Options) {
-  reserved = "the name can't be blank, taster or dish"
-  for name in options.skip {
-    if is_reserved(name) { fail wrong_option("--skip", name, reserved) }
-  }
-
-  if options.trials is some(name) {
-    if is_reserved(name) { fail wrong_option("--trials", name, reserved) }
-    if options.skip.any(skipped => key_of(skipped) == key_of(name)) {
-      fail wrong_option("--trials", name, "that column is skipped")
-    }
-  } else if options.control is some(label) {
-    fail wrong_option("--control", label, "it needs --trials")
-  }
-}
-
-fn is_reserved(name: Str) -> Bool {
-  key = key_of(name)
-  key.is_empty() or panel.name_columns.has(key)
-}
-
-fn shortlist_length(options: Options) -> shortlist.Length? {
-  given = try options.shortlist
-  shortlist.read_length(given)
-    else fail wrong_option("--shortlist", given, "it has to be a whole number, 1 or more")
 }
 
 fn run(options: Options) {
@@ -162,8 +106,8 @@ fn run(options: Options) {
     }
   }
 
-  check_names(options)
-  wanted = shortlist_length(options)
+  options.check_names()
+  wanted = options.shortlist_length()
 
   // A misspelled name leaves its column in, so it's reported before any mistake in that column.
   // Unless that takes the targets' header, they aren't opened until the scores are found sound.
