@@ -4,48 +4,15 @@ import io
 import system
 import ./analysis
 import ./comparison
-import ./failure { Failure, wrong_option }
-import ./layout { Layout }
+import ./failure { Failure }
+import ./loading
 import ./options { Options }
 import ./panel
 import ./poster
 import ./report
 import ./scale { Scale }
-import ./sheet
 import ./shortlist
 import ./targets
-
-fn open(file: cli.File, name_columns: [Str]) -> Layout {
-  bytes = io.read(file.path()) catch e { fail Failure.read_failed("{e}") }
-  Layout.of(bytes, name_columns)
-}
-
-// Parses a file's contents without the skipped columns, and adds the file's name to any problem.
-fn load<T: Owned>(
-  file: cli.File,
-  take contents: Layout,
-  skipped: [Text],
-  parse: fn(Str) -> T fails sheet.Problem,
-) -> T {
-  misshapen = contents.first_misshapen_row()
-  text = contents.without_columns(skipped).into_text()
-    else fail Failure.read_failed("{io.error(file.path(), :not_utf8)}")
-  parsed = parse(text) catch problem {
-    // The earlier mistake is reported, but a misshapen row may be why there seem to be no rows.
-    if misshapen is some(row) and (row.line <= problem.line or problem.message == sheet.no_rows) {
-      fail mistake_in(file, row)
-    }
-
-    fail mistake_in(file, problem)
-  }
-
-  if misshapen is some(row) { fail mistake_in(file, row) }
-  parsed
-}
-
-fn mistake_in(file: cli.File, problem: sheet.Problem) -> Failure {
-  :bad_data("{file.text()}:{problem.line}: {problem.message}")
-}
 
 fn save_charts(out: cli.File, svg: Str, options: Options) {
   if io.is_same_file(out.path(), options.scores.path())
@@ -108,39 +75,8 @@ fn run(options: Options) {
 
   options.check_names()
   wanted = options.shortlist_length()
-
-  // A misspelled name leaves its column in, so it's reported before any mistake in that column.
-  // Unless that takes the targets' header, they aren't opened until the scores are found sound.
-  scores_file = open(options.scores, panel.name_columns)
-  if options.trials is some(name) and scores_file.lacks_column(name) {
-    fail wrong_option("--trials", name, "the scores have no such column")
-  }
-
-  elsewhere = options.skip.filter(name => scores_file.lacks_column(name))
-  read_early = if elsewhere.is_empty() {
-    none
-  } else {
-    some(open(options.targets, targets.name_columns))
-  }
-
-  if read_early is some(file)
-      and elsewhere.first_where(skipped => file.lacks_column(skipped)) is some(name) {
-    fail wrong_option("--skip", name, "neither file has such a column")
-  }
-
   range = Scale { low: options.min, high: options.max }
-  scores = load(options.scores, scores_file, options.skip, text => {
-    panel.read(text, range, options.trials)
-  })
-
-  if options.control is some(label) and not scores.trials.any(trial => trial.has_label(label)) {
-    fail wrong_option("--control", label, "no trial has that label")
-  }
-
-  targets_file = read_early else open(options.targets, targets.name_columns)
-  aims =
-    load(options.targets, targets_file, options.skip, text => { targets.read(text, scores, range) })
-
+  (scores, aims) = loading.load(options, range)
   results = analysis.analyze(scores, aims, range)
   comparisons = comparison.compare_all(scores, results, options.control)
   if options.out is some(out) {

@@ -4,9 +4,7 @@ import unicode
 import ./scale { Points, Scale }
 import ./spelling { is_blank, key_of }
 
-pub data Problem { line: Int, message: Text }
-
-pub const no_rows = "there are no rows below the header"
+pub data Problem { line: Int, message: Text, is_lack_of_rows: Bool = false }
 
 pub fn wrong_width(row_size: Size, header_size: Size) -> Text {
   "this row has {row_size.with_noun("cell", "cells")}, but the header has {header_size}"
@@ -93,7 +91,10 @@ pub fn read(text: Str, name_columns: [Str], scale: Scale, label_column: Text? = 
     rows.push(read_row(cells, header, columns, scale, reader.line))
   }
 
-  if rows.is_empty() { fail Problem { line: header_line, message: no_rows } }
+  if rows.is_empty() {
+    message = "there are no rows below the header"
+    fail Problem { line: header_line, message, is_lack_of_rows: true }
+  }
 
   Sheet { header_line, qualities, rows }
 }

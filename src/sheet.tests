@@ -85,6 +85,7 @@ test "a column of labels isn't a quality, and may have blanks" {
   expect read("dish,batch,salt,Batch\nSoup,1,2,3", ["dish"], ten, "batch") fails Problem {
     line: 1,
     message: `two columns are called "Batch"`,
+    ..,
   }
 }
 

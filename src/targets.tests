@@ -14,16 +14,19 @@ test "a misspelled or repeated name is refused" {
   expect targets_from("dish,slat\nA,1") fails Problem {
     line: 1,
     message: `the scores have no quality called "slat"`,
+    ..,
   }
 
   expect targets_from("dish,salt\nC,1") fails Problem {
     line: 2,
     message: `the scores have no dish called "C"`,
+    ..,
   }
 
   expect targets_from("dish,salt\nA,1\na,2") fails Problem {
     line: 3,
     message: `"a" already has a target`,
+    ..,
   }
 }
 

@@ -22,6 +22,7 @@ test "two trials that would share a name are refused where the second first appe
   expect names_of(["Ann,Soup,v2,1,", "Bo,Soup,v2,1,", "Ann,SOUP  (V2),,1,"]) fails Problem {
     line: 4,
     message: `trial "v2" of "Soup" and dish "SOUP (V2)" would both be called "SOUP (V2)"`,
+    ..,
   }
 
   expect names_of(["Ann,Soup (v2),,1,", "Ann,Soup,v2,1,"]) fails Problem { line: 3, .. }
