@@ -1,7 +1,8 @@
 // Puts the steps together, from a panel's scores to all that's printed and drawn.
 import ./bias
+import ./grouping { are_judged_alike, has_equal_say }
 import ./guests
-import ./links { are_judged_alike, has_equal_say, is_unlinked, keeps_apart, was_scored_by_any }
+import ./links { is_unlinked, keeps_apart, was_scored_by_any }
 import ./panel { Dish, Panel, is_absent }
 import ./ranking { Entry, Rank }
 import ./readings { Calibration, Reading, is_corrected, is_reading_of }
@@ -106,7 +107,7 @@ pub fn analyze(panel: Panel, targets: [Target], scale: Scale) -> Analysis {
   }
 
   circles = links.find_circles(panel, scale)
-  groups = links.find_groups(panel, targets, scale)
+  groups = grouping.find_groups(panel, targets, scale)
   is_guest = guests.find(panel, scale)
   biases = bias.estimate(panel, circles, is_guest, scale)
   calibration = Calibration.new(panel, circles, is_guest, biases, scale)

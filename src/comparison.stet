@@ -2,9 +2,9 @@
 // the same whichever is the control.
 import ./analysis { Analysis }
 import ./change { Change }
-import ./links { are_on_one_side, is_unlinked, respects }
-import ./panel { Panel }
-import ./scale { Points }
+import ./links { is_on_one_side, is_unlinked, respects }
+import ./panel { Cell, Panel, is_absent }
+import ./scale { Points, Scale }
 import ./trials { Pair }
 
 pub type Verdict = no_target | too_few_scores | better | worse | mixed | unclear
@@ -48,6 +48,13 @@ spec fn stays_on_one_side(
           analysis.scale,
         )
     }
+  }
+}
+
+// Whether the two cells' tasters are all inside the team or all outside it, or a quality is absent.
+spec fn are_on_one_side(a: Cell, b: Cell, team: Set<Size>, scale: Scale) -> Bool {
+  is_absent(a, scale) or is_absent(b, scale) or every first, _ in a {
+    every second, _ in b { team.has(first) == team.has(second) }
   }
 }
 
@@ -109,7 +116,7 @@ fn compare(panel: Panel, analysis: Analysis, circles: [Size], pair: Pair) -> Fin
   changes = List.filled_by(analysis.order.size, at => Change {
     control: control.spokes[at],
     trial: trial.spokes[at],
-    is_unlinked: links.are_corrected_apart(
+    is_unlinked: are_corrected_apart(
       panel.dishes[pair.control].cells[analysis.order[at]],
       panel.dishes[pair.trial].cells[analysis.order[at]],
       circles,
@@ -118,6 +125,28 @@ fn compare(panel: Panel, analysis: Analysis, circles: [Size], pair: Pair) -> Fin
   })
 
   Finding { changes, verdict: judge(changes, control.entry.gap, trial.entry.gap) }
+}
+
+// Whether the two cells were corrected by different circles, so that their averages could differ
+// just because one circle is the harsher.
+fn are_corrected_apart(a: Cell, b: Cell, circles: [Size], scale: Scale) -> Bool {
+  claim every team: Set<Size> {
+    if not result
+        and respects(circles, team)
+        and (is_absent(a, scale) or is_on_one_side(a, team))
+        and (is_absent(b, scale) or is_on_one_side(b, team)) {
+      are_on_one_side(a, b, team, scale)
+    }
+  }
+
+  correcting_circle(a, circles, scale) is some(first)
+    and correcting_circle(b, circles, scale) is some(second)
+    and first != second
+}
+
+// Returns the circle whose biases correct the cell, or none if it's empty or its quality is absent.
+fn correcting_circle(cell: Cell, circles: [Size], scale: Scale) -> Size? {
+  if cell.is_empty() or is_absent(cell, scale) { none } else { circles[cell.keys()[0]] }
 }
 
 fn judge(changes: [Change], control_gap: Points?, trial_gap: Points?) -> Verdict {
