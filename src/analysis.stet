@@ -1,6 +1,6 @@
 // Puts the steps together, from a panel's scores to all that's printed and drawn.
 import ./bias
-import ./grouping { are_judged_alike, has_equal_say }
+import ./grouping { has_equal_say }
 import ./guests
 import ./links { is_unlinked, keeps_apart, was_scored_by_any }
 import ./panel { Dish, Panel, is_absent }
@@ -73,19 +73,6 @@ pub fn analyze(panel: Panel, targets: [Target], scale: Scale) -> Analysis {
         every b, second in result.profiles {
           if first.entry.group == second.entry.group {
             was_scored_by_any(panel.dishes[a], team) == was_scored_by_any(panel.dishes[b], team)
-          }
-        }
-      }
-    }
-  }
-
-  // Within a group, a quality that counts is never compared across tasters who aren't linked.
-  claim every team: Set<Size> {
-    if is_unlinked(panel.dishes, team, scale) {
-      every a, first in result.profiles {
-        every b, second in result.profiles {
-          if first.entry.group == second.entry.group {
-            are_judged_alike(panel.dishes[a], targets[a], panel.dishes[b], targets[b], team, scale)
           }
         }
       }

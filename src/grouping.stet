@@ -96,18 +96,6 @@ pub fn find_groups(panel: Panel, targets: [Target], scale: Scale) -> List<Size> 
       every a, first in result {
         every b, second in result {
           if first == second {
-            are_judged_alike(panel.dishes[a], targets[a], panel.dishes[b], targets[b], team, scale)
-          }
-        }
-      }
-    }
-  }
-
-  claim every team: Set<Size> {
-    if is_unlinked(panel.dishes, team, scale) {
-      every a, first in result {
-        every b, second in result {
-          if first == second {
             has_equal_say(team, panel.dishes[a], targets[a], panel.dishes[b], targets[b], scale)
           }
         }
@@ -137,7 +125,6 @@ pub fn find_groups(panel: Panel, targets: [Target], scale: Scale) -> List<Size> 
     }
   }
 
-  proof equal_say_judges_alike(panel.dishes, targets, scale)
   proof some_score_counts(panel.dishes, targets, scale)
   first_with_same(judges)
 }
@@ -226,7 +213,7 @@ fn first_with_same(judges: [Judges?]) -> List<Size> {
 
 // Whether no quality was scored inside the team for one dish and outside it for the other, leaving
 // aside those that are absent or don't count.
-pub spec fn are_judged_alike(
+spec fn are_judged_alike(
   a: Dish,
   a_target: Target,
   b: Dish,
@@ -246,8 +233,10 @@ pub spec fn are_judged_alike(
   }
 }
 
-// If a quality isn't absent, an unlinked team has either all of its tasters or none.
-proof fn equal_say_judges_alike(dishes: [Dish], targets: [Target], scale: Scale) {
+// With find_groups's claim of equal say, this says that within a group, a quality that counts is
+// never compared across tasters who aren't linked. If it isn't absent, an unlinked team has either
+// all of its tasters or none.
+pub proof fn equal_say_judges_alike(dishes: [Dish], targets: [Target], scale: Scale) {
   require targets.size == dishes.size
   claim every team: Set<Size> {
     if is_unlinked(dishes, team, scale) {
