@@ -3,7 +3,7 @@ import ./bias
 import ./grouping { has_equal_say }
 import ./guests
 import ./links { is_unlinked, keeps_apart, was_scored_by_any }
-import ./panel { Dish, Panel, is_absent }
+import ./panel { Dish, Panel, has_least_totals }
 import ./ranking { Entry, Rank }
 import ./readings { Calibration, Reading, is_corrected, is_reading_of }
 import ./ring { Ring }
@@ -53,7 +53,7 @@ pub fn analyze(panel: Panel, targets: [Target], scale: Scale) -> Analysis {
   // A chef is never told to cut down on what isn't there, given a target that's on the scale.
   claim every dish, profile in result.profiles {
     every at, quality in result.order {
-      if is_absent(panel.dishes[dish].cells[quality], scale)
+      if has_least_totals(panel.dishes[dish].cells[quality], scale)
           and targets[dish][quality] is some(target)
           and target >= scale.lowest() {
         profile.spokes[at].mark() != :too_high

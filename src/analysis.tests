@@ -1,3 +1,4 @@
+import ./panel { is_absent }
 import ./samples {
   Few, Tastings, analysis_of, has_only_zeros, panel_from, panel_of, ten, ten_from, with_no_heat,
   with_specialists, without_absent,

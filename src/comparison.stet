@@ -3,7 +3,7 @@
 import ./analysis { Analysis }
 import ./change { Change }
 import ./links { is_on_one_side, is_unlinked, respects }
-import ./panel { Cell, Panel, is_absent }
+import ./panel { Cell, Panel, has_least_totals, is_absent }
 import ./scale { Points, Scale }
 import ./trials { Pair }
 
@@ -53,7 +53,7 @@ spec fn stays_on_one_side(
 
 // Whether the two cells' tasters are all inside the team or all outside it, or a quality is absent.
 spec fn are_on_one_side(a: Cell, b: Cell, team: Set<Size>, scale: Scale) -> Bool {
-  is_absent(a, scale) or is_absent(b, scale) or every first, _ in a {
+  has_least_totals(a, scale) or has_least_totals(b, scale) or every first, _ in a {
     every second, _ in b { team.has(first) == team.has(second) }
   }
 }
@@ -133,8 +133,8 @@ fn are_corrected_apart(a: Cell, b: Cell, circles: [Size], scale: Scale) -> Bool 
   claim every team: Set<Size> {
     if not result
         and respects(circles, team)
-        and (is_absent(a, scale) or is_on_one_side(a, team))
-        and (is_absent(b, scale) or is_on_one_side(b, team)) {
+        and (has_least_totals(a, scale) or is_on_one_side(a, team))
+        and (has_least_totals(b, scale) or is_on_one_side(b, team)) {
       are_on_one_side(a, b, team, scale)
     }
   }

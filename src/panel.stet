@@ -37,7 +37,9 @@ pub fn is_absent(cell: Cell, scale: Scale) -> Bool {
     and cell.all((_, opinion) => opinion.total == scale.lowest() * opinion.tastings)
 }
 
-// Whether the cell has tasters, and each one's total is the least that their tastings allow.
+// Whether the cell has tasters, and each one's total is the least that their tastings allow. This
+// is how claims say that a quality is absent, and is_absent is how code does. They're proved to
+// agree, but a claim that called is_absent would say nothing about totals that make it overflow.
 pub spec fn has_least_totals(cell: Cell, scale: Scale) -> Bool {
   cell.size > 0
     and every _, opinion in cell { opinion.total.units == 100 * scale.low * opinion.tastings }

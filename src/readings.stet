@@ -1,7 +1,7 @@
 // Sums up the corrected scores for each quality of each dish.
 import graph { UnionFind }
 import math
-import ./panel { Cell, Dish, Panel, compares_tasters, is_absent }
+import ./panel { Cell, Dish, Panel, compares_tasters, has_least_totals, is_absent }
 import ./scale { Points, Scale, to_points }
 
 // `disagreement` is none if there are too few scores to measure it.
@@ -109,7 +109,7 @@ pub spec fn is_reading_of(reading: Reading, cell: Cell, scale: Scale) -> Bool {
     and (reading.average is none) == (cell.size == 0)
     and scale.admits(reading.average)
     and (cell.size >= 2 or reading.disagreement is none)
-    and if is_absent(cell, scale) {
+    and if has_least_totals(cell, scale) {
       reading.average == scale.lowest() and (cell.size < 2 or reading.disagreement == 0)
     }
 }
@@ -117,7 +117,7 @@ pub spec fn is_reading_of(reading: Reading, cell: Cell, scale: Scale) -> Bool {
 // Unless its quality is absent, an average is the mean of each taster's score less their own bias.
 // Each taster counts once, and nobody else counts at all.
 pub spec fn is_corrected(reading: Reading, cell: Cell, biases: [F64], scale: Scale) -> Bool {
-  if not cell.is_empty() and not is_absent(cell, scale) {
+  if not cell.is_empty() and not has_least_totals(cell, scale) {
     scores = cell.map(
       (taster, opinion) => F64(opinion.total) / F64(opinion.tastings)
         - (biases.get(taster) else 0.0)
