@@ -1,7 +1,6 @@
 // Puts the steps together, from a panel's scores to all that's printed and drawn.
 import ./bias
 import ./grouping { has_equal_say }
-import ./guests
 import ./links { is_unlinked, keeps_apart, was_scored_by_any }
 import ./panel { Dish, Panel, has_least_totals }
 import ./ranking { Entry, Rank }
@@ -11,6 +10,7 @@ import ./scale { Points, Scale, to_points }
 import ./spoke { Spoke }
 import ./spoke_order
 import ./targets { Target }
+import ./tasters { Tasters }
 
 // One dish's results. `spokes` is in the order of the chart.
 pub data Profile { spokes: List<Spoke>, entry: Entry, rank: Rank? }
@@ -32,15 +32,8 @@ pub fn analyze(panel: Panel, targets: [Target], scale: Scale) -> Analysis {
   }
 
   // Every average is corrected by one set of biases, which leaves no taster generous or harsh.
-  spec fitted =
-    bias.estimate(panel, links.find_circles(panel, scale), guests.find(panel, scale), scale)
-  claim bias.is_fair(
-    fitted,
-    panel,
-    links.find_circles(panel, scale),
-    guests.find(panel, scale),
-    scale,
-  )
+  spec fitted = bias.estimate(panel, Tasters.of(panel, scale), scale)
+  claim bias.is_fair(fitted, panel, Tasters.of(panel, scale), scale)
   claim every dish, profile in result.profiles {
     every at, quality in result.order {
       is_corrected(profile.spokes[at].reading, panel.dishes[dish].cells[quality], fitted, scale)
@@ -93,18 +86,22 @@ pub fn analyze(panel: Panel, targets: [Target], scale: Scale) -> Analysis {
     }
   }
 
-  circles = links.find_circles(panel, scale)
+  tasters = Tasters.of(panel, scale)
   groups = grouping.find_groups(panel, targets, scale)
-  is_guest = guests.find(panel, scale)
-  biases = bias.estimate(panel, circles, is_guest, scale)
-  calibration = Calibration.new(panel, circles, is_guest, biases, scale)
+  biases = bias.estimate(panel, tasters, scale)
+  calibration = Calibration.new(panel, tasters, biases, scale)
   readings = panel.dishes.map(dish => calibration.read(dish))
   order = choose_order(readings, groups, panel.qualities.size)
   spokes = List.filled_by(readings.size, dish => {
     order.map(quality => Spoke { reading: readings[dish][quality], target: targets[dish][quality] })
   })
 
-  Analysis { scale, order, biases: known_biases(biases, circles), profiles: ranked(spokes, groups) }
+  Analysis {
+    scale,
+    order,
+    biases: known_biases(biases, tasters.circles),
+    profiles: ranked(spokes, groups),
+  }
 }
 
 fn choose_order(readings: [List<Reading>], groups: [Size], quality_count: Size) -> Ring {

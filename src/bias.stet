@@ -5,9 +5,9 @@
 // generous. Scores only reveal differences between biases, so each circle's are set to average 0.
 // Guests and visitors are left out of that average, or they'd move dishes that they never tasted.
 import math
-import ./guests
 import ./panel { Panel, compares_tasters }
 import ./scale { Scale }
+import ./tasters { Tasters }
 
 // The scores of a cell that compares tasters.
 data Comparison { tasters: List<Size>, scores: List<F64> }
@@ -16,18 +16,17 @@ data Comparison { tasters: List<Size>, scores: List<F64> }
 const tolerance = 1e-12
 
 // Returns each taster's bias, which is above 0 for a generous one.
-pub fn estimate(panel: Panel, circles: [Size], is_guest: [Bool], scale: Scale) -> List<F64> {
-  claim is_fair(result, panel, circles, is_guest, scale)
+pub fn estimate(panel: Panel, tasters: Tasters, scale: Scale) -> List<F64> {
+  claim is_fair(result, panel, tasters, scale)
 
   comparisons = find_comparisons(panel, scale)
-  var excess = List.filled(circles.size, 0.0)
+  var excess = List.filled(panel.tasters.size, 0.0)
   for comparison in comparisons {
     add_deviations(edit excess, comparison.tasters, comparison.scores)
   }
 
-  is_visitor = guests.find_visitors(panel, scale)
-  biases = centered(solve(comparisons, circles, excess), circles, is_guest, is_visitor)
-  if not is_fair(biases, panel, circles, is_guest, scale) { panic("the biases fit the scores") }
+  biases = centered(solve(comparisons, tasters.circles, excess), tasters)
+  if not is_fair(biases, panel, tasters, scale) { panic("the biases fit the scores") }
   biases
 }
 
@@ -35,13 +34,7 @@ pub fn estimate(panel: Panel, circles: [Size], is_guest: [Bool], scale: Scale) -
 // the same things, and each circle's biases average 0. That leaves out its guests unless that's all
 // of it, and then its visitors if there's one or they're a minority. Only the least-squares fit
 // does both. This checks the solver, so it shares none of its arithmetic.
-pub fn is_fair(
-  biases: [F64],
-  panel: Panel,
-  circles: [Size],
-  is_guest: [Bool],
-  scale: Scale,
-) -> Bool {
+pub fn is_fair(biases: [F64], panel: Panel, tasters: Tasters, scale: Scale) -> Bool {
   if biases.size != panel.tasters.size { return false }
 
   var leanings = List.filled(biases.size, Drift {})
@@ -56,17 +49,17 @@ pub fn is_fair(
     }
   }
 
+  circles = tasters.circles
   var has_regulars = List.filled(biases.size, false)
   for taster, circle in circles {
-    if not is_guest[taster] { has_regulars[circle] = true }
+    if not tasters.is_guest[taster] { has_regulars[circle] = true }
   }
 
-  is_visitor = guests.find_visitors(panel, scale)
   var by_circle = List.filled(biases.size, Drift {}), staying = List.filled(biases.size, Drift {})
   for taster, bias in biases {
-    if is_guest[taster] and has_regulars[circles[taster]] { continue }
+    if tasters.is_guest[taster] and has_regulars[circles[taster]] { continue }
     by_circle[circles[taster]].add(bias)
-    if not is_visitor[taster] { staying[circles[taster]].add(bias) }
+    if not tasters.is_visitor[taster] { staying[circles[taster]].add(bias) }
   }
 
   for circle, rest in staying {
@@ -166,13 +159,13 @@ fn weighted_square(values: [F64], weights: [F64]) -> F64 {
   math.sum_of_pairs(values, weights, (value, weight) => weight * value * value)
 }
 
-fn centered(biases: [F64], circles: [Size], is_guest: [Bool], is_visitor: [Bool]) -> List<F64> {
+fn centered(biases: [F64], tasters: Tasters) -> List<F64> {
   var by_circle = Map<Size, List<Size>>()
-  for taster, circle in circles { by_circle.get_or_insert(circle, []).push(taster) }
+  for taster, circle in tasters.circles { by_circle.get_or_insert(circle, []).push(taster) }
 
   var shifted = copy biases
   for _, members in by_circle {
-    core = core_of(members, is_guest, is_visitor)
+    core = core_of(members, tasters)
     middle = math.sum(core.map(taster => biases[taster])) / F64(core.size)
     for taster in members { shifted[taster] -= middle }
   }
@@ -181,10 +174,10 @@ fn centered(biases: [F64], circles: [Size], is_guest: [Bool], is_visitor: [Bool]
 }
 
 // Returns those of a circle's members whose biases average 0.
-fn core_of(members: [Size], is_guest: [Bool], is_visitor: [Bool]) -> List<Size> {
-  has_only_guests = members.all(taster => is_guest[taster])
-  candidates = members.filter(taster => has_only_guests or not is_guest[taster])
-  rest = candidates.filter(taster => not is_visitor[taster])
+fn core_of(members: [Size], tasters: Tasters) -> List<Size> {
+  has_only_guests = members.all(taster => tasters.is_guest[taster])
+  candidates = members.filter(taster => has_only_guests or not tasters.is_guest[taster])
+  rest = candidates.filter(taster => not tasters.is_visitor[taster])
   visitors = candidates.size - rest.size
   are_few = visitors == 1 or visitors < rest.size
   if are_few and not rest.is_empty() { rest } else { candidates }

@@ -1,10 +1,6 @@
-import ./guests
-import ./links
 import ./samples { Tastings, averaging_zero, panel_from, panel_of, ten, without_absent }
 
-fn biases_of(panel: Panel) -> List<F64> {
-  estimate(panel, links.find_circles(panel, ten), guests.find(panel, ten), ten)
-}
+fn biases_of(panel: Panel) -> List<F64> { estimate(panel, Tasters.of(panel, ten), ten) }
 
 fn rounded_biases(rows: [Str]) -> List<F64> {
   biases_of(panel_of(rows)).map(bias => bias.round_to(6))
@@ -56,10 +52,10 @@ test "no corrected taster is above or below the others, and each circle's core a
   tastings: Tastings,
 ) {
   panel = panel_from(tastings)
-  circles = links.find_circles(panel, ten)
-  is_guest = guests.find(panel, ten)
-  biases = estimate(panel, circles, is_guest, ten)
+  tasters = Tasters.of(panel, ten)
+  biases = estimate(panel, tasters, ten)
   cells = panel_from(without_absent(tastings)).dishes.flat_map(dish => dish.cells)
+  circles = tasters.circles
   for taster, circle in circles {
     var above_others = 0.0, circle_total = 0.0
     for cell in cells {
@@ -71,16 +67,15 @@ test "no corrected taster is above or below the others, and each circle's core a
     }
 
     members = List<Size>.filled_by(circles.size, at => at).filter(at => circles[at] == circle)
-    for other in averaging_zero(members, panel, ten) { circle_total += biases[other] }
+    for other in averaging_zero(members, tasters) { circle_total += biases[other] }
     expect above_others.abs() < 1e-8 and circle_total.abs() < 1e-8
   }
 }
 
 test "the check takes the fit, and nothing else" {
   panel = panel_of(["Ann,A,3,0", "Bo,A,5,0", "Cy,B,9,"])
-  circles = links.find_circles(panel, ten)
-  is_guest = guests.find(panel, ten)
-  expect is_fair([-1.0, 1.0, 0.0], panel, circles, is_guest, ten)
+  tasters = Tasters.of(panel, ten)
+  expect is_fair([-1.0, 1.0, 0.0], panel, tasters, ten)
 
   wrong: List<List<F64>> = [
     [0.0, 0.0, 0.0],       // Nobody is corrected.
@@ -91,23 +86,21 @@ test "the check takes the fit, and nothing else" {
     [-1.0, 1.0, F64.nan()],
     [-1.0, 1.0],
   ]
-  for biases in wrong { expect not is_fair(biases, panel, circles, is_guest, ten) }
+  for biases in wrong { expect not is_fair(biases, panel, tasters, ten) }
 }
 
 test "the check refuses biases that only average 0 with a guest's" {
   panel = panel_of(["Ann,A,6,4", "Bo,A,7,6", "Cy,A,,2"])
-  circles = links.find_circles(panel, ten)
-  is_guest = guests.find(panel, ten)
-  expect is_fair([-0.75, 0.75, -3.0], panel, circles, is_guest, ten)
-  expect not is_fair([0.25, 1.75, -2.0], panel, circles, is_guest, ten)
+  tasters = Tasters.of(panel, ten)
+  expect is_fair([-0.75, 0.75, -3.0], panel, tasters, ten)
+  expect not is_fair([0.25, 1.75, -2.0], panel, tasters, ten)
 }
 
 test "the check refuses biases that only average 0 with a visitor's" {
   panel = panel_of(["Ann,A,5,5", "Ann,B,3,3", "Cy,A,9,9"])
-  circles = links.find_circles(panel, ten)
-  is_guest = guests.find(panel, ten)
-  expect is_fair([0.0, 4.0], panel, circles, is_guest, ten)
-  expect not is_fair([-2.0, 2.0], panel, circles, is_guest, ten)
+  tasters = Tasters.of(panel, ten)
+  expect is_fair([0.0, 4.0], panel, tasters, ten)
+  expect not is_fair([-2.0, 2.0], panel, tasters, ten)
 }
 
 // A failed check would end the program, so it has to allow for rounding on any scale.
@@ -124,7 +117,6 @@ test "the fit passes its check, however wide or far from 0 the scale is" (tastin
   })
 
   panel = panel_of(rows.map(row => row[..]), scale)
-  circles = links.find_circles(panel, scale)
-  is_guest = guests.find(panel, scale)
-  expect is_fair(estimate(panel, circles, is_guest, scale), panel, circles, is_guest, scale)
+  tasters = Tasters.of(panel, scale)
+  expect is_fair(estimate(panel, tasters, scale), panel, tasters, scale)
 }

@@ -3,6 +3,7 @@ import graph { UnionFind }
 import math
 import ./panel { Cell, Dish, Panel, compares_tasters, has_least_totals, is_absent }
 import ./scale { Points, Scale, to_points }
+import ./tasters { Tasters }
 
 // `disagreement` is none if there are too few scores to measure it.
 pub data Reading { tasters: Size, average: Points?, disagreement: Spread? }
@@ -24,33 +25,26 @@ data Habits {
 // Everything that it takes to turn a cell into a reading.
 pub type Calibration {
   scale: Scale,
-  circles: List<Size>,
+  tasters: Tasters,
   biases: List<F64>,
-  is_guest: List<Bool>,
   habits: Map<Size, Habits>,
 }
 
-pub fn Calibration.new(
-  panel: Panel,
-  circles: [Size],
-  is_guest: [Bool],
-  biases: [F64],
-  scale: Scale,
-) -> Calibration {
+pub fn Calibration.new(panel: Panel, tasters: Tasters, biases: [F64], scale: Scale) -> Calibration {
   var habits = Map<Size, Habits>()
-  for taster, circle in circles {
+  for taster, circle in tasters.circles {
     edit own = habits.get_or_insert(circle, Habits {
       by_quality: List.filled(panel.qualities.size, Scatter {}),
     })
 
-    if not is_guest[taster] { own.members += 1 }
+    if not tasters.is_guest[taster] { own.members += 1 }
   }
 
   for dish in panel.dishes {
     for quality, cell in dish.cells {
       if not compares_tasters(cell, scale) { continue }
-      scatter = Scatter.of(cell, biases, is_guest) else continue
-      edit own = habits.get(circle_of(cell, circles)) else panic("every circle has an entry")
+      scatter = Scatter.of(cell, biases, tasters) else continue
+      edit own = habits.get(tasters.circle_of(cell)) else panic("every circle has an entry")
       own.freedom += scatter.freedom
       own.by_quality[quality].squares += scatter.squares
       own.by_quality[quality].freedom += scatter.freedom
@@ -59,12 +53,12 @@ pub fn Calibration.new(
 
   for quality in 0..panel.qualities.size {
     for taster in doubly_linked(panel, quality, scale) {
-      edit own = habits.get(circles[taster]) else panic("every circle has an entry")
+      edit own = habits.get(tasters.circles[taster]) else panic("every circle has an entry")
       own.measurable.add(quality)
     }
   }
 
-  Calibration { scale, circles, biases, is_guest, habits }
+  Calibration { scale, tasters, biases, habits }
 }
 
 // Returns the tasters whose score for this quality links them to someone they're already linked to.
@@ -145,8 +139,8 @@ fn Calibration.read_cell(self, cell: Cell, quality: Size) -> Reading {
 
   // A correction can overshoot the scale, as when a harsh taster gives full marks.
   average = @scale.held(mean(corrected_scores(cell, @biases)))
-  habits = @habits.get(circle_of(cell, @circles)) else panic("every circle has an entry")
-  disagreement = if Scatter.of(cell, @biases, @is_guest) is some(scatter) {
+  habits = @habits.get(@tasters.circle_of(cell)) else panic("every circle has an entry")
+  disagreement = if Scatter.of(cell, @biases, @tasters) is some(scatter) {
     habits.disagreement(scatter, quality)
   } else {
     none
@@ -170,9 +164,9 @@ fn Habits.disagreement(self, scatter: Scatter, quality: Size) -> Spread? {
 
 // Returns none unless the cell has two tasters who aren't guests. A fit without the guests would
 // give the others the same biases, and so the same scatter.
-fn Scatter.of(cell: Cell, biases: [F64], is_guest: [Bool]) -> Scatter? {
+fn Scatter.of(cell: Cell, biases: [F64], tasters: Tasters) -> Scatter? {
   scores = cell.filter_map((taster, opinion) => {
-    if is_guest[taster] { none } else { some(opinion.score() - biases[taster]) }
+    if tasters.is_guest[taster] { none } else { some(opinion.score() - biases[taster]) }
   })
 
   if scores.size < 2 { return none }
@@ -186,8 +180,5 @@ fn Scatter.variance(self) -> F64 { @squares / F64(@freedom) }
 fn corrected_scores(cell: Cell, biases: [F64]) -> List<F64> {
   cell.map((taster, opinion) => opinion.score() - biases[taster])
 }
-
-// All of a cell's tasters are in one circle, unless its quality is absent.
-fn circle_of(cell: Cell, circles: [Size]) -> Size { circles[cell.keys()[0]] }
 
 fn mean(values: [F64]) -> F64 { math.sum(values) / F64(values.size) }

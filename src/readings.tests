@@ -1,14 +1,11 @@
 import ./bias
-import ./guests
-import ./links
 import ./panel { Opinion }
 import ./samples { Few, Score, Tasting, Tastings, averaging_zero, panel_from, panel_of, ten }
 
 fn readings_of(panel: Panel, scale: Scale = ten) -> List<List<Reading>> {
-  circles = links.find_circles(panel, scale)
-  is_guest = guests.find(panel, scale)
-  biases = bias.estimate(panel, circles, is_guest, scale)
-  calibration = Calibration.new(panel, circles, is_guest, biases, scale)
+  tasters = Tasters.of(panel, scale)
+  biases = bias.estimate(panel, tasters, scale)
+  calibration = Calibration.new(panel, tasters, biases, scale)
   panel.dishes.map(dish => calibration.read(dish))
 }
 
@@ -82,9 +79,10 @@ test "a taster who turns generous lifts their circle's averages alike, if they'r
 ) {
   panel = panel_from(tastings)
   wide = Scale { low: -100, high: 100 }
-  circles = links.find_circles(panel, wide)
+  tasters = Tasters.of(panel, wide)
+  circles = tasters.circles
   linked = List<Size>.filled_by(circles.size, at => at).filter(at => circles[at] == circles[0])
-  members = averaging_zero(linked, panel, wide)
+  members = averaging_zero(linked, tasters)
   var kinder = copy panel
   for edit dish in kinder.dishes {
     for edit cell in dish.cells {
@@ -139,8 +137,7 @@ fn can_show_dissent(panel: Panel, dish: Size, quality: Size, scale: Scale) -> Bo
   panel.dishes[dish].cells[quality].keys().any(dissenter => {
     var split = copy agreed
     split.dishes[dish].cells[quality][dissenter].total = 10
-    circles = links.find_circles(split, scale)
-    biases = bias.estimate(split, circles, guests.find(split, scale), scale)
+    biases = bias.estimate(split, Tasters.of(split, scale), scale)
     scores = corrected_scores(split.dishes[dish].cells[quality], biases)
     scores.any(score => not score.is_near(scores[0], 1e-6))
   })
@@ -151,22 +148,21 @@ test "a disagreement is known just when some score for that quality could have s
 ) {
   panel = panel_from(tastings)
   wide = Scale { low: -100, high: 100 }
-  circles = links.find_circles(panel, wide)
+  tasters = Tasters.of(panel, wide)
   readings = readings_of(panel, wide)
-  is_guest = guests.find(panel, wide)
   for quality in 0..panel.qualities.size {
     var measured = Set<Size>()
     for at, dish in panel.dishes {
       if can_show_dissent(panel, at, quality, wide) {
-        measured.add(circle_of(dish.cells[quality], circles))
+        measured.add(tasters.circle_of(dish.cells[quality]))
       }
     }
 
     for at, dish in panel.dishes {
       cell = dish.cells[quality]
-      regulars = cell.count((taster, _) => not is_guest[taster])
+      regulars = cell.count((taster, _) => not tasters.is_guest[taster])
       expect (readings[at][quality].disagreement is not none)
-        == (regulars >= 2 and measured.has(circle_of(cell, circles)))
+        == (regulars >= 2 and measured.has(tasters.circle_of(cell)))
     }
   }
 }
@@ -199,7 +195,7 @@ test "a new taster's single score moves no average, if they join someone who isn
   panel = panel_from(tastings)
   dish = choice % panel.dishes.size
   cell = panel.dishes[dish].cells[0]
-  is_guest = guests.find(panel, ten)
+  is_guest = Tasters.of(panel, ten).is_guest
   if is_absent(cell, ten) or cell.all((taster, _) => is_guest[taster]) { return }
   var larger = copy panel
   larger.dishes[dish].record(panel.tasters.size, [some(Points(score)), none])

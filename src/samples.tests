@@ -1,9 +1,9 @@
 // Panels for tests, and their analyses.
 import ./analysis { Analysis }
-import ./guests
 import ./panel { Panel }
 import ./scale { Scale }
 import ./targets
+import ./tasters { Tasters }
 
 pub const ten = Scale { low: 0, high: 10 }
 
@@ -72,14 +72,15 @@ pub fn panel_from(tastings: [Tasting], low: i8 = 0) -> Panel {
 }
 
 // Returns those of some linked tasters whose biases should average 0.
-pub fn averaging_zero(linked: [Size], panel: Panel, scale: Scale) -> List<Size> {
-  is_guest = guests.find(panel, scale)
-  is_visitor = guests.find_visitors(panel, scale)
+pub fn averaging_zero(linked: [Size], tasters: Tasters) -> List<Size> {
   var kept = copy linked
-  if kept.any(taster => not is_guest[taster]) { kept.retain(taster => not is_guest[taster]) }
-  visitors = kept.count(taster => is_visitor[taster])
+  if kept.any(taster => not tasters.is_guest[taster]) {
+    kept.retain(taster => not tasters.is_guest[taster])
+  }
+
+  visitors = kept.count(taster => tasters.is_visitor[taster])
   if kept.size > 1 and (visitors == 1 or 2 * visitors < kept.size) {
-    kept.retain(taster => not is_visitor[taster])
+    kept.retain(taster => not tasters.is_visitor[taster])
   }
 
   kept

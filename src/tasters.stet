@@ -1,15 +1,35 @@
-// Finds the tasters who say nothing about how much the panel disagrees, or how harsh it is.
+// What the scores show about the tasters, before any bias is estimated.
 //
 // A guest is a taster who doesn't share two scores with others who aren't guests. Their bias takes
 // up all of the one score that they may share, so once corrected it agrees, whatever it was.
+// They say nothing about how much the panel disagrees.
 //
 // A visitor is a taster who scored just one dish, leaving aside absent qualities. They can disagree
 // about that dish, but say nothing about the others.
-import ./panel { Panel, compares_tasters, is_absent }
+import ./links
+import ./panel { Cell, Panel, compares_tasters, is_absent }
 import ./scale { Scale }
 
+// Each list follows the panel's tasters. A circle is a set of linked tasters, as in links.stet.
+pub type Tasters {
+  pub readonly circles: List<Size>,
+  pub readonly is_guest: List<Bool>,
+  pub readonly is_visitor: List<Bool>,
+}
+
+pub fn Tasters.of(panel: Panel, scale: Scale) -> Tasters {
+  Tasters {
+    circles: links.find_circles(panel, scale),
+    is_guest: find_guests(panel, scale),
+    is_visitor: find_visitors(panel, scale),
+  }
+}
+
+// All of a cell's tasters are in one circle, unless its quality is absent. It mustn't be empty.
+pub fn Tasters.circle_of(self, cell: Cell) -> Size { @circles[cell.keys()[0]] }
+
 // Returns whether each taster is a guest.
-pub fn find(panel: Panel, scale: Scale) -> List<Bool> {
+fn find_guests(panel: Panel, scale: Scale) -> List<Bool> {
   var cells = List<List<Size>>(), cells_of = List.filled(panel.tasters.size, List<Size>())
   for dish in panel.dishes {
     for cell in dish.cells {
@@ -42,7 +62,7 @@ pub fn find(panel: Panel, scale: Scale) -> List<Bool> {
 }
 
 // Returns whether each taster is a visitor.
-pub fn find_visitors(panel: Panel, scale: Scale) -> List<Bool> {
+fn find_visitors(panel: Panel, scale: Scale) -> List<Bool> {
   var dishes_scored = List.filled(panel.tasters.size, 0)
   for dish in panel.dishes {
     var tasters = Set<Size>()

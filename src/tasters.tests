@@ -5,8 +5,8 @@ import ./samples {
 test "a repeat, an absent quality and a score that's nobody else's aren't a second shared score" {
   rows: List<Str> = ["Ann,A,4,4", "Bo,A,5,5", "Ann,B,,0", "Cy,A,6,"]
   second: Str = each("Cy,A,7,", "Cy,B,,0", "Cy,B,3,")
-  expect find(panel_of(rows + [second]), ten) == [false, false, true]
-  expect find(panel_of(rows + ["Cy,B,,1"]), ten) == [false, false, false]
+  expect find_guests(panel_of(rows + [second]), ten) == [false, false, true]
+  expect find_guests(panel_of(rows + ["Cy,B,,1"]), ten) == [false, false, false]
 }
 
 test "the guests are whoever is outside every team whose members each share two scores in it" (
@@ -22,7 +22,7 @@ test "the guests are whoever is outside every team whose members each share two 
     if team.all(taster => shared.count(cell => cell.has(taster)) >= 2) { regulars.extend(team) }
   }
 
-  expect find(panel, ten) == everyone.map(taster => not regulars.has(taster))
+  expect find_guests(panel, ten) == everyone.map(taster => not regulars.has(taster))
 }
 
 test "the visitors are whoever wrote scores for just one dish, leaving aside absent qualities" (
