@@ -1,7 +1,7 @@
 // Puts the steps together, from a panel's scores to all that's printed and drawn.
 import ./bias
 import ./grouping { has_equal_say }
-import ./links { is_unlinked, keeps_apart, was_scored_by_any }
+import ./links { is_unlinked, joins_only_linked, keeps_apart, was_scored_by_any }
 import ./panel { Dish, Panel, has_least_totals }
 import ./ranking { Entry, Rank }
 import ./readings { Calibration, Reading, is_corrected, is_reading_of }
@@ -17,11 +17,18 @@ pub data Profile { spokes: List<Spoke>, entry: Entry, rank: Rank? }
 
 // `order` has each spoke's quality. `biases` follows the panel's tasters, with none for one who
 // shared nothing, and `profiles` follows its dishes.
-pub data Analysis { scale: Scale, order: Ring, biases: List<Points?>, profiles: List<Profile> }
+pub data Analysis {
+  scale: Scale,
+  order: Ring,
+  tasters: Tasters,
+  biases: List<Points?>,
+  profiles: List<Profile>,
+}
 
 pub fn analyze(panel: Panel, targets: [Target], scale: Scale) -> Analysis {
   claim result.profiles.size == panel.dishes.size and result.order.size == panel.qualities.size
   claim result.scale == scale
+  claim joins_only_linked(result.tasters.circles, panel.dishes, scale)
 
   // Every dish has the same spokes in the same order, each with its own count and target.
   claim every dish, profile in result.profiles {
@@ -87,7 +94,7 @@ pub fn analyze(panel: Panel, targets: [Target], scale: Scale) -> Analysis {
   }
 
   tasters = Tasters.of(panel, scale)
-  groups = grouping.find_groups(panel, targets, scale)
+  groups = grouping.find_groups(panel, targets, tasters, scale)
   biases = bias.estimate(panel, tasters, scale)
   calibration = Calibration.new(panel, tasters, biases, scale)
   readings = panel.dishes.map(dish => calibration.read(dish))
@@ -99,6 +106,7 @@ pub fn analyze(panel: Panel, targets: [Target], scale: Scale) -> Analysis {
   Analysis {
     scale,
     order,
+    tasters,
     biases: known_biases(biases, tasters.circles),
     profiles: ranked(spokes, groups),
   }

@@ -2,9 +2,10 @@
 // the same whichever is the control.
 import ./analysis { Analysis }
 import ./change { Change }
-import ./links { is_on_one_side, is_unlinked, respects }
+import ./links { is_on_one_side, is_unlinked, joins_only_linked, respects }
 import ./panel { Cell, Panel, has_least_totals, is_absent }
 import ./scale { Points, Scale }
+import ./tasters { Tasters }
 import ./trials { Pair }
 
 pub type Verdict = no_target | too_few_scores | better | worse | mixed | unclear
@@ -84,6 +85,7 @@ spec fn is_verdict_on(
 }
 
 pub fn compare_all(panel: Panel, analysis: Analysis, control_label: Text?) -> List<Comparison> {
+  proved require joins_only_linked(analysis.tasters.circles, panel.dishes, analysis.scale)
   claim result.map(compared => compared.pair) == trials.pairs(panel.trials, control_label)
   claim every compared in result { is_about(compared.finding, compared.pair, analysis) }
   claim every team: Set<Size> {
@@ -95,15 +97,14 @@ pub fn compare_all(panel: Panel, analysis: Analysis, control_label: Text?) -> Li
   }
 
   pairs = trials.pairs(panel.trials, control_label)
-  if pairs.is_empty() { return [] }
-  circles = links.find_circles(panel, analysis.scale)
-  pairs.map(pair => Comparison { pair, finding: compare(panel, analysis, circles, pair) })
+  pairs.map(pair => Comparison { pair, finding: compare(panel, analysis, pair) })
 }
 
-fn compare(panel: Panel, analysis: Analysis, circles: [Size], pair: Pair) -> Finding? {
+fn compare(panel: Panel, analysis: Analysis, pair: Pair) -> Finding? {
   claim is_about(result, pair, analysis)
   claim every team: Set<Size> {
-    if is_unlinked(panel.dishes, team, analysis.scale) and respects(circles, team) {
+    if is_unlinked(panel.dishes, team, analysis.scale)
+        and respects(analysis.tasters.circles, team) {
       stays_on_one_side(result, pair, panel, analysis, team)
     }
   }
@@ -119,7 +120,7 @@ fn compare(panel: Panel, analysis: Analysis, circles: [Size], pair: Pair) -> Fin
     is_unlinked: are_corrected_apart(
       panel.dishes[pair.control].cells[analysis.order[at]],
       panel.dishes[pair.trial].cells[analysis.order[at]],
-      circles,
+      analysis.tasters,
       analysis.scale,
     ),
   })
@@ -129,24 +130,23 @@ fn compare(panel: Panel, analysis: Analysis, circles: [Size], pair: Pair) -> Fin
 
 // Whether the two cells were corrected by different circles, so that their averages could differ
 // just because one circle is the harsher.
-fn are_corrected_apart(a: Cell, b: Cell, circles: [Size], scale: Scale) -> Bool {
+fn are_corrected_apart(a: Cell, b: Cell, tasters: Tasters, scale: Scale) -> Bool {
   claim every team: Set<Size> {
     if not result
-        and respects(circles, team)
+        and respects(tasters.circles, team)
         and (has_least_totals(a, scale) or is_on_one_side(a, team))
         and (has_least_totals(b, scale) or is_on_one_side(b, team)) {
       are_on_one_side(a, b, team, scale)
     }
   }
 
-  correcting_circle(a, circles, scale) is some(first)
-    and correcting_circle(b, circles, scale) is some(second)
-    and first != second
+  needs_correction(a, scale)
+    and needs_correction(b, scale)
+    and tasters.circle_of(a) != tasters.circle_of(b)
 }
 
-// Returns the circle whose biases correct the cell, or none if it's empty or its quality is absent.
-fn correcting_circle(cell: Cell, circles: [Size], scale: Scale) -> Size? {
-  if cell.is_empty() or is_absent(cell, scale) { none } else { circles[cell.keys()[0]] }
+fn needs_correction(cell: Cell, scale: Scale) -> Bool {
+  not cell.is_empty() and not is_absent(cell, scale)
 }
 
 fn judge(changes: [Change], control_gap: Points?, trial_gap: Points?) -> Verdict {
@@ -173,15 +173,9 @@ spec fn is_reverse_of(back: Verdict, there: Verdict) -> Bool {
 }
 
 // With change.swapping_reverses_change, this says that it doesn't matter which is the control.
-pub proof fn swapping_reverses_finding(
-  panel: Panel,
-  analysis: Analysis,
-  circles: [Size],
-  a: Size,
-  b: Size,
-) {
-  claim if compare(panel, analysis, circles, Pair { control: a, trial: b }) returns one
-      and compare(panel, analysis, circles, Pair { control: b, trial: a }) returns other {
+pub proof fn swapping_reverses_finding(panel: Panel, analysis: Analysis, a: Size, b: Size) {
+  claim if compare(panel, analysis, Pair { control: a, trial: b }) returns one
+      and compare(panel, analysis, Pair { control: b, trial: a }) returns other {
     (one is none) == (other is none)
       and if one is some(there) and other is some(back) {
         (every at, change in there.changes { change.is_swap_of(back.changes[at]) })
@@ -191,8 +185,8 @@ pub proof fn swapping_reverses_finding(
       }
   }
 
-  if compare(panel, analysis, circles, Pair { control: a, trial: b }) returns some(there)
-      and compare(panel, analysis, circles, Pair { control: b, trial: a }) returns some(back) {
+  if compare(panel, analysis, Pair { control: a, trial: b }) returns some(there)
+      and compare(panel, analysis, Pair { control: b, trial: a }) returns some(back) {
     swapping_reverses_verdict(
       there,
       back,

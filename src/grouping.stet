@@ -6,10 +6,11 @@
 // could have lowered.
 part lemmas/grouping
 
-import ./links { find_circles, is_unlinked, keeps_apart, respects, was_scored_by_any }
+import ./links { is_unlinked, joins_only_linked, keeps_apart, respects, was_scored_by_any }
 import ./panel { Cell, Dish, Panel, has_least_totals, is_absent }
 import ./scale { Scale }
 import ./targets { Target }
+import ./tasters { Tasters }
 
 pub spec fn has_level(target: Target, quality: Int) -> Bool { target.get(quality) is some(some(_)) }
 
@@ -78,8 +79,9 @@ pub spec fn has_equal_say(
 
 // Returns each dish's group, which is known by its first dish. One that has no scores at all is in
 // a group of its own.
-pub fn find_groups(panel: Panel, targets: [Target], scale: Scale) -> List<Size> {
+pub fn find_groups(panel: Panel, targets: [Target], tasters: Tasters, scale: Scale) -> List<Size> {
   require targets.size == panel.dishes.size
+  proved require joins_only_linked(tasters.circles, panel.dishes, scale)
   claim result.size == panel.dishes.size
   claim every dish in 0..result.size { result[dish] <= dish }
   claim every team: Set<Size> {
@@ -103,7 +105,7 @@ pub fn find_groups(panel: Panel, targets: [Target], scale: Scale) -> List<Size> 
     }
   }
 
-  circles = find_circles(panel, scale)
+  circles = tasters.circles
   judges = List.filled_by(
     panel.dishes.size,
     at => judges_of(panel.dishes[at], targets[at], circles, scale),

@@ -2,7 +2,7 @@ import ./samples { panel_of, ten }
 
 // With no targets, every score counts.
 fn groups_of(panel: Panel) -> List<Size> {
-  find_groups(panel, targets.read("dish,salt\n*,", panel, ten), ten)
+  find_groups(panel, targets.read("dish,salt\n*,", panel, ten), Tasters.of(panel, ten), ten)
 }
 
 test "a chain of shared tasters joins dishes, whatever the order of the rows" {

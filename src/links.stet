@@ -37,10 +37,7 @@ pub spec fn is_unlinked(dishes: [Dish], team: Set<Size>, scale: Scale) -> Bool {
 // Returns each taster's circle, which is known by one of its members.
 pub fn find_circles(panel: Panel, scale: Scale) -> List<Size> {
   claim result.size == panel.tasters.size
-  claim every team: Set<Size> {
-    if is_unlinked(panel.dishes, team, scale) { respects(result, team) }
-  }
-
+  claim joins_only_linked(result, panel.dishes, scale)
   claim every team: Set<Size> {
     if keeps_apart(panel.dishes, team) { respects(result, team) }
   }
@@ -58,6 +55,13 @@ pub fn find_circles(panel: Panel, scale: Scale) -> List<Size> {
   }
 
   circles
+}
+
+// Whether no circle has tasters who aren't linked.
+pub spec fn joins_only_linked(circles: [Size], dishes: [Dish], scale: Scale) -> Bool {
+  every team: Set<Size> {
+    if is_unlinked(dishes, team, scale) { respects(circles, team) }
+  }
 }
 
 // Whether every circle is wholly inside the team, or wholly outside it.
