@@ -2,15 +2,15 @@
 //
 // A score is taken to be the dish's true level of that quality, plus the taster's bias, plus noise.
 // The biases are the least-squares fit, so someone who only tasted the salty dishes doesn't look
-// generous. Scores only reveal differences between biases, so each circle's are set to average 0.
-// Guests and visitors are left out of that average, or they'd move dishes that they never tasted.
+// generous. Scores only reveal differences between biases, so those of each circle's baseline are
+// set to average 0.
 import math
 import ./panel { Panel, compares_tasters }
 import ./scale { Scale }
 import ./tasters { Tasters }
 
 // The scores of a cell that compares tasters.
-data Comparison { tasters: List<Size>, scores: List<F64> }
+data SharedCell { tasters: List<Size>, scores: List<F64> }
 
 // The fit stops when its error is this fraction of what it was at first.
 const tolerance = 1e-12
@@ -19,21 +19,19 @@ const tolerance = 1e-12
 pub fn estimate(panel: Panel, tasters: Tasters, scale: Scale) -> List<F64> {
   claim is_fair(result, panel, tasters, scale)
 
-  comparisons = find_comparisons(panel, scale)
+  shared = find_shared_cells(panel, scale)
   var excess = List.filled(panel.tasters.size, 0.0)
-  for comparison in comparisons {
-    add_deviations(edit excess, comparison.tasters, comparison.scores)
-  }
+  for cell in shared { add_deviations(edit excess, cell.tasters, cell.scores) }
 
-  biases = centered(solve(comparisons, tasters.circles, excess), tasters)
+  biases = centered(solve(shared, tasters.circles, excess), tasters)
   if not is_fair(biases, panel, tasters, scale) { panic("the biases fit the scores") }
   biases
 }
 
 // Whether, once these biases are taken off, no taster scores above or below the others who scored
-// the same things, and each circle's biases average 0. That leaves out its guests unless that's all
-// of it, and then its visitors if there's one or they're a minority. Only the least-squares fit
-// does both. This checks the solver, so it shares none of its arithmetic.
+// the same things, and the biases of each circle's baseline average 0. That leaves out its guests
+// unless that's all of it, and then its visitors if there's one or they're a minority. Only the
+// least-squares fit does both. This checks the solver and Tasters.baseline_of, so it uses neither.
 pub fn is_fair(biases: [F64], panel: Panel, tasters: Tasters, scale: Scale) -> Bool {
   if biases.size != panel.tasters.size { return false }
 
@@ -55,21 +53,24 @@ pub fn is_fair(biases: [F64], panel: Panel, tasters: Tasters, scale: Scale) -> B
     if not tasters.is_guest[taster] { has_regulars[circle] = true }
   }
 
-  var by_circle = List.filled(biases.size, Drift {}), staying = List.filled(biases.size, Drift {})
+  var baselines = List.filled(biases.size, Drift {})
+  var without_visitors = List.filled(biases.size, Drift {})
   for taster, bias in biases {
     if tasters.is_guest[taster] and has_regulars[circles[taster]] { continue }
-    by_circle[circles[taster]].add(bias)
-    if not tasters.is_visitor[taster] { staying[circles[taster]].add(bias) }
+    baselines[circles[taster]].add(bias)
+    if not tasters.is_visitor[taster] { without_visitors[circles[taster]].add(bias) }
   }
 
-  for circle, rest in staying {
-    visitors = by_circle[circle].count - rest.count
-    if rest.count > 0 and (visitors == 1 or visitors < rest.count) { by_circle[circle] = rest }
+  for circle, others in without_visitors {
+    visitors = baselines[circle].count - others.count
+    if others.count > 0 and (visitors == 1 or visitors < others.count) {
+      baselines[circle] = others
+    }
   }
 
   // Rounding errors grow with the scores. On a scale of 0 to 10, this allows 0.001.
   limit = 1e-4 * max(F64(scale.low).abs(), F64(scale.high).abs())
-  leanings.all(drift => drift.is_within(limit)) and by_circle.all(drift => drift.is_within(limit))
+  leanings.all(drift => drift.is_within(limit)) and baselines.all(drift => drift.is_within(limit))
 }
 
 // Some numbers that should average 0.
@@ -82,17 +83,17 @@ fn Drift.add(edit self, value: F64) {
 
 fn Drift.is_within(self, limit: F64) -> Bool { @total.abs() <= limit * F64(@count) }
 
-fn find_comparisons(panel: Panel, scale: Scale) -> List<Comparison> {
-  var comparisons = List<Comparison>()
+fn find_shared_cells(panel: Panel, scale: Scale) -> List<SharedCell> {
+  var shared = List<SharedCell>()
   for dish in panel.dishes {
     for cell in dish.cells {
       if not compares_tasters(cell, scale) { continue }
       scores = cell.map((_, opinion) => opinion.score())
-      comparisons.push(Comparison { tasters: cell.keys(), scores })
+      shared.push(SharedCell { tasters: cell.keys(), scores })
     }
   }
 
-  comparisons
+  shared
 }
 
 // Adds to each taster's total how far their value is above the mean of these values.
@@ -102,14 +103,10 @@ fn add_deviations(edit totals: List<F64>, tasters: [Size], values: [F64]) {
 }
 
 // Returns how far, in all, these biases would put each taster's scores above their cells' means.
-fn excess_from(biases: [F64], comparisons: [Comparison]) -> List<F64> {
+fn excess_from(biases: [F64], shared: [SharedCell]) -> List<F64> {
   var excess = List.filled(biases.size, 0.0)
-  for comparison in comparisons {
-    add_deviations(
-      edit excess,
-      comparison.tasters,
-      comparison.tasters.map(taster => biases[taster]),
-    )
+  for cell in shared {
+    add_deviations(edit excess, cell.tasters, cell.tasters.map(taster => biases[taster]))
   }
 
   excess
@@ -117,8 +114,8 @@ fn excess_from(biases: [F64], comparisons: [Comparison]) -> List<F64> {
 
 // Finds the biases that account for `excess`, by preconditioned conjugate gradients. Unlike
 // elimination, that needs no table of every pair of tasters.
-fn solve(comparisons: [Comparison], circles: [Size], excess: [F64]) -> List<F64> {
-  weights = step_weights(comparisons, circles)
+fn solve(shared: [SharedCell], circles: [Size], excess: [F64]) -> List<F64> {
+  weights = step_weights(shared, circles)
   var biases = List.filled(circles.size, 0.0), direction = List.filled(circles.size, 0.0)
   var residual = copy excess
   var error = weighted_square(residual, weights), momentum = 0.0
@@ -128,7 +125,7 @@ fn solve(comparisons: [Comparison], circles: [Size], excess: [F64]) -> List<F64>
       direction[taster] = weight * residual[taster] + momentum * direction[taster]
     }
 
-    response = excess_from(direction, comparisons)
+    response = excess_from(direction, shared)
     step = error / math.dot(direction, response)
     for taster in 0..circles.size {
       biases[taster] += step * direction[taster]
@@ -144,10 +141,10 @@ fn solve(comparisons: [Comparison], circles: [Size], excess: [F64]) -> List<F64>
 
 // The taster that a circle is known by gets no weight, and so stays at 0. Without that anchor the
 // equations would have many solutions, and rounding errors could drift among them.
-fn step_weights(comparisons: [Comparison], circles: [Size]) -> List<F64> {
+fn step_weights(shared: [SharedCell], circles: [Size]) -> List<F64> {
   var counts = List.filled(circles.size, 0)
-  for comparison in comparisons {
-    for taster in comparison.tasters { counts[taster] += 1 }
+  for cell in shared {
+    for taster in cell.tasters { counts[taster] += 1 }
   }
 
   List.filled_by(circles.size, taster => {
@@ -165,20 +162,10 @@ fn centered(biases: [F64], tasters: Tasters) -> List<F64> {
 
   var shifted = copy biases
   for _, members in by_circle {
-    core = core_of(members, tasters)
-    middle = math.sum(core.map(taster => biases[taster])) / F64(core.size)
+    baseline = tasters.baseline_of(members)
+    middle = math.sum(baseline.map(taster => biases[taster])) / F64(baseline.size)
     for taster in members { shifted[taster] -= middle }
   }
 
   shifted
-}
-
-// Returns those of a circle's members whose biases average 0.
-fn core_of(members: [Size], tasters: Tasters) -> List<Size> {
-  has_only_guests = members.all(taster => tasters.is_guest[taster])
-  candidates = members.filter(taster => has_only_guests or not tasters.is_guest[taster])
-  rest = candidates.filter(taster => not tasters.is_visitor[taster])
-  visitors = candidates.size - rest.size
-  are_few = visitors == 1 or visitors < rest.size
-  if are_few and not rest.is_empty() { rest } else { candidates }
 }

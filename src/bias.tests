@@ -1,4 +1,4 @@
-import ./samples { Tastings, averaging_zero, panel_from, panel_of, ten, without_absent }
+import ./samples { Tastings, expected_baseline, panel_from, panel_of, ten, without_absent }
 
 fn biases_of(panel: Panel) -> List<F64> { estimate(panel, Tasters.of(panel, ten), ten) }
 
@@ -48,7 +48,7 @@ test "finds the biases along a chain of 300 tasters" {
 }
 
 // These two conditions have only one solution, which is the least-squares fit.
-test "no corrected taster is above or below the others, and each circle's core averages 0" (
+test "no corrected taster is above or below the others, and each circle's baseline averages 0" (
   tastings: Tastings,
 ) {
   panel = panel_from(tastings)
@@ -67,7 +67,7 @@ test "no corrected taster is above or below the others, and each circle's core a
     }
 
     members = List<Size>.filled_by(circles.size, at => at).filter(at => circles[at] == circle)
-    for other in averaging_zero(members, tasters) { circle_total += biases[other] }
+    for other in expected_baseline(members, tasters) { circle_total += biases[other] }
     expect above_others.abs() < 1e-8 and circle_total.abs() < 1e-8
   }
 }

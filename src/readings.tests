@@ -1,6 +1,6 @@
 import ./bias
 import ./panel { Opinion }
-import ./samples { Few, Score, Tasting, Tastings, averaging_zero, panel_from, panel_of, ten }
+import ./samples { Few, Score, Tasting, Tastings, expected_baseline, panel_from, panel_of, ten }
 
 fn readings_of(panel: Panel, scale: Scale = ten) -> List<List<Reading>> {
   tasters = Tasters.of(panel, scale)
@@ -74,7 +74,7 @@ test "if everyone tasted everything, an average is the plain mean, with a half r
   }
 }
 
-test "a taster who turns generous lifts their circle's averages alike, if they're in its core" (
+test "a taster who turns generous lifts their circle's averages alike, if they're in its baseline" (
   tastings: Tastings,
 ) {
   panel = panel_from(tastings)
@@ -82,12 +82,12 @@ test "a taster who turns generous lifts their circle's averages alike, if they'r
   tasters = Tasters.of(panel, wide)
   circles = tasters.circles
   linked = List<Size>.filled_by(circles.size, at => at).filter(at => circles[at] == circles[0])
-  members = averaging_zero(linked, tasters)
+  baseline = expected_baseline(linked, tasters)
   var kinder = copy panel
   for edit dish in kinder.dishes {
     for edit cell in dish.cells {
       if edit cell.get(0) is some(opinion) {
-        opinion.total += Points(members.size * opinion.tastings)
+        opinion.total += Points(baseline.size * opinion.tastings)
       }
     }
   }
@@ -96,7 +96,7 @@ test "a taster who turns generous lifts their circle's averages alike, if they'r
   after = readings_of(kinder, wide)
   for at, dish in panel.dishes {
     for quality, cell in dish.cells {
-      is_lifted = members.has(0) and cell.any((taster, _) => linked.has(taster))
+      is_lifted = baseline.has(0) and cell.any((taster, _) => linked.has(taster))
       lift: Points = if is_lifted { 1 } else { 0 }
       expect after[at][quality].average == before[at][quality].average.map(was => was + lift)
       expect after[at][quality].disagreement == before[at][quality].disagreement

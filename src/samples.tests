@@ -71,8 +71,9 @@ pub fn panel_from(tastings: [Tasting], low: i8 = 0) -> Panel {
   panel_of(rows.map(row => row[..]), ten_from(low))
 }
 
-// Returns those of some linked tasters whose biases should average 0.
-pub fn averaging_zero(linked: [Size], tasters: Tasters) -> List<Size> {
+// Returns those of a circle's members who should be its baseline. It's a model of
+// Tasters.baseline_of, so it mustn't call that.
+pub fn expected_baseline(linked: [Size], tasters: Tasters) -> List<Size> {
   var kept = copy linked
   if kept.any(taster => not tasters.is_guest[taster]) {
     kept.retain(taster => not tasters.is_guest[taster])

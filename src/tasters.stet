@@ -6,6 +6,9 @@
 //
 // A visitor is a taster who scored just one dish, leaving aside absent qualities. They can disagree
 // about that dish, but say nothing about the others.
+//
+// A circle's baseline is those of its tasters whose biases average 0. Guests and visitors are left
+// out of it where they can be, or they'd move dishes that they never tasted.
 import ./links
 import ./panel { Cell, Panel, compares_tasters, is_absent }
 import ./scale { Scale }
@@ -27,6 +30,16 @@ pub fn Tasters.of(panel: Panel, scale: Scale) -> Tasters {
 
 // All of a cell's tasters are in one circle, unless its quality is absent. It mustn't be empty.
 pub fn Tasters.circle_of(self, cell: Cell) -> Size { @circles[cell.keys()[0]] }
+
+// Returns those of a circle's members who are its baseline.
+pub fn Tasters.baseline_of(self, members: [Size]) -> List<Size> {
+  has_only_guests = members.all(taster => @is_guest[taster])
+  candidates = members.filter(taster => has_only_guests or not @is_guest[taster])
+  without_visitors = candidates.filter(taster => not @is_visitor[taster])
+  visitors = candidates.size - without_visitors.size
+  are_few = visitors == 1 or visitors < without_visitors.size
+  if are_few and not without_visitors.is_empty() { without_visitors } else { candidates }
+}
 
 // Returns whether each taster is a guest.
 fn find_guests(panel: Panel, scale: Scale) -> List<Bool> {
