@@ -3,6 +3,7 @@ import ./samples {
   Few, Tastings, analysis_of, has_only_zeros, panel_from, panel_of, ten, ten_from, with_no_heat,
   with_specialists, without_absent,
 }
+import ./score_sheet
 
 test "the correction can change the winner" {
   // C has the raw score that's on target, but only because Bo is generous.
@@ -66,7 +67,7 @@ test "a tart with no heat isn't too hot, though its tasters are harsh" {
     Ana,Tart,3,3,0
     Ben,Tart,3,4,0
     """
-  tasted = panel.read(scores, ten)
+  tasted = score_sheet.read(scores, ten)
   profiles = analysis_of(tasted, "dish,salt,acid,heat\nLaksa,5,5,4\nTart,5,5,0").profiles
   heat = profiles[1].spokes[2]
   expect heat.reading == Reading { tasters: 2, average: 0, disagreement: 0 }
@@ -104,7 +105,7 @@ test "a column of zeros doesn't shrink the biases" {
     Ana,Tart,3,3,0
     Ben,Tart,4,3,0
     """
-  expect analysis_of(panel.read(scores, ten)).biases
+  expect analysis_of(score_sheet.read(scores, ten)).biases
     == [some(-2.25), some(-1.75), some(1.75), some(2.25)]
 }
 
@@ -131,10 +132,10 @@ test "one group's generosity doesn't make qualities look related" {
   // Taken as one group, these dishes would put salt next to heat.
   rows = ["Ann,A,1,5,1,5", "Bo,B,9,5,9,5", "Cy,C,2,5,2,5", "Di,D,8,5,8,5"].join("\n")
   header = "taster,dish,salt,acid,heat,crunch\n"
-  expect analysis_of(panel.read(header + rows, ten)).order == [0, 1, 2, 3]
+  expect analysis_of(score_sheet.read(header + rows, ten)).order == [0, 1, 2, 3]
 
   one_taster = rows.replace("Bo", "Ann").replace("Cy", "Ann").replace("Di", "Ann")
-  expect analysis_of(panel.read(header + one_taster, ten)).order == [0, 1, 3, 2]
+  expect analysis_of(score_sheet.read(header + one_taster, ten)).order == [0, 1, 3, 2]
 }
 
 test "dishes aren't ranked together if tasters who can't be compared swapped qualities" {
@@ -274,7 +275,7 @@ test "unlinked tasters never decide a ranking by having more say in one dish" (
     )
   }
 
-  analysis = analysis_of(panel.read(scores, ten), aims)
+  analysis = analysis_of(score_sheet.read(scores, ten), aims)
   for group in analysis.groups() {
     rivals = group.filter(dish => analysis.profiles[dish].rank is not none).map(dish => says[dish])
     for own in rivals {

@@ -1,7 +1,8 @@
 // Loads the two files, and decides which mistake is reported if there are several.
 //
 // Each file is read once, as bytes. layout.stet checks the shape of its rows and cuts out the
-// skipped columns. What's left is text, which panel.read or targets.read takes through sheet.stet.
+// skipped columns. What's left is text, which sheet.stet splits into rows of names and scores for
+// score_sheet.read or targets.read.
 import cli
 import io
 import ./failure { Failure, wrong_option }
@@ -9,20 +10,21 @@ import ./layout { Layout }
 import ./options { Options }
 import ./panel { Panel }
 import ./scale { Scale }
+import ./score_sheet
 import ./sheet { Problem }
 import ./targets { Target }
 
 // Returns the scores, and each dish's target.
 pub fn load(options: Options, scale: Scale) -> (Panel, List<Target>) {
   // A misspelled name leaves its column in, so it's reported before any mistake in that column.
-  scores_layout = open(options.scores, panel.name_columns)
+  scores_layout = open(options.scores, score_sheet.name_columns)
   if options.trials is some(name) and scores_layout.lacks_column(name) {
     fail wrong_option("--trials", name, "the scores have no such column")
   }
 
   targets_if_opened = look_for_skipped(options, scores_layout)
   scores = parse(options.scores, scores_layout, options.skip, text => {
-    panel.read(text, scale, options.trials)
+    score_sheet.read(text, scale, options.trials)
   })
 
   if options.control is some(label) and not scores.trials.any(trial => trial.has_label(label)) {

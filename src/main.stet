@@ -7,10 +7,10 @@ import ./comparison
 import ./failure { Failure }
 import ./loading
 import ./options { Options }
-import ./panel
 import ./poster
 import ./report
 import ./scale { Scale }
+import ./score_sheet
 import ./shortlist
 import ./targets
 
@@ -28,7 +28,7 @@ fn run(options: Options) {
   claim before analysis.analyze(given, levels, range) {
     range.low == options.min
       and range.high == options.max
-      and (any panel.read(_, read_on, _) returned read {
+      and (any score_sheet.read(_, read_on, _) returned read {
         read_on == range and identical(read, given)
       })
       and (any targets.read(_, _, _) returned read { read == levels })

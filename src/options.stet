@@ -1,7 +1,7 @@
 // The command line, and the checks on it that need neither file.
 import cli
 import ./failure { wrong_option }
-import ./panel
+import ./score_sheet
 import ./shortlist
 import ./spelling { key_of }
 
@@ -47,7 +47,7 @@ pub fn Options.check_names(self) {
 
 fn is_reserved(name: Str) -> Bool {
   key = key_of(name)
-  key.is_empty() or panel.name_columns.has(key)
+  key.is_empty() or score_sheet.name_columns.has(key)
 }
 
 pub fn Options.shortlist_length(self) -> shortlist.Length? {

@@ -1,5 +1,6 @@
 import ./report
 import ./samples { Tastings, analysis_of, panel_from, panel_of, ten, trials_of }
+import ./score_sheet
 import ./sheet
 
 // Returns what lies between each `open` and the next `close`.
@@ -28,7 +29,7 @@ test "a damaged file is either refused or drawn" (position: u8, replacement: u8?
   var bytes = copy "taster,dish,salt,heat\nAnn,A,1.5,\nBo,\"A\",2,-\nBo,B,10,0\n".bytes
   at = Int(position) % bytes.size
   if replacement is some(byte) { bytes[at] = byte } else { bytes.truncate(at) }
-  scores = panel.read(bytes.utf8_lossy(), ten) catch sheet.Problem(_) { return }
+  scores = score_sheet.read(bytes.utf8_lossy(), ten) catch sheet.Problem(_) { return }
   results = analysis_of(scores) catch sheet.Problem(_) { return }
   expect not svg(scores, results, []).contains("NaN")
     and not report.text(scores, results, []).contains("NaN")

@@ -2,6 +2,7 @@
 import ./analysis { Analysis }
 import ./panel { Panel }
 import ./scale { Scale }
+import ./score_sheet
 import ./targets
 import ./tasters { Tasters }
 
@@ -9,12 +10,12 @@ pub const ten = Scale { low: 0, high: 10 }
 
 // Each row is a taster, a dish, and scores for salt and heat.
 pub fn panel_of(rows: [Str], scale: Scale = ten) -> Panel {
-  panel.read("taster,dish,salt,heat\n{rows.join("\n")}", scale)
+  score_sheet.read("taster,dish,salt,heat\n{rows.join("\n")}", scale)
 }
 
 // Each row is a taster, a dish, a label, and scores for salt and heat.
 pub fn trials_of(rows: [Str]) -> Panel {
-  panel.read("taster,dish,trial,salt,heat\n{rows.join("\n")}", ten, "trial")
+  score_sheet.read("taster,dish,trial,salt,heat\n{rows.join("\n")}", ten, "trial")
 }
 
 // `aims` is the file of targets. Without one, every dish aims for 5 in salt.

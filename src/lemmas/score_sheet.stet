@@ -1,5 +1,5 @@
 // Why a cell's totals are enough to tell whether its quality is absent.
-part of panel
+part of score_sheet
 
 spec fn gave_only_lowest(
   taster: Size,
