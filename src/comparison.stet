@@ -86,7 +86,7 @@ spec fn is_verdict_on(
 
 pub fn compare_all(panel: Panel, analysis: Analysis, control_label: Text?) -> List<Comparison> {
   proved require joins_only_linked(analysis.tasters.circles, panel.dishes, analysis.scale)
-  claim result.map(compared => compared.pair) == trials.pairs(panel.trials, control_label)
+  claim result.map(compared => compared.pair) == trials.pairs(panel.trials(), control_label)
   claim every compared in result { is_about(compared.finding, compared.pair, analysis) }
   claim every team: Set<Size> {
     if is_unlinked(panel.dishes, team, analysis.scale) {
@@ -96,7 +96,7 @@ pub fn compare_all(panel: Panel, analysis: Analysis, control_label: Text?) -> Li
     }
   }
 
-  pairs = trials.pairs(panel.trials, control_label)
+  pairs = trials.pairs(panel.trials(), control_label)
   pairs.map(pair => Comparison { pair, finding: compare(panel, analysis, pair) })
 }
 

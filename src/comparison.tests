@@ -33,16 +33,17 @@ table reversed(verdict: Verdict) -> Verdict {
 
 // Takes the drawn dishes for trials of one recipe.
 fn as_trials(tastings: [samples.Tasting]) -> Panel {
-  panel = panel_from(tastings)
-  Panel {
-    ..panel,
-    trials: panel.dishes.map(dish => trials.Trial { recipe: "A", label: dish.name }),
+  var panel = panel_from(tastings)
+  for edit dish in panel.dishes {
+    dish.trial = trials.Trial { recipe: "A", label: dish.name() }
   }
+
+  panel
 }
 
 fn findings(panel: Panel, aims: Str) -> Map<(Size, Size), Finding?> {
   results = analysis_of(panel, "dish,salt,heat\nA,{aims}")
-  all = panel.trials.flat_map(control => compare_all(panel, results, control.label))
+  all = panel.trials().flat_map(control => compare_all(panel, results, control.label))
   Map.of(all, found => ((found.pair.control, found.pair.trial), found.finding))
 }
 

@@ -27,7 +27,7 @@ pub fn load(options: Options, scale: Scale) -> (Panel, List<Target>) {
     score_sheet.read(text, scale, options.trials)
   })
 
-  if options.control is some(label) and not scores.trials.any(trial => trial.has_label(label)) {
+  if options.control is some(label) and not scores.dishes.any(dish => dish.trial.has_label(label)) {
     fail wrong_option("--control", label, "no trial has that label")
   }
 

@@ -8,16 +8,12 @@ pub data Opinion { total: Points, tastings: Int }
 // What the tasters said of one quality of one dish. Whoever didn't score it has no entry.
 pub type Cell = Map<Size, Opinion>
 
-// `cells` has an item for each quality.
-pub data Dish { name: Text, cells: List<Cell> }
+// Each trial of a recipe is a dish of its own. `cells` has an item for each quality.
+pub data Dish { trial: Trial, cells: List<Cell> }
 
-// `trials` follows the dishes.
-pub data Panel {
-  qualities: List<Text>,
-  tasters: List<Text>,
-  dishes: List<Dish>,
-  trials: List<Trial>,
-}
+pub data Panel { qualities: List<Text>, tasters: List<Text>, dishes: List<Dish> }
+
+pub fn Panel.trials(self) -> List<Trial> { @dishes.map(dish => dish.trial) }
 
 pub fn Opinion.score(self) -> F64 { F64(@total) / F64(@tastings) }
 
@@ -47,14 +43,16 @@ pub fn compares_tasters(cell: Cell, scale: Scale) -> Bool {
   cell.size >= 2 and not is_absent(cell, scale)
 }
 
-pub fn Dish.new(name: Str, quality_count: Size) -> Dish {
-  Dish { name, cells: List.filled(quality_count, Map<Size, Opinion>()) }
+pub fn Dish.new(trial: Trial, quality_count: Size) -> Dish {
+  Dish { trial, cells: List.filled(quality_count, Map<Size, Opinion>()) }
 }
+
+pub fn Dish.name(self) -> Text { @trial.name() }
 
 // Records one tasting, with a score or none for each quality.
 pub fn Dish.record(edit self, taster: Size, scores: [Points?]) {
   require scores.size == @cells.size
-  claim @cells.size == scores.size and @name == old @name
+  claim @cells.size == scores.size and @trial == old @trial
 
   // A missing score changes nothing.
   claim every quality in 0..scores.size {
@@ -92,7 +90,7 @@ pub fn Dish.record(edit self, taster: Size, scores: [Points?]) {
 }
 
 test "a second tasting is averaged with the first, and the taster counts once" {
-  var dish = Dish.new("Soup", 2)
+  var dish = Dish.new(Trial { recipe: "Soup" }, 2)
   dish.record(3, [some(4), none])
   dish.record(3, [some(7), none])
   expect dish.cells[0].size == 1 and dish.cells[0].get(3)?.score() == 5.5

@@ -49,7 +49,7 @@ pub fn svg(panel: Panel, analysis: Analysis, comparisons: [Comparison]) -> Text 
   drawn_pairs = comparisons.filter_map(compared => (compared.pair, try compared.finding))
   axes = shared_axes(analysis, drawn_pairs.map(((_, finding)) => finding), qualities)
   captions = List.filled_by(panel.dishes.size, dish => {
-    lettering.wrap(panel.dishes[dish].name, :heading, axes.extent().width)
+    lettering.wrap(panel.dishes[dish].name(), :heading, axes.extent().width)
       + lettering.wrap(wording.standing(analysis.profiles[dish]), :note, axes.extent().width)
   })
 
@@ -106,8 +106,8 @@ fn shared_axes(analysis: Analysis, findings: [Finding], qualities: [Text]) -> Ax
 fn pair_caption(panel: Panel, pair: Pair, verdict: Str, width: F64) -> List<Line> {
   lettering.wrap(wording.pair_name(panel, pair), :heading, width)
     + lettering.wrap(verdict, :verdict, width)
-    + lettering.wrap("● Trial: {panel.dishes[pair.trial].name}", :note, width)
-    + lettering.wrap("■ Control: {panel.dishes[pair.control].name}", :note, width)
+    + lettering.wrap("● Trial: {panel.dishes[pair.trial].name()}", :note, width)
+    + lettering.wrap("■ Control: {panel.dishes[pair.control].name()}", :note, width)
 }
 
 // Returns the size of a card that has room for a chart and any of these captions.

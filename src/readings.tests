@@ -1,6 +1,7 @@
 import ./bias
 import ./panel { Opinion }
 import ./samples { Few, Score, Tasting, Tastings, expected_baseline, panel_from, panel_of, ten }
+import ./trials { Trial }
 
 fn readings_of(panel: Panel, scale: Scale = ten) -> List<List<Reading>> {
   tasters = Tasters.of(panel, scale)
@@ -53,7 +54,7 @@ test "unlinked tasters change nothing" (tastings: Tastings) {
   panel = panel_from(tastings)
   var larger = copy panel
   larger.tasters.extend(["Ann", "Bo"])
-  var dish = Dish.new("Other", 2)
+  var dish = Dish.new(Trial { recipe: "Other" }, 2)
   dish.record(panel.tasters.size, [some(0), some(10)])
   dish.record(panel.tasters.size + 1, [some(10), some(1)])
   larger.dishes.push(dish)
@@ -109,7 +110,7 @@ test "each count is the number of different tasters who wrote a score there" (ta
   for at, readings in readings_of(panel) {
     for quality, reading in readings {
       scored = tastings.filter(tasting => {
-        "{tasting.dish}" == panel.dishes[at].name and tasting.scores()[quality] is not none
+        "{tasting.dish}" == panel.dishes[at].name() and tasting.scores()[quality] is not none
       })
 
       expect reading.tasters == Set.of(scored.map(tasting => tasting.taster)).size

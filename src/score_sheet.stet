@@ -50,19 +50,19 @@ spec fn has_only_lowest(tastings: [Tasting], dish: Size, quality: Size, scale: S
   }
 }
 
-fn tally(names: [Text], quality_count: Size, tastings: [Tasting]) -> List<Dish> {
-  claim result.size == names.size
+fn tally(trials: [Trial], quality_count: Size, tastings: [Tasting]) -> List<Dish> {
+  claim result.size == trials.size
   claim every at, dish in result {
-    dish.name == names[at]
+    dish.trial == trials[at]
       and dish.cells.size == quality_count
       and every quality, cell in dish.cells { is_tally(cell, tastings, at, quality) }
   }
 
-  var dishes = names.map(name => Dish.new(name, quality_count))
+  var dishes = trials.map(trial => Dish.new(trial, quality_count))
   for done, tasting in tastings {
-    invariant dishes.size == names.size
+    invariant dishes.size == trials.size
     invariant every at, dish in dishes {
-      dish.name == names[at]
+      dish.trial == trials[at]
         and dish.cells.size == quality_count
         and every quality, cell in dish.cells { is_tally(cell, tastings[..done], at, quality) }
     }
@@ -138,7 +138,7 @@ spec fn are_rows(tastings: [Tasting], rows: [Row], panel: Panel) -> Bool {
     row.names.size == 2
       and tastings[at].scores == row.scores
       and is_listed_at(row.names[0], tastings[at].taster, panel.tasters)
-      and is_trial_at(row, tastings[at].dish, panel.trials)
+      and is_trial_at(row, tastings[at].dish, panel.trials())
   }
 }
 
@@ -169,25 +169,19 @@ pub fn read(text: Str, scale: Scale, trial_column: Text? = none) -> Panel {
     fails
   }
 
-  claim if succeeds {
-    result.trials.size == result.dishes.size
-      and every at, dish in result.dishes { dish.name == result.trials[at].name() }
-  }
-
   scores = sheet.read(text, name_columns, scale, trial_column)
   tasters = Roster.of(scores.rows, 0)
-  dishes = list_trials(scores.rows)
+  lineup = list_trials(scores.rows)
   tastings = List.filled_by(scores.rows.size, at => Tasting {
     taster: tasters.positions[at],
-    dish: dishes.positions[at],
+    dish: lineup.positions[at],
     scores: scores.rows[at].scores,
   })
 
   panel = Panel {
     qualities: scores.qualities,
     tasters: tasters.names,
-    dishes: tally(dishes.trials.map(trial => trial.name()), scores.qualities.size, tastings),
-    trials: dishes.trials,
+    dishes: tally(lineup.trials, scores.qualities.size, tastings),
   }
 
   prove every at, dish in panel.dishes {
@@ -205,6 +199,6 @@ test "a name is the same name however it's typed" {
   text = "taster,dish,salt\nZoë,Pea soup,1\nBo,Tart,2\n ZOË ,pea  soup,3\n"
   panel = read(text, Scale { low: 0, high: 10 })
   expect panel.tasters == ["Zoë", "Bo"]
-  expect panel.dishes.map(dish => dish.name) == ["Pea soup", "Tart"]
+  expect panel.dishes.map(dish => dish.name()) == ["Pea soup", "Tart"]
   expect panel.dishes[0].cells[0].size == 1
 }

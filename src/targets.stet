@@ -22,13 +22,13 @@ pub spec fn fits(target: Target, panel: Panel, scale: Scale) -> Bool {
 // target.
 pub fn read(text: Str, panel: Panel, scale: Scale) -> List<Target> {
   claim if succeeds {
-    result.size == panel.trials.size and every target in result { fits(target, panel, scale) }
+    result.size == panel.dishes.size and every target in result { fits(target, panel, scale) }
   }
 
   claim if succeeds {
-    every a, first in panel.trials {
-      every b, second in panel.trials {
-        if first.recipe == second.recipe { result[a] == result[b] }
+    every a, first in panel.dishes {
+      every b, second in panel.dishes {
+        if first.trial.recipe == second.trial.recipe { result[a] == result[b] }
       }
     }
   }
@@ -42,7 +42,7 @@ pub fn read(text: Str, panel: Panel, scale: Scale) -> List<Target> {
     }
   })
 
-  dish_keys = panel.trials.map(trial => key_of(trial.recipe))
+  dish_keys = panel.dishes.map(dish => key_of(dish.trial.recipe))
   known_dishes = Set.of(dish_keys)
   no_target = List<Points?>.filled(panel.qualities.size, none)
   var by_dish = Map<Text, Target>()

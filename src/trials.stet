@@ -4,7 +4,7 @@ import ./sheet { Problem }
 import ./spelling { key_of }
 
 // `label` may be blank, and always is without --trials.
-pub data Trial { recipe: Text, label: Text }
+pub data Trial { recipe: Text, label: Text = "" }
 
 pub fn Trial.name(self) -> Text {
   if @label.is_empty() { @recipe } else { "{@recipe} ({@label})" }

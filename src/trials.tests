@@ -1,6 +1,6 @@
 import ./samples { trials_of }
 
-fn names_of(rows: [Str]) -> List<Text> { trials_of(rows).dishes.map(dish => dish.name) }
+fn names_of(rows: [Str]) -> List<Text> { trials_of(rows).dishes.map(dish => dish.name()) }
 
 test "each dish and label is a dish of its own, and a blank label adds nothing to its name" {
   expect names_of(["Ann,Soup,v1,1,", "Ann,Soup, ,1,", "Ann,Stew,v1,1,", "Ann,Soup,-,1,"])
@@ -37,7 +37,7 @@ test "a dish may look like a trial, if there's no such trial" {
 test "a control is the trial with that label, or else the first, and pairs go dish by dish" {
   served: List<Str> = ["Soup,a", "Stew,x", "Stew,", "Rice,In use", "Soup,In use", "Soup,"]
   rows = served.map(name => "Ann,{name},1,")
-  paired = trials_of(rows.map(row => row[..])).trials
+  paired = trials_of(rows.map(row => row[..])).trials()
   expect pairs(paired, none).map(pair => (pair.control, pair.trial)) == [(0, 4), (0, 5), (1, 2)]
   expect pairs(paired, " IN  use").map(pair => (pair.control, pair.trial))
     == [(4, 0), (4, 5), (1, 2)]
