@@ -7,6 +7,11 @@ import ./sheet { Row }
 import ./spelling { key_of }
 import ./trials { Lineup, Mention, Trial }
 
+// The columns that hold names. Each case is a heading, and a row's names come in this order.
+type NameColumn = taster | dish
+
+pub const name_columns: [Str] = NameColumn.all.map(column => column.name)
+
 // A row of scores, with its taster and its dish known by their positions.
 data Tasting { taster: Size, dish: Size, scores: List<Points?> }
 
@@ -84,10 +89,10 @@ spec fn is_listed_at(name: Str, position: Size, names: [Text]) -> Bool {
     and every at, listed in names { is_same_name(name, listed) == (at == position) }
 }
 
-fn Roster.of(rows: [Row], column: Size) -> Roster {
+fn Roster.of(rows: [Row], column: NameColumn) -> Roster {
   claim result.positions.size == rows.size
   claim every at, row in rows {
-    is_listed_at(row.names[column], result.positions[at], result.names)
+    is_listed_at(row.names[Int(column)], result.positions[at], result.names)
   }
 
   var roster = Roster { names: [], positions: [] }, by_key = Map<Text, Size>()
@@ -96,10 +101,11 @@ fn Roster.of(rows: [Row], column: Size) -> Roster {
     invariant every key, at in by_key { at < roster.names.size and key_of(roster.names[at]) == key }
 
     invariant every at, position in roster.positions {
-      column < rows[at].names.size and by_key.get(key_of(rows[at].names[column])) == position
+      Int(column) < rows[at].names.size
+        and by_key.get(key_of(rows[at].names[Int(column)])) == position
     }
 
-    name = row.names[column]
+    name = row.names[Int(column)]
     position = by_key.get_or_insert(key_of(name), roster.names.size)
     if position == roster.names.size { roster.names.push(name) }
     roster.positions.push(position)
@@ -110,14 +116,13 @@ fn Roster.of(rows: [Row], column: Size) -> Roster {
 
 // Whether the row names the trial at this position, and no other.
 spec fn is_trial_at(row: Row, position: Size, trials: [Trial]) -> Bool {
-  position < trials.size and row.names.size == 2 and every at, trial in trials {
-    (is_same_name(row.names[1], trial.recipe) and is_same_name(row.label, trial.label))
-      == (at == position)
+  position < trials.size and row.names is [_, dish] and every at, trial in trials {
+    (is_same_name(dish, trial.recipe) and is_same_name(row.label, trial.label)) == (at == position)
   }
 }
 
 fn list_trials(rows: [Row]) -> Lineup {
-  proved require every row in rows { row.names.size == 2 }
+  proved require every row in rows { row.names.size == name_columns.size }
   claim if succeeds {
     result.positions.size == rows.size
       and every at, row in rows { is_trial_at(row, result.positions[at], result.trials) }
@@ -125,7 +130,7 @@ fn list_trials(rows: [Row]) -> Lineup {
     rows.any(row => not row.label.is_empty())
   }
 
-  recipes = Roster.of(rows, 1)
+  recipes = Roster.of(rows, :dish)
   Lineup.of(List.filled_by(rows.size, at => Mention {
     trial: Trial { recipe: recipes.names[recipes.positions[at]], label: rows[at].label },
     line: rows[at].line,
@@ -135,9 +140,9 @@ fn list_trials(rows: [Row]) -> Lineup {
 // Whether these are the rows, one for one, with each name turned into its position in the panel.
 spec fn are_rows(tastings: [Tasting], rows: [Row], panel: Panel) -> Bool {
   tastings.size == rows.size and every at, row in rows {
-    row.names.size == 2
+    row.names is [taster, _]
       and tastings[at].scores == row.scores
-      and is_listed_at(row.names[0], tastings[at].taster, panel.tasters)
+      and is_listed_at(taster, tastings[at].taster, panel.tasters)
       and is_trial_at(row, tastings[at].dish, panel.trials())
   }
 }
@@ -152,8 +157,6 @@ spec fn is_made_of(panel: Panel, tastings: [Tasting], scale: Scale) -> Bool {
     }
   }
 }
-
-pub const name_columns: [Str] = ["taster", "dish"]
 
 // Reads a sheet with a row for each tasting. Names that have the same key are the same name.
 pub fn read(text: Str, scale: Scale, trial_column: Text? = none) -> Panel {
@@ -170,7 +173,7 @@ pub fn read(text: Str, scale: Scale, trial_column: Text? = none) -> Panel {
   }
 
   scores = sheet.read(text, name_columns, scale, trial_column)
-  tasters = Roster.of(scores.rows, 0)
+  tasters = Roster.of(scores.rows, :taster)
   lineup = list_trials(scores.rows)
   tastings = List.filled_by(scores.rows.size, at => Tasting {
     taster: tasters.positions[at],
