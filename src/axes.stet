@@ -82,10 +82,7 @@ pub fn Axes.number_point(self, value: Points) -> Point {
 pub fn Axes.rings(self) -> List<Points> {
   span = Int(@scale.high) - Int(@scale.low)
   steps = [5, 4, 3, 7, 2].first_where(count => span % count == 0) else 5
-  List.filled_by(
-    steps + 1,
-    step => Points(Int(@scale.low)) + (Points(span) * step).div(steps, :half_even),
-  )
+  List.filled_by(steps + 1, step => @scale.lowest() + (Points(span) * step).div(steps, :half_even))
 }
 
 // Returns the room that a chart and its labels take, with the chart's center in the middle.

@@ -1,30 +1,11 @@
-// Draws one dish's radar chart, around the origin.
+// The parts that a dish's chart and a pair's chart are both drawn from.
 import markup
-import ./axes { Axes, Extent, Point }
+import ./axes { Axes, Point }
 import ./lettering { Line, px }
 import ./scale { Points }
 import ./spoke { Mark, Spoke }
-import ./wording
 
 const max_name_width = 120.0
-
-// `qualities` has the spokes' names.
-pub fn draw(axes: Axes, qualities: [Text], spokes: [Spoke]) -> Html {
-  // No other axes are used, and the outlines have no corner but an average or a target.
-  claim before Axes.distance(used, _) { identical(used, axes) }
-  claim before Axes.point(_, at, value) {
-    at < spokes.size and (spokes[at].reading.average == value or spokes[at].target == value)
-  }
-
-  var parts = rings(axes)
-  parts.append(outline(axes, spokes.map(spoke => spoke.reading.average), "dish"))
-  parts.append(outline(axes, spokes.map(spoke => spoke.target), "aim"))
-  for at, spoke in spokes {
-    parts.push(placed(axes, at, draw_spoke(axes, spoke), label(qualities[at], spoke)))
-  }
-
-  "<g class='chart'>{parts}{ring_numbers(axes)}</g>"
-}
 
 // Turns a spoke that was drawn pointing up into its place, and labels it.
 pub fn placed(axes: Axes, at: Size, parts: [Html], lines: [Line]) -> Html {
@@ -32,28 +13,6 @@ pub fn placed(axes: Axes, at: Size, parts: [Html], lines: [Line]) -> Html {
   center = axes.labels[at].center
   top = Point { x: center.x, y: center.y - lettering.extent(lines).height / 2.0 }
   "<g class='spoke'>{turned}{lettering.draw(lines, top)}</g>\n"
-}
-
-pub fn label(quality: Str, spoke: Spoke) -> List<Line> {
-  // Every label ends a line with its count of tasters.
-  claim result.any(line => line.text.ends_with(" · n={spoke.reading.tasters}"))
-
-  // It has a line for a mark just when the spoke has that mark.
-  claim result.any(line => line.style == :too_high) == (spoke.mark() == :too_high)
-  claim result.any(line => line.style == :too_low) == (spoke.mark() == :too_low)
-
-  var lines = name_lines(quality)
-  lines.push(value_line(spoke))
-  if spoke.mark() is some(mark) and spoke.difference() is some(difference) {
-    style: lettering.Style = match mark {
-      :too_high => :too_high
-      :too_low => :too_low
-    }
-
-    lines.push(Line { text: "{mark.symbol} {wording.signed(difference)}", style })
-  }
-
-  lines
 }
 
 pub fn name_lines(quality: Str) -> List<Line> { lettering.wrap(quality, :quality, max_name_width) }
@@ -101,40 +60,9 @@ pub fn outline(axes: Axes, values: [Points?], kind: Str) -> List<Html> {
   parts
 }
 
-// Draws the spoke pointing up.
-fn draw_spoke(axes: Axes, spoke: Spoke) -> List<Html> {
-  // A spoke has a dot just when it has a score. The dot is at the average, and shows its mark.
-  claim dot.calls.size == if spoke.reading.average is none { 0 } else { 1 }
-  claim before dot(y, _, shown) {
-    spoke.reading.average is some(average)
-      and identical(y, -axes.distance(average))
-      and shown == spoke.mark()
-  }
-
-  var parts: List<Html> = [axis(axes, is_scored: spoke.reading.average is not none)]
-  if spoke.reading.average is some(average) {
-    if spoke.reading.disagreement is some(spread) {
-      parts.push(stretch(axes, average - spread, average + spread, "spread"))
-    }
-
-    if spoke.mark() is some(mark) and spoke.target is some(target) {
-      parts.push(stretch(axes, target, average, "gap {mark.name}"))
-    }
-  }
-
-  if spoke.target is some(target) { parts.push(target_tick(-axes.distance(target))) }
-  if spoke.reading.average is some(average) {
-    parts.push(
-      dot(-axes.distance(average), is_solid: spoke.reading.disagreement is not none, spoke.mark())
-    )
-  }
-
-  parts
-}
-
 pub fn axis(axes: Axes, is_scored: Bool) -> Html {
   kind = if is_scored { "axis" } else { "axis unscored" }
-  stretch(axes, Points(Int(axes.scale.low)), Points(Int(axes.scale.high)), kind)
+  stretch(axes, axes.scale.lowest(), axes.scale.highest(), kind)
 }
 
 pub fn stretch(axes: Axes, from: Points, to: Points, kind: Str) -> Html {

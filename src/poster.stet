@@ -5,6 +5,7 @@ import ./analysis { Analysis }
 import ./axes { Axes, Extent, Point }
 import ./chart
 import ./comparison { Comparison, Finding }
+import ./dish_chart
 import ./lettering { Line, px }
 import ./pair_chart
 import ./panel { Panel }
@@ -25,12 +26,12 @@ type Page { width: F64, bottom: F64 = margin, parts: List<Html> = [] }
 pub fn svg(panel: Panel, analysis: Analysis, comparisons: [Comparison]) -> Text {
   // There's one set of axes, on the analysis's scale, and every chart is drawn on it.
   claim Axes.new.calls.size <= 1
-  claim before chart.draw(used, _, _) {
+  claim before dish_chart.draw(used, _, _) {
     used.scale == analysis.scale and any Axes.new returned made { identical(used, made) }
   }
 
   // Every chart names its spokes in the analysis's order, and has the spokes of one of its dishes.
-  claim before chart.draw(_, names, spokes) {
+  claim before dish_chart.draw(_, names, spokes) {
     names == analysis.order.map(quality => panel.qualities[quality])
       and any profile in analysis.profiles { profile.spokes == spokes }
   }
@@ -73,7 +74,7 @@ pub fn svg(panel: Panel, analysis: Analysis, comparisons: [Comparison]) -> Text 
           card,
           captions[dish],
           axes,
-          chart.draw(axes, qualities, analysis.profiles[dish].spokes),
+          dish_chart.draw(axes, qualities, analysis.profiles[dish].spokes),
         )
       }))
     }
@@ -94,7 +95,7 @@ fn shared_axes(analysis: Analysis, findings: [Finding], qualities: [Text]) -> Ax
   Axes.new(analysis.scale, List.filled_by(qualities.size, at => {
     enclosing(
       analysis.profiles.map(
-        profile => lettering.extent(chart.label(qualities[at], profile.spokes[at]))
+        profile => lettering.extent(dish_chart.label(qualities[at], profile.spokes[at]))
       )
         + findings.map(
           finding => lettering.extent(pair_chart.label(qualities[at], finding.changes[at]))

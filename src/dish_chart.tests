@@ -1,5 +1,7 @@
+import ./axes { Extent }
 import ./readings { Reading }
 import ./samples { ten }
+import ./scale { Points }
 
 fn scored(average: Points, target: Points? = none) -> Spoke {
   Spoke { reading: Reading { tasters: 3, average, disagreement: 1 }, target }
