@@ -2,6 +2,7 @@
 import markup
 import ./axes { Axes, Point }
 import ./lettering { Line, px }
+import ./readings { Reading }
 import ./scale { Points }
 import ./spoke { Mark, Spoke }
 
@@ -73,12 +74,19 @@ pub fn target_tick(y: F64) -> Html {
   "<line class='target' x1='-7' x2='7' y1='{px(y)}' y2='{px(y)}'/>"
 }
 
-// A dot is hollow if its disagreement is unknown, so that the lack of a mark isn't read as a pass.
-pub fn dot(y: F64, is_solid: Bool, mark: Mark?) -> Html {
+pub type Fill = solid | hollow
+
+// A score is drawn hollow if its disagreement is unknown, so that the lack of a mark isn't read as
+// a pass.
+pub fn fill_for(reading: Reading) -> Fill {
+  if reading.disagreement is none { :hollow } else { :solid }
+}
+
+pub fn dot(y: F64, fill: Fill, mark: Mark? = none) -> Html {
   if mark is some(reason) {
     return "<circle class='dot {reason.name}' cy='{px(y)}' r='5.5'/>"
   }
 
-  kind = if is_solid { "dot" } else { "dot hollow" }
+  kind = if fill == :solid { "dot" } else { "dot hollow" }
   "<circle class='{kind}' cy='{px(y)}' r='4'/>"
 }

@@ -69,13 +69,7 @@ fn draw_spoke(axes: Axes, spoke: Spoke) -> List<Html> {
 
   if spoke.target is some(target) { parts.push(chart.target_tick(-axes.distance(target))) }
   if spoke.reading.average is some(average) {
-    parts.push(
-      chart.dot(
-        -axes.distance(average),
-        is_solid: spoke.reading.disagreement is not none,
-        spoke.mark(),
-      )
-    )
+    parts.push(chart.dot(-axes.distance(average), chart.fill_for(spoke.reading), spoke.mark()))
   }
 
   parts

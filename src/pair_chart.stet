@@ -5,7 +5,7 @@
 import markup
 import ./axes { Axes }
 import ./change { Change }
-import ./chart
+import ./chart { Fill }
 import ./lettering { Line, px }
 import ./spoke { Spoke }
 import ./wording
@@ -71,19 +71,18 @@ fn draw_spoke(axes: Axes, change: Change) -> List<Html> {
   }
 
   if control.average is some(average) {
-    parts.push(square(-axes.distance(average), is_solid: control.disagreement is not none))
+    parts.push(square(-axes.distance(average), chart.fill_for(control)))
   }
 
   if change.control.target is some(target) { parts.push(chart.target_tick(-axes.distance(target))) }
   if trial.average is some(average) {
-    parts.push(chart.dot(-axes.distance(average), is_solid: trial.disagreement is not none, none))
+    parts.push(chart.dot(-axes.distance(average), chart.fill_for(trial)))
   }
 
   parts
 }
 
-// Like a dot, a square is hollow if its disagreement is unknown.
-pub fn square(y: F64, is_solid: Bool) -> Html {
-  kind = if is_solid { "square" } else { "square open" }
+pub fn square(y: F64, fill: Fill) -> Html {
+  kind = if fill == :solid { "square" } else { "square open" }
   "<rect class='{kind}' x='-5.5' y='{px(y - 5.5)}' width='11' height='11'/>"
 }

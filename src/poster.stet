@@ -3,9 +3,9 @@
 import markup
 import ./analysis { Analysis }
 import ./axes { Axes, Extent, Point }
-import ./chart
 import ./comparison { Comparison, Finding }
 import ./dish_chart
+import ./key
 import ./lettering { Line, px }
 import ./pair_chart
 import ./panel { Panel }
@@ -146,7 +146,7 @@ fn Page.add_header(edit self, analysis: Analysis, group_count: Size) {
   note.add("The mean gap is a dish's average distance from its target.")
   if group_count > 1 { note.add("\n{wording.groups_warning}") }
   @add_text(note, :note)
-  @add_key(key())
+  @add_key(key.for_dishes())
 }
 
 fn Page.add_trials_header(edit self) {
@@ -156,10 +156,10 @@ fn Page.add_trials_header(edit self) {
   note.add("its margin, which combines the two disagreements. ")
   note.add("Closer and further say that the distance from target changed by more than that too.")
   @add_text(note, :note)
-  @add_key(pair_key())
+  @add_key(key.for_pairs())
 }
 
-fn Page.add_key(edit self, entries: [(Html, Text)]) {
+fn Page.add_key(edit self, entries: [key.Entry]) {
   columns = (@width / key_entry.width).to_int_clamped(1, max_columns)
   for row in entries.chunks(columns) {
     for column, (sample, meaning) in row {
@@ -176,46 +176,6 @@ fn Page.add_key(edit self, entries: [(Html, Text)]) {
   }
 
   @bottom += spacing
-}
-
-// Returns a sample of each thing on a chart, and what it means.
-fn key() -> List<(Html, Text)> {
-  dot = chart.dot(0.0, true, none)
-  [
-    ("<line class='dish' x1='-18' x2='18'/>{dot}", "The dish's adjusted average"),
-    (target_sample(), "Its target"),
-    ("<line class='spread' x1='-18' x2='18'/>{dot}", "The panel's disagreement, on each side"),
-    (
-      "<line class='gap too_high' x1='-18'/>{chart.dot(0.0, true, :too_high)}",
-      "▲ Above target by more than the disagreement",
-    ),
-    (
-      "<line class='gap too_low' x2='18'/>{chart.dot(0.0, true, :too_low)}",
-      "▼ Below target by more than the disagreement",
-    ),
-    (chart.dot(0.0, false, none), "Too few scores to measure disagreement"),
-  ]
-}
-
-fn pair_key() -> List<(Html, Text)> {
-  [
-    (
-      "<line class='dish' x1='-18' x2='18'/>{chart.dot(0.0, true, none)}",
-      "The trial's adjusted average",
-    ),
-    (
-      "<line class='control' x1='-15' x2='15'/>{pair_chart.square(0.0, true)}",
-      "The control's adjusted average",
-    ),
-    (target_sample(), "Their target"),
-    ("<line class='shift' x1='-18' x2='18'/>", "▲ More or ▼ less, by more than the margin"),
-    (chart.dot(0.0, false, none), "Too few scores to measure the trial's disagreement"),
-    (pair_chart.square(0.0, false), "Too few scores to measure the control's"),
-  ]
-}
-
-fn target_sample() -> Html {
-  "<line class='aim' x1='-18' x2='18'/><g transform='rotate(90)'>{chart.target_tick(0.0)}</g>"
 }
 
 fn Page.add_text(edit self, text: Str, text_style: lettering.Style) {
