@@ -1,14 +1,14 @@
 // Lays out the SVG file: a key, and then each group's dishes on cards of one size. Trials and their
 // controls follow, with a key of their own.
 import markup
-import ./analysis { Analysis }
+import ./analysis { Analysis, Profile }
 import ./axes { Axes, Extent, Point }
 import ./comparison { Comparison, Finding }
 import ./dish_chart
 import ./key
 import ./lettering { Line, px }
 import ./pair_chart
-import ./panel { Panel }
+import ./panel { Dish, Panel }
 import ./trials { Pair }
 import ./wording
 
@@ -20,8 +20,11 @@ const spacing = 16.0
 const max_columns = 3
 const key_entry = Extent { width: 350.0, height: 22.0 }
 
-// The parts drawn so far, which reach down to `bottom`.
-type Page { width: F64, bottom: F64 = margin, parts: List<Html> = [] }
+// One dish's chart or one pair's, and the words above it.
+type Card { caption: List<Line>, chart: Html }
+
+// The parts drawn so far, which reach down to `bottom`. A row has room for `columns` cards.
+type Page { columns: Size, width: F64, bottom: F64 = margin, parts: List<Html> = [] }
 
 pub fn svg(panel: Panel, analysis: Analysis, comparisons: [Comparison]) -> Text {
   // There's one set of axes, on the analysis's scale, and every chart is drawn on it.
@@ -49,44 +52,32 @@ pub fn svg(panel: Panel, analysis: Analysis, comparisons: [Comparison]) -> Text 
   qualities = analysis.order.map(quality => panel.qualities[quality])
   drawn_pairs = comparisons.filter_map(compared => (compared.pair, try compared.finding))
   axes = shared_axes(analysis, drawn_pairs.map(((_, finding)) => finding), qualities)
-  captions = List.filled_by(panel.dishes.size, dish => {
-    lettering.wrap(panel.dishes[dish].name(), :heading, axes.extent().width)
-      + lettering.wrap(wording.standing(analysis.profiles[dish]), :note, axes.extent().width)
+  groups = analysis.groups().map(dishes => {
+    dishes.map(dish => dish_card(panel.dishes[dish], analysis.profiles[dish], axes, qualities))
   })
 
-  pair_captions = drawn_pairs.map(((pair, finding)) => {
-    pair_caption(panel, pair, wording.verdict(finding, qualities), axes.extent().width)
-  })
+  pair_cards =
+    drawn_pairs.map(((pair, finding)) => pair_card(panel, pair, finding, axes, qualities))
 
-  pair_card = card_for(pair_captions, axes)
-  var card = card_for(captions, axes)
-  card.width = max(card.width, pair_card.width)
+  // The dishes' cards set the columns' width, so they're made at least as wide as the pairs'.
+  pair_size = size_for(pair_cards, axes)
+  var dish_size = enclosing(groups.map(cards => size_for(cards, axes)))
+  dish_size.width = max(dish_size.width, pair_size.width)
+  columns = min(max_columns, groups.map(cards => cards.size).max() else panic("there's a dish"))
 
-  groups = analysis.groups()
-  columns = min(max_columns, groups.map(dishes => dishes.size).max() else panic("there's a dish"))
-  var page = Page { width: F64(columns) * (card.width + spacing) - spacing }
+  var page = Page { columns, width: F64(columns) * (dish_size.width + spacing) - spacing }
   page.add_header(analysis, groups.size)
-  for position, dishes in groups {
+  for position, cards in groups {
     if groups.size > 1 { page.add_text(wording.group_name(position), :title) }
-    for row in dishes.chunks(columns) {
-      page.add_row(card, row.map(dish => {
-        draw_card(
-          card,
-          captions[dish],
-          axes,
-          dish_chart.draw(axes, qualities, analysis.profiles[dish].spokes),
-        )
-      }))
-    }
+    page.add_cards(cards, dish_size, axes)
   }
 
-  if not drawn_pairs.is_empty() { page.add_trials_header() }
-  pair_cards = List.filled_by(drawn_pairs.size, at => {
-    radar = pair_chart.draw(axes, qualities, drawn_pairs[at].1.changes)
-    draw_card(pair_card, pair_captions[at], axes, radar)
-  })
+  if not pair_cards.is_empty() {
+    page.add_style_sheet(pair_style)
+    page.add_trials_header()
+    page.add_cards(pair_cards, pair_size, axes)
+  }
 
-  for row in pair_cards.chunks(columns) { page.add_row(pair_card, row) }
   page.finish()
 }
 
@@ -104,16 +95,25 @@ fn shared_axes(analysis: Analysis, findings: [Finding], qualities: [Text]) -> Ax
   }))
 }
 
-fn pair_caption(panel: Panel, pair: Pair, verdict: Str, width: F64) -> List<Line> {
-  lettering.wrap(wording.pair_name(panel, pair), :heading, width)
-    + lettering.wrap(verdict, :verdict, width)
-    + lettering.wrap("● Trial: {panel.dishes[pair.trial].name()}", :note, width)
-    + lettering.wrap("■ Control: {panel.dishes[pair.control].name()}", :note, width)
+fn dish_card(dish: Dish, profile: Profile, axes: Axes, qualities: [Text]) -> Card {
+  width = axes.extent().width
+  caption = lettering.wrap(dish.name(), :heading, width)
+    + lettering.wrap(wording.standing(profile), :note, width)
+  Card { caption, chart: dish_chart.draw(axes, qualities, profile.spokes) }
 }
 
-// Returns the size of a card that has room for a chart and any of these captions.
-fn card_for(captions: [List<Line>], axes: Axes) -> Extent {
-  caption = enclosing(captions.map(lines => lettering.extent(lines)))
+fn pair_card(panel: Panel, pair: Pair, finding: Finding, axes: Axes, qualities: [Text]) -> Card {
+  width = axes.extent().width
+  caption = lettering.wrap(wording.pair_name(panel, pair), :heading, width)
+    + lettering.wrap(wording.verdict(finding, qualities), :verdict, width)
+    + lettering.wrap("● Trial: {panel.dishes[pair.trial].name()}", :note, width)
+    + lettering.wrap("■ Control: {panel.dishes[pair.control].name()}", :note, width)
+  Card { caption, chart: pair_chart.draw(axes, qualities, finding.changes) }
+}
+
+// Returns a size that has room for any of these cards.
+fn size_for(cards: [Card], axes: Axes) -> Extent {
+  caption = enclosing(cards.map(card => lettering.extent(card.caption)))
   Extent {
     width: max(axes.extent().width, caption.width) + 2.0 * spacing,
     height: caption.height + axes.extent().height + 2.5 * spacing,
@@ -129,10 +129,11 @@ fn enclosing(extents: [Extent]) -> Extent {
   all
 }
 
-fn draw_card(card: Extent, caption: [Line], axes: Axes, radar: Html) -> Html {
-  center = Point { x: card.width / 2.0, y: card.height - spacing - axes.extent().height / 2.0 }
-  frame: Html = "<rect class='card' width='{px(card.width)}' height='{px(card.height)}' rx='10'/>"
-  "{frame}{lettering.draw(caption, Point { x: spacing, y: spacing * 0.75 })}\n{moved(radar, center)}"
+fn Card.draw(self, size: Extent, axes: Axes) -> Html {
+  frame: Html = "<rect class='card' width='{px(size.width)}' height='{px(size.height)}' rx='10'/>"
+  caption = lettering.draw(@caption, Point { x: spacing, y: spacing * 0.75 })
+  center = Point { x: size.width / 2.0, y: size.height - spacing - axes.extent().height / 2.0 }
+  "{frame}{caption}\n{moved(@chart, center)}"
 }
 
 fn moved(part: Html, to: Point) -> Html {
@@ -149,8 +150,9 @@ fn Page.add_header(edit self, analysis: Analysis, group_count: Size) {
   @add_key(key.for_dishes())
 }
 
+fn Page.add_style_sheet(edit self, sheet: Html) { @parts.push(sheet) }
+
 fn Page.add_trials_header(edit self) {
-  @parts.push(pair_style)
   @add_text("Trials", :title)
   var note = "A change is the trial's average less its control's. It's marked if it's larger than "
   note.add("its margin, which combines the two disagreements. ")
@@ -184,15 +186,15 @@ fn Page.add_text(edit self, text: Str, text_style: lettering.Style) {
   @bottom += lettering.extent(lines).height + spacing / 2.0
 }
 
-fn Page.add_row(edit self, card: Extent, cards: [Html]) {
-  for column, drawing in cards {
-    @parts.push(moved(drawing, Point {
-      x: margin + F64(column) * (card.width + spacing),
-      y: @bottom,
-    }))
-  }
+fn Page.add_cards(edit self, cards: [Card], size: Extent, axes: Axes) {
+  for row in cards.chunks(@columns) {
+    for column, card in row {
+      at = Point { x: margin + F64(column) * (size.width + spacing), y: @bottom }
+      @parts.push(moved(card.draw(size, axes), at))
+    }
 
-  @bottom += card.height + spacing
+    @bottom += size.height + spacing
+  }
 }
 
 fn Page.finish(self) -> Text {
