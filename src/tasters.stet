@@ -21,6 +21,11 @@ pub type Tasters {
 }
 
 pub fn Tasters.of(panel: Panel, scale: Scale) -> Tasters {
+  // bias.is_fair judges the fit by these lists, so it couldn't tell if they were mixed up.
+  claim result.circles == links.find_circles(panel, scale)
+    and result.is_guest == find_guests(panel, scale)
+    and result.is_visitor == find_visitors(panel, scale)
+
   Tasters {
     circles: links.find_circles(panel, scale),
     is_guest: find_guests(panel, scale),
