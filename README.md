@@ -1,90 +1,148 @@
 # radar
 
-Corrects tasting scores for harsh and generous tasters, and draws each dish against its target as a radar chart.
+radar is a command for chefs who ask a panel to score their dishes for qualities such as salt, acid and heat. Some tasters are harsh and some are generous, and nobody tastes everything, so a plain average depends on who was served what. radar corrects for that, reports how close each dish came to its target, and draws each dish as a radar chart with one spoke for each quality.
 
-    stet build
-    tmp/main examples/scores.csv examples/targets.csv -o tmp/charts.svg
+## Four words that the report uses
+- A taster's **bias** is how far above or below the others they tend to score. It's estimated from the scores that they share, which are those where someone else scored the same quality of the same dish. Each taster's bias is taken off their scores before they're averaged.
+- The **disagreement** is how much the tasters still differ about a quality after that. A difference from the target is only marked if it's larger than the disagreement.
+- A dish's **mean gap** is its average distance from its target, over the qualities that have one. The dish with the smallest mean gap ranks first.
+- A **group** is a set of dishes that can be ranked against each other. Tasters are *linked* if they share a score, or if a chain of shared scores joins them, and only then can their biases be compared. So dishes that went to tasters who aren't linked are put in different groups.
 
-That prints each taster's bias and each dish's numbers, and saves all the charts in one SVG file. Leave out `-o` for the report alone. The scale is 0 to 10, unless you add something like `--min 1 --max 9`.
-
-## The two files
-Both are UTF-8 CSV. The scores have a row for each tasting, and a column for each quality. A blank, `-`, `NA` or `n/a` is a missing score, and is refused as the name of a taster or a dish.
+## An example
+You need two CSV files. The scores, in examples/small/scores.csv, have a row for each tasting and a column for each quality. Cy gave no score for the ramen's heat, and that never counts as zero.
 
     taster,dish,salt,acid,heat
-    Ana,Ramen,7,2,
-    Ben,Ramen,9,4,5
-    Ben,Laksa,6,5,8
+    Ana,Ramen,6,2,3
+    Ben,Ramen,9,4,6
+    Cy,Ramen,8,4,
+    Ana,Laksa,5,4,5
+    Cy,Laksa,6,6,7
+    Ben,Slaw,5,9,3
+    Cy,Slaw,4,7,3
 
-The targets have a row for each dish. The row `*` is for dishes that have none, and a blank means that any level will do.
+The targets, in examples/small/targets.csv, have a row for each dish. The row `*` is for the dishes that have none, and a blank means that any level will do.
 
     dish,salt,acid,heat
     *,6,4,5
     Laksa,6,,7
 
+Build the program and run it from this folder.
+
+    stet build
+    tmp/main examples/small/scores.csv examples/small/targets.csv -o tmp/charts.svg
+
+That saves all the charts in one SVG file, and prints a report that begins like this.
+
+    Scale: 0 to 10
+    Spokes: salt, acid, heat
+
+    == Group A ==
+
+    Taster  Dishes  Shared   Bias
+    Ana          2       2  -1.49
+    Ben          2       2  +1.18
+    Cy           3       3  +0.31
+
+    Laksa
+    No. 1 of 3 in its group · mean gap 0.25
+    Quality  Tasters   Raw  Adjusted  Target    Gap  Disagreement
+    salt           2  5.50      6.09    6.00  +0.09          0.62
+    acid           2  5.00      5.59       -      -          0.57
+    heat           2  6.00      6.59    7.00  -0.41          0.43
+
+    Ramen
+    No. 2 of 3 in its group · mean gap 0.90
+    Quality  Tasters   Raw  Adjusted  Target    Gap  Disagreement
+    salt           3  7.67      7.67    6.00  +1.67          0.34  ▲ too high
+    acid           3  3.33      3.33    4.00  -0.67          0.57  ▼ too low
+    heat           2  4.50      4.65    5.00  -0.35          0.43
+
+Ana is harsh, and she was one of the laksa's two tasters, so its adjusted averages are above its raw ones. The ramen's salt is 1.67 over its target, which is more than the disagreement of 0.34, so it's marked. In the table of tasters, Dishes is how many dishes each one scored, and Shared is in how many of those they shared a score.
+
+Leave out `-o` to get the report alone. The scale is 0 to 10, unless you add something like `--min 1 --max 9`. For a larger panel with two groups, try examples/scores.csv with examples/targets.csv.
+
+## Reading a chart
+- The green shape is the dish, and the dashed one is its target.
+- Each spoke's label gives its adjusted average and `n`, which is its number of tasters. Where nobody gave a score, the shape has a gap.
+- The pale bar is the disagreement, on each side of the average. If the target lies beyond it, the spoke is marked ▲ for too much or ▼ for too little.
+- A hollow dot means that there are too few scores to measure the disagreement, so that spoke is never marked.
+
+## Preparing the files
+Both files have to be UTF-8. A blank, `-`, `NA` or `n/a` is a missing score, and is refused as the name of a taster or a dish.
+
 Names and labels match whatever their case, extra spaces, curly or straight quotes and the usual invisible characters, and are shown as first typed. But `v 1` isn't `v1`, and a row signed `Average` counts as a taster.
 
 **Any other column of numbers is taken for a quality.** A `round` column would get a spoke and shrink the biases, and a column of comments would get the file refused. Leave them out of both files with `--skip round --skip comments`.
 
-So that no row goes missing, two things get a file refused, even in a skipped column:
-- A row below the header with anything in it, and fewer cells than the header.
-- A quoted cell with a line break and at least as many separators as the header has, which is what two ditto marks (`"`) make.
+So that no row goes missing, a file is refused for either of these, even in a skipped column:
+- A row below the header has something in it, but has fewer cells than the header.
+- A quoted cell has a line break and at least as many separators as the header has, which is what two ditto marks (`"`) make. If its row has more cells than the header, each extra one counts as one of those separators.
 
-Scores can still pass for a comment, and then they aren't counted. That happens if they're wholly in a skipped cell of a full row or of a row above the header. It also happens if a ditto mark ends their row and closes a quote from the row above, and their row is also short or has another separator.
+**Scores can still pass for a comment, and then they aren't counted.** That happens if they're wholly in a skipped cell of a full row, as in `2;Ben;Soup;9;8,,,,`, or of a row above the header. It also happens if a ditto mark ends their row and closes a quote from the row above, and their row is also short or has another separator.
 
 ## Trials
-To find out whether a new trial beat the old recipe, give the scores a column of labels, and name it with `--trials trial`.
+To find out whether a new trial beat the old recipe, give the scores a column of labels, as examples/small/trials.csv does.
 
-    taster,dish,trial,salt,heat
-    Ana,Soup,v1,7,3
-    Ana,Soup,v2,4,4
+    taster,dish,trial,salt,acid,heat
+    Ana,Laksa,v1,8,4,6
+    Ben,Laksa,v1,9,6,8
+    Ana,Laksa,v2,5,5,6
+    Ben,Laksa,v2,7,6,7
 
-Each dish and label is then a dish of its own, such as `Soup (v2)`, with the target of `Soup`. After the groups, the report has each trial against its control, which is the one that `--control v1` names, or else its dish's first in the file.
+Name that column with `--trials`.
 
-    Soup (v2) against Soup (v1)
+    tmp/main examples/small/trials.csv examples/small/targets.csv --trials trial
+
+Each dish and label is then a dish of its own, such as `Laksa (v2)`, with the target of `Laksa`. After the groups, the report compares each trial with its *control*. That's the trial whose label you give, as in `--control v1`, or else its dish's first in the file.
+
+    == Trials ==
+
+    Laksa (v2) against Laksa (v1)
     Better
     Quality  Control  n  Trial  n  Target  Change  Margin
-    salt        7.67  3   4.98  2    5.00   -2.69    0.62  ▼ less, closer
-    heat        4.00  3   4.48  2    4.00   +0.48    0.49
+    salt        8.50  2   6.00  2    6.00   -2.50    0.55  ▼ less, closer
+    acid        5.00  2   5.50  2       -   +0.50    0.55
+    heat        7.00  2   6.50  2    7.00   -0.50    0.55
 
-- The margin combines the two disagreements, and a larger change is marked. It's also *closer* or *further* if the distance from target changed by more than the margin. That isn't a significance test.
-- A trial is *Better* if something is closer, nothing is further and its mean gap is smaller, and *Worse* in the reverse case. Any other with something closer or further is *Mixed*. There's no verdict without a target, or unless each of its qualities has a margin.
-- Trials in different groups aren't compared. Nor is a spoke whose two sets of tasters aren't linked, unless the quality is absent from one.
-- **A ranking or a verdict may rest on one shared score,** so it's best that the same people taste a trial and its control.
+- The *change* is the trial's adjusted average less the control's, and the *margin* combines their two disagreements. A change that's larger than its margin is marked as more or less. It's also *closer* or *further* if the distance from target changed by more than the margin.
+- A trial is *Better* if something is closer, nothing is further and its mean gap is smaller, and *Worse* in the reverse case. Otherwise it's *Mixed* if anything is closer or further, and else it has *no clear gain or loss*. There's no verdict without a target, or unless each of the target's qualities has a margin.
+- Trials in different groups aren't compared.
 - Each compared pair gets a chart, after the usual ones. The trial is the thin green shape with dots, and the control is the broad tan one with squares. A purple bar joins them where the change is marked.
 
 ## A shortlist
-Add `--shortlist 2`, or any whole number from 1 up, to end the report with that many of the dishes that came closest to their targets. Nothing else in the report or the charts changes.
+Add `--shortlist` and any whole number from 1 up, to list that many of the dishes that came closest to their targets.
+
+    tmp/main examples/small/scores.csv examples/small/targets.csv --shortlist 2
+
+The report then ends like this.
 
     == Shortlist ==
 
-    Dish              Mean gap
-    Pea and ham soup      0.25
-    Laksa                 0.37
+    Dish   Mean gap
+    Laksa      0.25
+    Ramen      0.90
 
 - The smallest mean gap comes first, and equal ones keep the order of the file. Any dish that ties with the last is listed too, and a dish with no mean gap is left off. With `--trials`, each trial counts as a dish.
-- **If several groups have mean gaps, each gets a shortlist of its own,** under its name. Shared tasters don't link them well enough to compare, so on one list a dish could win just because of who tasted it.
+- **If several groups have mean gaps, each gets a shortlist of its own,** under its name. On one list, a dish could win just because of who tasted it.
+
+## Limits of the correction
+- **A ranking or a verdict may rest on one shared score,** so it's best that the same people taste a trial and its control.
+- Neither a disagreement nor a margin is a significance test.
+- The panel's overall harshness isn't corrected, so it still moves the gaps from target, and can change the ranking. One newcomer who tastes a single dish is kept from shifting it where possible, but **someone who tastes two dishes can still move every average.**
+- A quality is *absent* from a dish if it has at least one score there, and every one, repeats included, is the scale's lowest. It then stays at that score, and doesn't count as shared. Every other spoke is corrected, even if just one score is above the lowest, or all are full marks. So a trace of heat can come out higher than anyone scored it, and full marks from generous tasters come out below the top. The report has the raw average beside it.
+- Dishes are grouped by the scores that they're ranked on, so a dish's other spokes may not be comparable with its rivals'.
 
 ## Exit codes
-The exit code is 1 for a mistake in a file, which is reported with its line, 2 for a wrong option, such as a `--skip` or `--trials` that names no column, a `--control` that no trial has or a `--shortlist` of 0, or a file that can't be read, and 3 if the output couldn't be written.
-
-## Reading a chart
-- The green shape is the dish, and the dashed one is its target. `n` is the number of tasters. Where nobody gave a score, the shape has a gap.
-- Averages are adjusted by each taster's bias, which is a least-squares fit to the dishes that they shared.
-- A quality is *absent* from a dish if it has at least one score there, and every one, repeats included, is the scale's lowest. Its average is then that score, whoever tasted it, and its disagreement is 0.00, or unknown with one taster.
-- An absent quality says nothing about who is harsh. Its scores count as blank for the biases, the Shared column, which tasters are linked and every other spoke's disagreement. Its tasters still count as having scored the dish, in the Dishes column and when dishes are grouped.
-- Every other spoke is corrected, even if just one score is above the lowest, or all are full marks. So a trace of heat can come out higher than anyone scored it, and full marks from generous tasters come out below the top. The report has the raw average beside it.
-- The pale bar is the panel's disagreement, on each side of the average. A target beyond it is marked ▲ if the dish has too much, or ▼ if it has too little. A hollow dot has too few scores to tell.
-- A guest who shares just one score with the others counts in `n` and the average, but not in the disagreement, since their bias would explain whatever they said. The biases average 0 without the guests, unless there's nobody else, so a guest doesn't move everyone's averages.
-- A *visitor*, who scored just one dish or trial apart from absent qualities, is left out of the biases' average too, and counts for everything else. Several are left out only if they're fewer than the rest of those in that average. **Someone who tastes two dishes can still move every average.**
-- Dishes are ranked by their mean gap from target, but only within a group. Two dishes share a group if one set of linked tasters gave all the scores that count in both, or if the same qualities count in both and each went to the same sets of linked tasters.
-- A dish's scores that *count* are those for the qualities that it has a target for, or all of them if there are no such scores. Its absent qualities are then dropped, unless that leaves it none. Its other spokes may not be comparable with its rivals'.
-
-[NOTES.md](NOTES.md) has the finer rules.
+The exit code is 1 for a mistake in a file, which is reported with its line. It's 2 for a file that can't be read, or for a wrong option, such as a `--skip` or `--trials` that names no column, a `--control` that no trial has or a `--shortlist` of 0. It's 3 if the output couldn't be written.
 
 ## What's proved, and what's tested
-The proofs cover every run that finishes. That a run does finish, without a panic, is only tested, and so is the rounding of scores, averages and biases to the hundredth.
+A rule that's *proved* holds for every input, and `stet prove` checks that. One that's *tested* has only been tried on examples and on random panels, by `stet test --scripts`.
 
-Two tasters are *linked* if they scored the same quality of the same dish and it isn't absent, or if a chain of such pairs joins them. Only then can their biases be compared.
+In short, it's proved that a missing score never counts, that each spoke has its exact number of tasters, that marks, ranks and verdicts follow from the numbers, and that dishes with no chain of shared tasters are never ranked together. The biases are checked on every run. Splitting the files into cells, working out the disagreements, and most of the printing and drawing are only tested.
+
+The rest of this section gives the details. It speaks of *guests* and *visitors*, who are tasters with very few scores, and of the scores that *count* when dishes are grouped. [NOTES.md](NOTES.md) defines those, and has the finer rules.
+
+The proofs cover every run that finishes. That a run does finish, without a panic, is only tested, and so is the rounding of scores, averages and biases to the hundredth.
 
 **Proved about reading**
 - A score is missing exactly when its cell is blank, `-`, `NA` or `n/a`. Any other is the number under its quality's heading, rounded, and is on the scale. So is every target.
@@ -139,9 +197,9 @@ Reading N, and printing each list as a table of its own under the right group's 
 The dots, labels and rows are proved one at a time. Putting each under the right group, dish and quality is only tested, and so is all the rest of the report and the SVG. That includes the other printed numbers, such as places, biases and changes, the outlines, a pair's dots and squares, the wording of its marks and verdict, and turning a value into pixels.
 
 **Checked on every run**, which ends in a panic if one fails
-- The biases are the least-squares fit: once corrected, no taster is on average above or below those who scored the same things. Linked tasters' biases also average 0, leaving out guests and visitors as described above. The check allows each taster 0.001 for rounding on a scale of 0 to 10, which could add up along a chain of tasters.
+- The biases are the least-squares fit. Once corrected, no taster is on average above or below those who scored the same things. Linked tasters' biases also average 0, leaving out guests and visitors as NOTES.md describes. The check allows each taster 0.001 for rounding on a scale of 0 to 10, which could add up along a chain of tasters.
 - No spoke is repeated.
 
-Tests on panels whose true levels are known check that, in a quality that they have targets for, a group's dishes differ by just their true levels, whoever was served them. The panel's overall harshness isn't corrected, so it still moves the gaps from target, and can change the ranking.
+Tests on panels whose true levels are known check that, in a quality that they have targets for, a group's dishes differ by just their true levels, whoever was served them.
 
 test/reference.py compares the report and the SVG, to the last digit, with a separate fit in exact fractions, on nine scales, and test/trials.py does the same for trials. test/large.sh runs 2,000 tasters and 2,000 dishes, with and without trials, and with a shortlist.
