@@ -29,13 +29,13 @@ test "a chain of shared tasters joins any two dishes that are listed together" (
 
   scored = tastings.filter(tasting => tasting.salt is not none or tasting.heat is not none)
   for group in groups {
-    var reached = Set.of([panel.dishes[group[0]].name()])
+    var reached = Set.of([panel.dishes[group[0]].trial.name()])
     for _ in panel.dishes {
       tasters = scored.filter(row => reached.has("{row.dish}")).map(row => row.taster)
       reached.extend(scored.filter(row => tasters.has(row.taster)).map(row => "{row.dish}"))
     }
 
-    expect group.all(dish => reached.has(panel.dishes[dish].name()))
+    expect group.all(dish => reached.has(panel.dishes[dish].trial.name()))
   }
 }
 
@@ -46,7 +46,8 @@ test "with whole tastings, dishes that share a taster are listed together" (tast
   profiles = analysis_of(panel).profiles
 
   // A dish from which everything is absent doesn't link its tasters.
-  is_plain = panel.dishes.map(dish => [0, 1].all(at => has_only_zeros(whole, dish.name(), at)))
+  is_plain =
+    panel.dishes.map(dish => [0, 1].all(at => has_only_zeros(whole, dish.trial.name(), at)))
   for a, first in panel.dishes {
     for b, second in panel.dishes {
       if is_plain[a] or is_plain[b] { continue }
@@ -86,8 +87,9 @@ test "a quality is absent when all of its scores are the lowest, and then it sta
   analysis = analysis_of(panel, "dish,salt,heat\n*,{low},{low}", scale)
   for at, dish in panel.dishes {
     for position, quality in analysis.order {
-      expect is_absent(dish.cells[quality], scale) == has_only_zeros(rows, dish.name(), quality)
-      if not has_only_zeros(rows, dish.name(), quality) { continue }
+      expect is_absent(dish.cells[quality], scale)
+        == has_only_zeros(rows, dish.trial.name(), quality)
+      if not has_only_zeros(rows, dish.trial.name(), quality) { continue }
       spoke = analysis.profiles[at].spokes[position]
       expect spoke.reading.average == Points(Int(low)) and spoke.mark() is none
       expect spoke.reading.disagreement == if spoke.reading.tasters > 1 { some(0) } else { none }
@@ -122,7 +124,7 @@ test "the biases and the other spokes are what they'd be if absent scores were b
   expect scored.biases == blank.biases
   for at, dish in panel.dishes {
     for position, quality in scored.order {
-      if has_only_zeros(rows, dish.name(), quality) { continue }
+      if has_only_zeros(rows, dish.trial.name(), quality) { continue }
       expect scored.profiles[at].spokes[position] == blank.profiles[at].spokes[position]
     }
   }
@@ -181,7 +183,8 @@ test "a group's dishes differ by their true levels in what counts, whoever was s
       errors = group.filter_map(dish => {
         is_judged = analysis.profiles[dish].spokes.any(spoke => spoke.difference() is not none)
         if is_judged and not aims[dish][quality] { return none }
-        level = levels[panel.dishes[dish].name().to_int() else panic("it's a number")][quality]
+        level =
+          levels[panel.dishes[dish].trial.name().to_int() else panic("it's a number")][quality]
         try analysis.profiles[dish].spokes[at].reading.average - Points(level)
       })
 
@@ -212,7 +215,8 @@ test "dishes share a group just if one circle gave all that counts, or the same 
 
   // Blanks a score that has no target, if its dish has a score that does.
   counted = rows.map(row => {
-    dish = panel.dishes.find_where(dish => dish.name() == "{row.dish}") else panic("it was read")
+    dish =
+      panel.dishes.find_where(dish => dish.trial.name() == "{row.dish}") else panic("it was read")
     [has_salt, has_heat] = aims[dish]
     is_judged = rows.filter(other => other.dish == row.dish).any(other => {
       (has_salt and other.salt is not none) or (has_heat and other.heat is not none)
@@ -227,7 +231,8 @@ test "dishes share a group just if one circle gave all that counts, or the same 
 
   judges = panel.dishes.map(dish => {
     by_quality = [without_absent(counted), counted].map(kept => [0, 1].map(quality => {
-      scored = kept.filter(row => "{row.dish}" == dish.name() and row.scores()[quality] is not none)
+      scored =
+        kept.filter(row => "{row.dish}" == dish.trial.name() and row.scores()[quality] is not none)
       Set.of(
         scored.map(row => circles[panel.tasters.find("{row.taster}") else panic("it was read")])
       )

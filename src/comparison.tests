@@ -35,7 +35,7 @@ table reversed(verdict: Verdict) -> Verdict {
 fn as_trials(tastings: [samples.Tasting]) -> Panel {
   var panel = panel_from(tastings)
   for edit dish in panel.dishes {
-    dish.trial = trials.Trial { recipe: "A", label: dish.name() }
+    dish.trial = trials.Trial { recipe: "A", label: dish.trial.name() }
   }
 
   panel

@@ -7,7 +7,7 @@ fn groups_of(panel: Panel) -> List<Size> {
 
 test "a chain of shared tasters joins dishes, whatever the order of the rows" {
   panel = panel_of(["Ann,A,1,", "Cy,D,1,", "Di,E,1,", "Bo,B,1,", "Bo,C,1,", "Cy,C,1,", "Ann,B,1,"])
-  expect panel.dishes.map(dish => dish.name()) == ["A", "D", "E", "B", "C"]
+  expect panel.dishes.map(dish => dish.trial.name()) == ["A", "D", "E", "B", "C"]
   expect groups_of(panel) == [0, 0, 2, 0, 0]
 }
 

@@ -47,13 +47,6 @@ pub fn Dish.new(trial: Trial, quality_count: Size) -> Dish {
   Dish { trial, cells: List.filled(quality_count, Map<Size, Opinion>()) }
 }
 
-pub fn Dish.name(self) -> Text {
-  // Lineup.of keeps the trials' names apart, so this keeps the dishes' apart.
-  claim result == @trial.name()
-
-  @trial.name()
-}
-
 // Records one tasting, with a score or none for each quality.
 pub fn Dish.record(edit self, taster: Size, scores: [Points?]) {
   require scores.size == @cells.size

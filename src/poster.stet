@@ -97,7 +97,7 @@ fn shared_axes(analysis: Analysis, findings: [Finding], qualities: [Text]) -> Ax
 
 fn dish_card(dish: Dish, profile: Profile, axes: Axes, qualities: [Text]) -> Card {
   width = axes.extent().width
-  caption = lettering.wrap(dish.name(), :heading, width)
+  caption = lettering.wrap(dish.trial.name(), :heading, width)
     + lettering.wrap(wording.standing(profile), :note, width)
   Card { caption, chart: dish_chart.draw(axes, qualities, profile.spokes) }
 }
@@ -106,8 +106,8 @@ fn pair_card(panel: Panel, pair: Pair, finding: Finding, axes: Axes, qualities: 
   width = axes.extent().width
   caption = lettering.wrap(wording.pair_name(panel, pair), :heading, width)
     + lettering.wrap(wording.verdict(finding, qualities), :verdict, width)
-    + lettering.wrap("● Trial: {panel.dishes[pair.trial].name()}", :note, width)
-    + lettering.wrap("■ Control: {panel.dishes[pair.control].name()}", :note, width)
+    + lettering.wrap("● Trial: {panel.dishes[pair.trial].trial.name()}", :note, width)
+    + lettering.wrap("■ Control: {panel.dishes[pair.control].trial.name()}", :note, width)
   Card { caption, chart: pair_chart.draw(axes, qualities, finding.changes) }
 }
 

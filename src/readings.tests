@@ -110,7 +110,7 @@ test "each count is the number of different tasters who wrote a score there" (ta
   for at, readings in readings_of(panel) {
     for quality, reading in readings {
       scored = tastings.filter(tasting => {
-        "{tasting.dish}" == panel.dishes[at].name() and tasting.scores()[quality] is not none
+        "{tasting.dish}" == panel.dishes[at].trial.name() and tasting.scores()[quality] is not none
       })
 
       expect reading.tasters == Set.of(scored.map(tasting => tasting.taster)).size

@@ -61,7 +61,7 @@ fn dish_section(panel: Panel, order: [Size], dish: Dish, profile: Profile) -> Te
     rows.push(spoke_row(panel.qualities[quality], dish.cells[quality], profile.spokes[at]))
   }
 
-  var out = "\n{line(dish.name())}{line(wording.standing(profile))}"
+  var out = "\n{line(dish.trial.name())}{line(wording.standing(profile))}"
   out.add(unicode.format_table(rows, [:left, :right, :right, :right, :right, :right, :right]))
 
   // A repeat may be a row with the wrong name on it, so it's pointed out.
@@ -150,11 +150,14 @@ pub fn shortlist_section(panel: Panel, lists: [List<Pick>]) -> Text {
 fn shortlist_rows(panel: Panel, picks: [Pick]) -> List<List<Text>> {
   claim result.size == picks.size + 1
   claim every at, pick in picks {
-    result[at + 1][0] == panel.dishes[pick.dish].name() and result[at + 1][1] == "{pick.gap}"
+    result[at + 1][0] == panel.dishes[pick.dish].trial.name() and result[at + 1][1] == "{pick.gap}"
   }
 
   var rows: List<List<Text>> = [["Dish", "Mean gap"]]
-  for pick in picks { rows.push([panel.dishes[pick.dish].name(), "{pick.gap}"]) }
+  for pick in picks {
+    rows.push([panel.dishes[pick.dish].trial.name(), "{pick.gap}"])
+  }
+
   rows
 }
 

@@ -202,6 +202,6 @@ test "a name is the same name however it's typed" {
   text = "taster,dish,salt\nZoë,Pea soup,1\nBo,Tart,2\n ZOË ,pea  soup,3\n"
   panel = read(text, Scale { low: 0, high: 10 })
   expect panel.tasters == ["Zoë", "Bo"]
-  expect panel.dishes.map(dish => dish.name()) == ["Pea soup", "Tart"]
+  expect panel.dishes.map(dish => dish.trial.name()) == ["Pea soup", "Tart"]
   expect panel.dishes[0].cells[0].size == 1
 }

@@ -4,7 +4,7 @@ import ./samples { Tastings, analysis_of, panel_from, panel_of, with_specialists
 fn listed(rows: [Str], length: Length) -> List<Text> {
   panel = panel_of(rows)
   choose(analysis_of(panel), length)
-    .map(picks => picks.map(pick => "{panel.dishes[pick.dish].name()} {pick.gap}").join(", "))
+    .map(picks => picks.map(pick => "{panel.dishes[pick.dish].trial.name()} {pick.gap}").join(", "))
 }
 
 test "a tie with the last dish is listed too, in the order of the file" {

@@ -1,6 +1,6 @@
 import ./samples { trials_of }
 
-fn names_of(rows: [Str]) -> List<Text> { trials_of(rows).dishes.map(dish => dish.name()) }
+fn names_of(rows: [Str]) -> List<Text> { trials_of(rows).dishes.map(dish => dish.trial.name()) }
 
 test "each dish and label is a dish of its own, and a blank label adds nothing to its name" {
   expect names_of(["Ann,Soup,v1,1,", "Ann,Soup, ,1,", "Ann,Stew,v1,1,", "Ann,Soup,-,1,"])

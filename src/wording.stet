@@ -31,7 +31,7 @@ pub fn standing(profile: Profile) -> Text {
 }
 
 pub fn pair_name(panel: Panel, pair: Pair) -> Text {
-  "{panel.dishes[pair.trial].name()} against {panel.dishes[pair.control].name()}"
+  "{panel.dishes[pair.trial].trial.name()} against {panel.dishes[pair.control].trial.name()}"
 }
 
 // `qualities` has the spokes' names.
