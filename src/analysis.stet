@@ -98,6 +98,14 @@ pub fn analyze(panel: Panel, targets: [Target], scale: Scale) -> Analysis {
   biases = bias.estimate(panel, tasters, scale)
   calibration = Calibration.new(panel, tasters, biases, scale)
   readings = panel.dishes.map(dish => calibration.read(dish))
+
+  // Without this step, the claim about each spoke's reading takes a long search.
+  prove every dish, own in readings {
+    every quality, reading in own {
+      is_reading_of(reading, panel.dishes[dish].cells[quality], scale)
+    }
+  }
+
   order = choose_order(readings, groups, panel.qualities.size)
   spokes = List.filled_by(readings.size, dish => {
     order.map(quality => Spoke { reading: readings[dish][quality], target: targets[dish][quality] })
