@@ -57,7 +57,7 @@ That saves all the charts in one SVG file, and prints a report that begins like 
     acid           3  3.33      3.33    4.00  -0.67          0.57  ▼ too low
     heat           2  4.50      4.65    5.00  -0.35          0.43
 
-Ana is harsh, and she was one of the laksa's two tasters, so its adjusted averages are above its raw ones. The ramen's salt is 1.67 over its target, which is more than the disagreement of 0.34, so it's marked. In the table of tasters, Dishes is how many dishes each one scored, and Shared is in how many of those they shared a score.
+Ana is harsh, and she was one of the laksa's two tasters, so its adjusted averages are above its raw ones. The ramen's salt is 1.67 over its target, which is more than the disagreement of 0.34, so it's marked. In the table of tasters, Dishes is how many of the group's dishes each one scored, and Shared is in how many of those they shared a score.
 
 Leave out `-o` to get the report alone. The scale is 0 to 10, unless you add something like `--min 1 --max 9`. For a larger panel with two groups, try examples/scores.csv with examples/targets.csv.
 
